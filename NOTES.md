@@ -1,0 +1,16 @@
+# Notes
+
+## Open questions
+SPEC.md is a short brief. These are the choices that its owner might make otherwise.
+- **Which formulas?** It asks for simple ones with supplied coefficients. These have the shape of IEEE 738's steady state, with the air's properties folded into coefficients that each span supplies. They aren't that standard.
+- **Is one worst case enough?** The operator gives one set of worst-case values for a run. A grid with several climates takes a run for each.
+- **What if part of a span's weather is missing?** Only the missing values are replaced. Those that the forecast gives are kept, even where they're worse than the worst case.
+- **Which hours are rated?** The operator names them, so that a forecast that stops early is flagged, and doesn't just shorten the report.
+
+## Rules that must always hold
+1. A line's rating is exactly the lowest of its spans' ratings, rounded down to whole amperes, and the span that's named is one with that lowest rating.
+2. A span that carries its rating doesn't get hotter than its limit, by the formulas.
+3. The SIMD heat balance agrees with the plain one, to within a millionth of a watt per metre.
+4. Missing weather is replaced by the operator's worst-case values, and is always flagged.
+5. Every hour whose planned flow is above the line's rating is reported, in either direction of flow, and no other hour is.
+6. Input that's wrong or ambiguous is refused with its file and line, and no ratings are printed.
