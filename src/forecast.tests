@@ -1,0 +1,47 @@
+import ./samples { weather_header }
+
+fn rate_sample(file: [u8]) -> Ratings {
+  rate(file, Grid.read(samples.spans), samples.two_hours(), samples.worst)
+}
+
+fn amps(row: [SpanRating]) -> List<Int> { row.map(span => Int(span.milliamps / 1000)) }
+
+// The amperes were worked out from the formulas by a separate program.
+test "each span is rated in its own weather, and a gap is flagged" {
+  by_hour = rate_sample(samples.forecast).by_hour
+  expect amps(by_hour[0]) == [2010, 1369, 1159]
+  expect amps(by_hour[1]) == [1212, 1728, 473]
+  expect by_hour[0][2].missing == Missing { air: false, wind: true, direction: false, sun: false }
+  expect by_hour[1][2].missing == Missing { air: true, wind: true, direction: true, sun: true }
+  expect by_hour.sum(row => row.count(span => span.missing.is_any())) == 2
+}
+
+test "no row, an empty row and a row for another hour all mean the worst case" {
+  row = each("South,1-2,2027-01-07T12:00:00Z,,,,", "South,1-2,2027-01-07T14:00:00Z,0,9,0,0")
+  expect rate_sample(weather_header + row).by_hour == rate_sample(weather_header).by_hour
+}
+
+test "a mistake in a row is refused with its line" {
+  (row, message) = each(
+    ("West,1-2,2027-01-07T13:00:00Z,5,4,0,0", "there's no line named West"),
+    ("South,2-3,2027-01-07T13:00:00Z,5,4,0,0", "line South has no span named 2-3"),
+    ("South,1-2,2027-01-07T13:00:00Z,-999,4,0,0", "air_c: must be from -100 to 70"),
+    ("South,1-2,2030-01-07T13:00:00Z,278,4,0,0", "air_c: must be from -100 to 70"),
+    ("South,1-2,2027-01-07T13:00:00Z,5,-1,0,0", "wind_m_s: must be from 0 to 150"),
+    ("South,1-2,2027-01-07T13:00:00Z,5,4,999,0", "wind_from_deg: must be from 0 to 360"),
+    ("South,1-2,2027-01-07T13:00:00Z,5,4,0,NaN", "sun_w_m2: must be from 0 to 2500"),
+    ("South,1-2,2027-01-07T13:00:00Z,5,calm,0,0", "wind_m_s: must be a number"),
+    (
+      "South,1-2,2027-01-07T13:00:00,5,4,0,0",
+      "hour: must be a date and time, such as 2026-01-02T03:04:05Z",
+    ),
+    ("South,1-2,2027-01-07T13:00:00+01:00,,,,", "this span already has a row for this hour"),
+    (
+      "South,1-2,2027-01-07T12:30:00Z,5,4,0,0",
+      "hour: must be a whole number of hours from 2027-01-07T12:00:00Z",
+    ),
+  )
+
+  expect rate_sample(samples.forecast + row) fails BadRow(bad)
+    and bad == BadRow { line: 7, message }
+}

@@ -1,0 +1,45 @@
+import ./samples { drake, spans_header }
+
+fn mistake_in(file: [u8]) -> Text {
+  _ = Grid.read(file) catch e { return "{e.line}: {e.message}" }
+  "none"
+}
+
+test "spans are grouped by line, and two lines may use one name for a span" {
+  grid = Grid.read(samples.spans)
+  expect grid.lines
+    == [Line { name: "North", first: 0, end: 2 }, Line { name: "South", first: 2, end: 3 }]
+  expect grid.spans[grid.find_span("North", "2-3")] == Span { name: "2-3", bearing: 90.0 }
+  expect grid.spans[grid.find_span("South", "1-2")] == Span { name: "1-2", bearing: 45.0 }
+  expect grid.find_span("South", "2-3") fails Refusal { .. }
+  expect grid.find_line("West") fails Refusal { .. }
+}
+
+test "a spreadsheet's marks, stray spaces and extra columns don't split a line" {
+  file = "\u{feff}note, {spans_header}\"a,\nb\",North,1,0,100,{drake}\r\n"
+    + ",,,,,,,,,,,,\r\n,North ,2, 0,100,{drake}"
+  expect Grid.read(file).lines == [Line { name: "North", first: 0, end: 2 }]
+}
+
+test "a mistake in a row is refused with its line" {
+  (row, message) = each(
+    ("North,1-2,0,90,{drake}", "line North already has a span named 1-2"),
+    ("North,3-4,361,90,{drake}", "bearing_deg: must be from 0 to 360"),
+    ("North,3-4,0,373.15e1,{drake}", "limit_c: must be from 0 to 500"),
+    ("North,3-4,0,NaN,{drake}", "limit_c: must be from 0 to 500"),
+    ("North,3-4,0,,{drake}", "limit_c: is empty, but must be a number"),
+    ("North,3-4,0,90,28,0,0,1,1,1,1,1", "resistance_ohm_km: must be from 0.001 to 1000"),
+    ("North, ,0,90,{drake}", "span: can't be blank"),
+    ("North,3-4,0,90", "a row has a different number of cells than the header"),
+  )
+
+  expect mistake_in(samples.spans + row) == "5: {message}"
+}
+
+test "a file that has no spans, or isn't text, is refused" {
+  expect mistake_in("") == "1: the header has no column named line"
+  expect mistake_in(spans_header.replace("emissivity", "e"))
+    == "1: the header has no column named emissivity"
+  expect mistake_in(spans_header) == "1: there are no spans"
+  expect mistake_in(concat([samples.spans, [u8(0xff)]])) == "5: the text isn't UTF-8"
+}

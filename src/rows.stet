@@ -1,0 +1,41 @@
+// Reads CSV as records, and says which line of the file a mistake is on.
+import csv { Csv }
+
+// Why a row can't be used.
+pub data Refusal { message: Text }
+
+// A mistake in a file. `line` counts from 1.
+pub data BadRow { line: Int, message: Text }
+
+// Passes each row after the header to `handle`, with its line number. Columns are found by name,
+// and spaces around a cell are dropped, so that "North " can't become a second line beside "North".
+pub fn each_record<T: Csv + Owned>(file: [u8], handle: fn(T, Int) fails Refusal) {
+  text = file.utf8() else fail not_utf8(file)
+  var reader = csv.named_reader(text, ',') catch e { fail not_csv(e) }
+  reader.rename_columns(name => name.trim()) catch e { fail not_csv(e) }
+  for column in csv.column_names<T>() {
+    if not reader.names.has(column) {
+      fail BadRow { line: reader.line, message: "the header has no column named {column}" }
+    }
+  }
+
+  while (reader.next() catch e { fail not_csv(e) }) {
+    // A spreadsheet saves a blank row as a row of commas.
+    if reader.row.all(cell => cell.is_blank()) { continue }
+    record = reader.decode<T>(csv.RecordOptions { trim_cells: true }) catch e {
+      fail BadRow { line: reader.line, message: "{e.column}: {e.message}" }
+    }
+
+    handle(record, reader.line) catch e { fail BadRow { line: reader.line, message: e.message } }
+  }
+}
+
+fn not_csv(error: csv.ParseError) -> BadRow {
+  BadRow { line: error.line, message: "{error.kind.message()}" }
+}
+
+fn not_utf8(file: [u8]) -> BadRow {
+  position = file.split('\n').list().find_where(line => line.utf8() is none)
+    else panic("text is UTF-8 if all of its lines are")
+  BadRow { line: position + 1, message: "the text isn't UTF-8" }
+}
