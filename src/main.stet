@@ -6,7 +6,8 @@ import time { Timestamp }
 import ./forecast
 import ./grid { Grid }
 import ./hours { Hours }
-import ./report { Study }
+import ./plan { Plan }
+import ./report { Report, Study, Summary }
 import ./rows { BadRow }
 import ./weather { AirCelsius, Sunshine, Weather, WindAngle, WindSpeed }
 
@@ -17,16 +18,18 @@ type HourCount = Size where it >= 1, "must be at least 1"
 data Options {
   spans: cli.File,
   weather: cli.File,
+  flows: cli.File?,              // the planned flows to check against the ratings
+  report: Report = :lines,       // what to print
   from: Timestamp,               // when the first hour starts, such as 2027-01-07T12:00:00Z
   hours: HourCount = 24,         // how many hours to rate
   worst_air: AirCelsius,         // for missing weather: the air's temperature, in °C
   worst_wind: WindSpeed,         // for missing weather: the wind's speed, in m/s
   worst_angle: WindAngle = 0.0,  // for missing weather: the degrees between the wind and a span
   worst_sun: Sunshine,           // for missing weather: the sunshine, in W/m²
-}
+} where report is not :overloads or flows is not none, "--report overloads needs --flows"
 
 Options is cli.Cli {
-  spans as "SPANS", weather as "WEATHER", from as "--from TIME"
+  spans as "SPANS", weather as "WEATHER", from as "--from TIME", report as "--report"
 }
 
 fn Options.worst(self) -> Weather {
@@ -47,7 +50,30 @@ fn read_study(options: Options) -> Study {
     else fail BadInput { message: "--hours runs past the year 9999" }
   grid = read_file(options.spans, bytes => Grid.read(bytes))
   ratings = read_file(options.weather, bytes => forecast.rate(bytes, grid, hours, options.worst()))
-  Study { grid, hours, ratings }
+  plan = if options.flows is some(file) {
+    read_file(file, bytes => Plan.read(bytes, grid, hours))
+  } else {
+    Plan.empty(grid, hours)
+  }
+
+  Study { grid, hours, ratings, plan }
+}
+
+// These go to standard error, so that they're seen whichever report was asked for.
+fn print_warnings(summary: Summary, plan: Plan) {
+  if summary.missing_weather > 0 {
+    Log.line(
+      "line-ratings: ratings with missing weather: {summary.missing_weather} of {summary.ratings}"
+    )
+  }
+
+  if plan.skipped_count > 0 {
+    Log.line("line-ratings: flows not checked, as their hours weren't rated: {plan.skipped_count}")
+  }
+
+  if summary.overloaded > 0 {
+    Log.line("line-ratings: flows that are too high: {summary.overloaded} of {summary.planned}")
+  }
 }
 
 fn main() -> u8 {
@@ -56,9 +82,11 @@ fn main() -> u8 {
     return io.report(2, "line-ratings: {system.unquoted_line(e.message)}")
   }
 
-  io.with_stdout(add => study.write_lines(add)) catch e {
+  io.with_stdout(add => study.write(options.report, add)) catch e {
     return io.report(3, "line-ratings: the report is incomplete: {e}")
   }
 
-  0
+  summary = study.summary()
+  print_warnings(summary, study.plan)
+  if summary.overloaded > 0 { 1 } else { 0 }
 }

@@ -4,11 +4,13 @@ import ./samples
 
 const worst = "--worst-air 40 --worst-wind 0.6 --worst-sun 1000"
 const command = "spans.csv weather.csv --from 2027-01-07T12:00:00Z --hours 2 {worst}"
+const weather_warning = "line-ratings: ratings with missing weather: 2 of 4\n"
 
 fn with_samples(scene: fn()) {
   scenarios.run(main, autostart: false, () => {
     write_file("spans.csv", samples.spans)
     write_file("weather.csv", samples.forecast)
+    write_file("flows.csv", samples.flows)
     scene()
   })
 }
@@ -20,15 +22,55 @@ fn refusal(message: Str) -> CommandResult {
 test "each line is rated for each hour, and its weakest span moves with the wind" with scenarios {
   with_samples(() => {
     stdout = """
-      line,hour,rating_a,weakest_span,spans_missing_weather
-      North,2027-01-07T12:00:00Z,1369,2-3,0
-      North,2027-01-07T13:00:00Z,1212,1-2,0
-      South,2027-01-07T12:00:00Z,1159,1-2,1
-      South,2027-01-07T13:00:00Z,473,1-2,1
+      line,hour,rating_a,weakest_span,spans_missing_weather,planned_a,overloaded
+      North,2027-01-07T12:00:00Z,1369,2-3,0,,
+      North,2027-01-07T13:00:00Z,1212,1-2,0,,
+      South,2027-01-07T12:00:00Z,1159,1-2,1,,
+      South,2027-01-07T13:00:00Z,473,1-2,1,,
 
       """
 
-    expect run_command(command) == CommandResult { stdout }
+    expect run_command(command) == CommandResult { stdout, stderr: weather_warning }
+  })
+}
+
+test "flows that are too high are marked, can be listed alone, and exit with 1" with scenarios {
+  with_samples(() => {
+    header = "line,hour,rating_a,weakest_span,spans_missing_weather,planned_a,overloaded\n"
+    at_rating = "North,2027-01-07T12:00:00Z,1369,2-3,0,1369,no\n"
+    reversed = "North,2027-01-07T13:00:00Z,1212,1-2,0,-1212.5,yes\n"
+    unplanned = "South,2027-01-07T12:00:00Z,1159,1-2,1,,\n"
+    flagged = "South,2027-01-07T13:00:00Z,473,1-2,1,600,yes\n"
+    stderr = weather_warning + "line-ratings: flows that are too high: 2 of 3\n"
+
+    stdout = header + at_rating + reversed + unplanned + flagged
+    expect run_command("{command} --flows flows.csv")
+      == CommandResult { exit_code: 1, stdout, stderr }
+    expect run_command("{command} --flows flows.csv --report overloads")
+      == CommandResult { exit_code: 1, stdout: header + reversed + flagged, stderr }
+    expect run_command("{command} --report overloads").stderr.contains("needs --flows")
+  })
+}
+
+test "flows for hours that aren't rated are counted in a warning" with scenarios {
+  with_samples(() => {
+    result = run_command(command.replace("--hours 2", "--hours 1 --flows flows.csv"))
+    expect result.exit_code == 0
+    expect result.stderr.contains("flows not checked, as their hours weren't rated: 2\n")
+  })
+}
+
+test "a mistake in a flow is refused with its line" with scenarios {
+  (row, message) = each(
+    ("West,2027-01-07T12:00:00Z,1", "there's no line named West"),
+    ("North,2027-01-07T12:00:00Z,1", "this line already has a flow for this hour"),
+    ("South,2027-01-07T12:00:00Z,NaN", "planned_a: must be a finite number"),
+    ("South,2027-01-07T12:00:00Z,", "planned_a: is empty, but must be a number"),
+  )
+
+  with_samples(() => {
+    write_file("flows.csv", samples.flows + row)
+    expect run_command("{command} --flows flows.csv") == refusal("flows.csv:5: {message}")
   })
 }
 

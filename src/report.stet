@@ -3,25 +3,83 @@ import csv
 import io
 import ./grid { Grid }
 import ./hours { Hours }
+import ./plan { Flow, Plan }
+import ./rating { LineRating }
 import ./ratings { Ratings }
 
-pub data Study { grid: Grid, hours: Hours, ratings: Ratings }
+pub data Study { grid: Grid, hours: Hours, ratings: Ratings, plan: Plan }
 
-pub fn Study.write_lines(self, add: fn([u8]) fails io.Error) {
-  add("line,hour,rating_a,weakest_span,spans_missing_weather\n")
+pub table Report | header: Str {
+  lines          | line_header
+  overloads      | line_header
+}
+
+const line_header = "line,hour,rating_a,weakest_span,spans_missing_weather,planned_a,overloaded\n"
+
+// What was found for one line in one hour.
+data Finding { rating: LineRating, planned: Flow? }
+
+fn Finding.is_overloaded(self) -> Bool { @planned is some(flow) and @rating.is_exceeded_by(flow) }
+
+fn Study.finding(self, line: Size, hour: Size) -> Finding {
+  Finding { rating: @ratings.of_line(@grid.lines[line], hour), planned: @plan.flow(line, hour) }
+}
+
+// Counts of hourly ratings, of which each line has one for each hour.
+pub data Summary {
+  ratings: Int = 0,
+  missing_weather: Int = 0,
+  planned: Int = 0,
+  overloaded: Int = 0,
+}
+
+pub fn Study.summary(self) -> Summary {
+  var summary = Summary {}
+  for hour in 0..@hours.count {
+    for line in 0..@grid.lines.size {
+      finding = @finding(line, hour)
+      summary.ratings += 1
+      summary.missing_weather += Int(finding.rating.spans_missing_weather > 0)
+      summary.planned += Int(finding.planned is not none)
+      summary.overloaded += Int(finding.is_overloaded())
+    }
+  }
+
+  summary
+}
+
+pub fn Study.write(self, report: Report, add: fn([u8]) fails io.Error) {
+  add(report.header)
   hour_texts = List.filled_by(@hours.count, hour => @hours.text(hour))
   var out = csv.Writer.for_programs(',', line_ending: :lf)
-  for line in @grid.lines {
+  for line in 0..@grid.lines.size {
     for hour, hour_text in hour_texts {
-      rating = @ratings.of_line(line, hour)
-      out.write_cell(line.name)
-      out.write_cell(hour_text)
-      out.write_cell("{rating.amps}")
-      out.write_cell(@grid.spans[line.first + rating.weakest].name)
-      out.write_cell("{rating.spans_missing_weather}")
-      out.end_row()
+      match report {
+        :lines => @write_finding(edit out, line, hour, hour_text)
+        :overloads => if @finding(line, hour).is_overloaded() {
+          @write_finding(edit out, line, hour, hour_text)
+        }
+      }
     }
 
     add(out.take_text())
   }
+}
+
+fn Study.write_finding(self, edit out: csv.Writer, line: Size, hour: Size, hour_text: Str) {
+  finding = @finding(line, hour)
+  out.write_cell(@grid.lines[line].name)
+  out.write_cell(hour_text)
+  out.write_cell("{finding.rating.amps}")
+  out.write_cell(@grid.spans[@grid.lines[line].first + finding.rating.weakest].name)
+  out.write_cell("{finding.rating.spans_missing_weather}")
+  if finding.planned is some(flow) {
+    out.write_cell("{flow}")
+    out.write_cell(if finding.is_overloaded() { "yes" } else { "no" })
+  } else {
+    out.write_cell("")
+    out.write_cell("")
+  }
+
+  out.end_row()
 }

@@ -31,3 +31,9 @@ pub fn two_hours() -> Hours {
   noon = time.Timestamp.read("2027-01-07T12:00:00Z") else panic("that's a time")
   Hours.of(noon, 2) else panic("they fit")
 }
+
+// North is at its rating at noon, and just over it, in reverse, an hour later.
+pub const flows = "line,hour,planned_a\n"
+  + "North,2027-01-07T13:00:00Z,-1212.5\n"
+  + "North,2027-01-07T12:00:00Z,1369\n"
+  + "South,2027-01-07T13:00:00Z,600\n"
