@@ -74,6 +74,24 @@ test "a mistake in a flow is refused with its line" with scenarios {
   })
 }
 
+test "each span's rating can be listed, with the weather that it lacks" with scenarios {
+  with_samples(() => {
+    stdout = """
+      line,hour,span,rating_a,missing
+      North,2027-01-07T12:00:00Z,1-2,2010.472,
+      North,2027-01-07T12:00:00Z,2-3,1369.167,
+      North,2027-01-07T13:00:00Z,1-2,1212.527,
+      North,2027-01-07T13:00:00Z,2-3,1728.195,
+      South,2027-01-07T12:00:00Z,1-2,1159.556,wind_m_s
+      South,2027-01-07T13:00:00Z,1-2,473.349,air_c wind_m_s wind_from_deg sun_w_m2
+
+      """
+
+    expect run_command("{command} --report spans")
+      == CommandResult { stdout, stderr: weather_warning }
+  })
+}
+
 test "bad input is refused, and no ratings are printed" with scenarios {
   with_samples(() => {
     expect run_command(command.replace("weather.csv", "x")) == refusal("x: no such file or folder")

@@ -6,12 +6,14 @@ import ./hours { Hours }
 import ./plan { Flow, Plan }
 import ./rating { LineRating }
 import ./ratings { Ratings }
+import ./weather { Missing }
 
 pub data Study { grid: Grid, hours: Hours, ratings: Ratings, plan: Plan }
 
 pub table Report | header: Str {
   lines          | line_header
   overloads      | line_header
+  spans          | "line,hour,span,rating_a,missing\n"
 }
 
 const line_header = "line,hour,rating_a,weakest_span,spans_missing_weather,planned_a,overloaded\n"
@@ -56,6 +58,7 @@ pub fn Study.write(self, report: Report, add: fn([u8]) fails io.Error) {
     for hour, hour_text in hour_texts {
       match report {
         :lines => @write_finding(edit out, line, hour, hour_text)
+        :spans => @write_spans(edit out, line, hour, hour_text)
         :overloads => if @finding(line, hour).is_overloaded() {
           @write_finding(edit out, line, hour, hour_text)
         }
@@ -82,4 +85,26 @@ fn Study.write_finding(self, edit out: csv.Writer, line: Size, hour: Size, hour_
   }
 
   out.end_row()
+}
+
+fn Study.write_spans(self, edit out: csv.Writer, line: Size, hour: Size, hour_text: Str) {
+  for span in @grid.lines[line].first..@grid.lines[line].end {
+    rating = @ratings.by_hour[hour][span]
+    milliamps = Int(rating.milliamps)
+    out.write_cell(@grid.lines[line].name)
+    out.write_cell(hour_text)
+    out.write_cell(@grid.spans[span].name)
+    out.write_cell("{milliamps / 1000}.{(milliamps % 1000).zero_pad(3)}")
+    out.write_cell(missing_columns(rating.missing))
+    out.end_row()
+  }
+}
+
+fn missing_columns(missing: Missing) -> Text {
+  var columns = List<Str>()
+  if missing.air { columns.push("air_c") }
+  if missing.wind { columns.push("wind_m_s") }
+  if missing.direction { columns.push("wind_from_deg") }
+  if missing.sun { columns.push("sun_w_m2") }
+  columns.join(" ")
 }
