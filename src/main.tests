@@ -1,5 +1,6 @@
 // These tests run the real main on a simulated machine.
 import server/scenarios { CommandResult, run_command, start_command, write_file }
+import ./model
 import ./samples
 
 const worst = "--worst-air 40 --worst-wind 0.6 --worst-sun 1000"
@@ -115,5 +116,17 @@ test "a reader that goes away ends the tool with 141" with scenarios {
     process = start_command(command)
     process.close_output()
     expect process.wait_for_exit(1m) == 141
+  })
+}
+
+test "the whole report matches a plain model's" (seed: u32) with scenarios {
+  case = model.any_case(seed)
+  scenarios.run(main, autostart: false, () => {
+    write_file("spans.csv", case.spans)
+    write_file("weather.csv", case.weather)
+    write_file("flows.csv", case.flows)
+    result = run_command("spans.csv weather.csv --flows flows.csv {model.options}")
+    expect result.stdout == case.report
+    expect result.exit_code == if case.is_overloaded { 1 } else { 0 }
   })
 }
