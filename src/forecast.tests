@@ -1,8 +1,16 @@
+import system { FakeDisk }
 import ./samples { weather_header }
 
-fn rate_sample(file: [u8]) -> Ratings {
-  rate(file, Grid.read(samples.spans), samples.two_hours(), samples.worst)
+with Fs, Disk, FileInfo, FileControl = FakeDisk.new()
+
+fn rate_in_pieces(file: [u8], piece_bytes: Size) -> Ratings {
+  io.save("weather.csv", file)
+  grid = Grid.read(samples.spans)
+  rate(io.reader("weather.csv"), grid, samples.two_hours(), samples.worst, piece_bytes)
 }
+
+// Tries pieces of one row, of a few rows and of the whole file.
+fn rate_sample(file: [u8]) -> Ratings { rate_in_pieces(file, each(0, 100, 10_000)) }
 
 fn amps(row: [SpanRating]) -> List<Int> { row.map(span => Int(span.milliamps / 1000)) }
 
@@ -44,4 +52,31 @@ test "a mistake in a row is refused with its line" {
 
   expect rate_sample(samples.forecast + row) fails BadRow(bad)
     and bad == BadRow { line: 7, message }
+}
+
+const awkward = "\u{feff}\r\n\n\"a\nnote\",{weather_header}"
+  + "\"two\n\"\"lines\"\"\",North,1-2,2027-01-07T12:00:00Z,5,4,270,300\r\n\n"
+  + ",South,\"1-2\",2027-01-07T13:00:00Z,5,4,270,300"
+
+test "it doesn't matter where a file is cut, even inside quotes" {
+  whole = rate_in_pieces(awkward, 10_000).by_hour
+  expect whole.sum(row => row.count(span => not span.missing.is_any())) == 2
+  for piece_bytes in 0..awkward.size {
+    expect rate_in_pieces(awkward, piece_bytes).by_hour == whole
+    expect rate_in_pieces(awkward + "\n,West,,,,,,", piece_bytes) fails BadRow { line: 9, .. }
+  }
+}
+
+test "a file with no header, or a quote that's never closed, is refused" {
+  expect rate_sample(each("", "\n", "line,span\n")) fails BadRow { .. }
+  expect rate_sample(samples.forecast + "\"" + samples.forecast) fails BadRow { line: 7, .. }
+}
+
+test "cores that finish in any order give the same ratings, and find the same repeated row" {
+  whole = rate_in_pieces(samples.forecast, 10_000).by_hour
+  repeated = samples.forecast + "North,1-2,2027-01-07T12:00:00Z,,,,\n".repeat(3)
+  simulate(only: [], () => {
+    expect rate_in_pieces(samples.forecast, 0).by_hour == whole
+    expect rate_in_pieces(repeated, 0) fails BadRow { line: 7, .. }
+  })
 }

@@ -38,20 +38,25 @@ fn Options.worst(self) -> Weather {
 
 data BadInput { message: Text }
 
-fn read_file<T: Owned>(file: cli.File, read: fn([u8]) -> T fails BadRow) -> T {
-  bytes = io.read(file.path()) catch e { fail BadInput { message: "{e.unquoted()}" } }
-  read(bytes) catch e {
-    fail BadInput { message: "{file.text()}:{e.line}: {e.message}" }
+fn read_file<T: Owned>(file: cli.File, read: fn(take io.Reader) -> T fails BadRow | io.Error) -> T {
+  read(io.reader(file.path())) catch e {
+    message = match e {
+      io.Error(error) => "{error.unquoted()}"
+      BadRow(row) => "{file.text()}:{row.line}: {row.message}"
+    }
+
+    fail BadInput { message }
   }
 }
 
 fn read_study(options: Options) -> Study {
   hours = Hours.of(options.from, options.hours)
     else fail BadInput { message: "--hours runs past the year 9999" }
-  grid = read_file(options.spans, bytes => Grid.read(bytes))
-  ratings = read_file(options.weather, bytes => forecast.rate(bytes, grid, hours, options.worst()))
-  plan = if options.flows is some(file) {
-    read_file(file, bytes => Plan.read(bytes, grid, hours))
+  grid = read_file(options.spans, (take file) => Grid.read(file.read_all()))
+  ratings =
+    read_file(options.weather, (take file) => forecast.rate(file, grid, hours, options.worst()))
+  plan = if options.flows is some(flows) {
+    read_file(flows, (take file) => Plan.read(file.read_all(), grid, hours))
   } else {
     Plan.empty(grid, hours)
   }
