@@ -1,8 +1,6 @@
 // Reads the weather file, and rates each span in the weather that it gives.
 import cores
-import csv
 import io
-import time { Timestamp }
 import ./grid { Grid }
 import ./heat { Exposure }
 import ./hours { Hours }
@@ -10,40 +8,8 @@ import ./pieces { Piece, Pieces }
 import ./rating { SpanRating }
 import ./ratings { Ratings }
 import ./rows { BadRow }
-import ./weather { AirCelsius, Bearing, Missing, Reading, Sunshine, Weather, WindSpeed }
-
-data WeatherRow {
-  line: Text,
-  span: Text,
-  hour: Timestamp,
-  air_c: AirCelsius?,
-  wind_m_s: WindSpeed?,
-  wind_from_deg: Bearing?,
-  sun_w_m2: Sunshine?,
-}
-
-WeatherRow is csv.Csv
-
-// A row for an hour that's being rated. `span` and `hour` are positions in the Grid and the Hours.
-data Entry { line_number: Int, span: Size, hour: Size, reading: Reading }
-
-fn read_entries(file: [u8], grid: Grid, hours: Hours) -> List<Entry> {
-  var entries = List<Entry>()
-  rows.each_record<WeatherRow>(file, (row, line_number) => {
-    span = grid.find_span(row.line, row.span)
-    hour = hours.find(row.hour) else return
-    reading = Reading {
-      air: row.air_c,
-      wind: row.wind_m_s,
-      direction: row.wind_from_deg,
-      sun: row.sun_w_m2,
-    }
-
-    entries.push(Entry { line_number, span, hour, reading })
-  })
-
-  entries
-}
+import ./weather { Missing, Reading, Weather }
+import ./weather_rows { Entry }
 
 fn rate_entries(entries: [Entry], grid: Grid, worst: Weather) -> List<SpanRating> {
   var exposures = List<Exposure>(), gaps = List<Missing>()
@@ -69,7 +35,7 @@ fn without_weather(grid: Grid, hours: Hours, worst: Weather) -> Ratings {
 data Rated { line_number: Int, span: Size, hour: Size, rating: SpanRating }
 
 fn rate_piece(piece: Piece, grid: Grid, hours: Hours, worst: Weather) -> List<Rated> {
-  entries = read_entries(piece.bytes, grid, hours) catch e {
+  entries = weather_rows.read(piece.bytes, grid, hours) catch e {
     fail BadRow { ..e, line: e.line + piece.lines_skipped }
   }
 

@@ -7,9 +7,8 @@ pub data Refusal { message: Text }
 // A mistake in a file. `line` counts from 1.
 pub data BadRow { line: Int, message: Text }
 
-// Passes each row after the header to `handle`, with its line number. Columns are found by name,
-// and spaces around a cell are dropped, so that "North " can't become a second line beside "North".
-pub fn each_record<T: Csv + Owned>(file: [u8], handle: fn(T, Int) fails Refusal) {
+// Reads the header, and checks that it has a column for each of T's fields.
+pub fn open<T: Csv>(file: [u8]) -> csv.Reader {
   text = file.utf8() else fail not_utf8(file)
   var reader = csv.named_reader(text, ',') catch e { fail not_csv(e) }
   reader.rename_columns(name => name.trim()) catch e { fail not_csv(e) }
@@ -19,6 +18,13 @@ pub fn each_record<T: Csv + Owned>(file: [u8], handle: fn(T, Int) fails Refusal)
     }
   }
 
+  reader
+}
+
+// Passes each row after the header to `handle`, with its line number. Columns are found by name,
+// and spaces around a cell are dropped, so that "North " can't become a second line beside "North".
+pub fn each_record<T: Csv + Owned>(file: [u8], handle: fn(T, Int) fails Refusal) {
+  var reader = open<T>(file)
   while (reader.next() catch e { fail not_csv(e) }) {
     // A spreadsheet saves a blank row as a row of commas.
     if reader.row.all(cell => cell.is_blank()) { continue }

@@ -1,0 +1,46 @@
+import ./samples
+
+// Other columns, another order, CR LF, gaps, an hour that isn't rated, and no last line break.
+const rearranged = "\u{feff}sun_w_m2,\"note\", span,line,wind_from_deg,wind_m_s,air_c,hour\r\n"
+  + "300,brûlé,1-2,North,270,4,-5.25,2027-01-07T12:00:00Z\r\n"
+  + "1e2,,1-2,North,,+.5,,2027-01-07T14:00:00+01:00\r\n"
+  + "0,,1-2,South,360,0,70,2027-01-08T12:00:00Z\n"
+  + ",,2-3,North,0,150,-100,2027-01-07T12:00:00Z"
+
+// If the quick reader gives an answer, the general one has to give the same.
+fn check_agreement(file: [u8], grid: Grid) {
+  if read_simple(file, grid, samples.two_hours()) is some(entries) {
+    expect read_any(file, grid, samples.two_hours()) == entries
+  }
+}
+
+test "the quick reader takes ordinary files itself" {
+  file: Str = each(samples.forecast, rearranged, samples.weather_header)
+  grid = Grid.read(samples.spans)
+  expect read_simple(file, grid, samples.two_hours()) == read_any(file, grid, samples.two_hours())
+}
+
+test "the readers agree wherever a byte is added, changed or removed, or the file is cut" {
+  file: [u8] = each(samples.forecast.bytes, rearranged.bytes)
+  grid = Grid.read(samples.spans)
+  for at in 0..file.size {
+    (before, after) = (file[..at], file[at..])
+    check_agreement(before, grid)
+    check_agreement(concat([before, after[1..]]), grid)
+    for byte in ",\"\r\n 19-.e".bytes + [0, 0xff] {
+      check_agreement(concat([before, [byte], after]), grid)
+      check_agreement(concat([before, [byte], after[1..]]), grid)
+    }
+  }
+}
+
+test "the vector search finds what a plain one does" (picks: List<u8>, repeats: u8) {
+  text = picks.map(pick => ",\n\r\"a1".bytes[pick % 6]).repeat(repeats % 8)
+  var expected = List<Size>()
+  for at, byte in text {
+    if ",\n\r\"".bytes.has(byte) { expected.push(at) }
+  }
+
+  expected.push(text.size)
+  expect cell_ends(text) == expected
+}
