@@ -11,7 +11,8 @@ type Name = Text where not it.is_empty(), "can't be blank"
 data SpanRow { line: Name, span: Name, bearing_deg: Bearing, wire: format.Flat<Wire> }
 SpanRow is csv.Csv
 
-pub data Span { name: Text, bearing: Bearing }
+// `line` is a position in its Grid's lines.
+pub data Span { line: Size, name: Text, bearing: Bearing }
 
 // A line's spans are those from `first` up to `end` in its Grid.
 pub data Line { name: Text, first: Size, end: Size } where first < end
@@ -49,7 +50,7 @@ fn Grid.add_line(edit self, name: Str, span_rows: Map<Text, SpanRow>) {
   var span_by_name = Map<Text, Size>()
   for span_name, row in span_rows {
     span_by_name[span_name] = @spans.size
-    @spans.push(Span { name: span_name, bearing: row.bearing_deg })
+    @spans.push(Span { line: @lines.size, name: span_name, bearing: row.bearing_deg })
     @terms.push(Terms.of(row.wire.value))
   }
 
@@ -67,4 +68,16 @@ pub fn Grid.find_line(self, name: Str) -> Size {
 pub fn Grid.find_span(self, line: Str, name: Str) -> Size {
   @span_by_name[@find_line(line)].get(name)
     else fail Refusal { message: "line {line} has no span named {name}" }
+}
+
+// Returns what `find_span` does, but tries the span at `previous` and the next one first. That
+// saves two lookups on nearly every row of a file that goes span by span, or hour by hour.
+pub fn Grid.find_span_after(self, previous: Size, line: Str, name: Str) -> Size {
+  for guess in [previous, previous + 1] {
+    if @spans.get(guess) is some(span) and span.name == name and @lines[span.line].name == line {
+      return guess
+    }
+  }
+
+  @find_span(line, name)
 }

@@ -53,18 +53,13 @@ fn read_simple(file: [u8], grid: Grid, hours: Hours) -> List<Entry>? {
   columns = try Columns.of(file[..header.size + 1])
   var cells = Cells { text: body, ends: cell_ends(body) }
   var row = List<Str>.filled(columns.count, ""), entries = List<Entry>(), line_number = 1
-  var hour_by_text = Map<Str, Size?>(), span: Size = 0, line: Str = "", name: Str = ""
+  var hour_by_text = Map<Str, Size?>(), span: Size = 0
 
   while cells.start < body.size {
     if not cells.read_row(edit row) { return none }
     line_number += 1
 
-    // A span's hours often come one after another, which saves looking it up.
-    if line_number == 2 or row[columns.span] != name or row[columns.line] != line {
-      (line, name) = (row[columns.line], row[columns.span])
-      span = grid.find_span(line, name) catch _ { return none }
-    }
-
+    span = grid.find_span_after(span, row[columns.line], row[columns.span]) catch _ { return none }
     start = row[columns.hour]
     rated_hour = if hour_by_text.get(start) is some(known) {
       known
