@@ -5,7 +5,9 @@ import ./rows { Refusal }
 pub type Hours { first: Moment, pub readonly count: Size }
 
 // Returns none if the hours would run past the year 9999.
-pub fn Hours.of(first: Timestamp, count: Size) -> Hours? {
+pub fn Hours.of(first: Timestamp, count: Int) -> Hours? {
+  require count >= 1
+
   room = (Moment.from_ms(time.max_millis) - first.moment()).seconds() / 3600 + 1
   if count > room { return none }
   Hours { first: first.moment(), count }

@@ -11,10 +11,9 @@ import ./report { Report, Study, Summary }
 import ./rows { BadRow }
 import ./weather { AirCelsius, Sunshine, Weather, WindAngle, WindSpeed }
 
-type HourCount = Size where it >= 1, "must be at least 1"
+type HourCount = Int where it >= 1
 
-// Rates overhead power lines for each hour of a weather forecast, and names each one's weakest
-// span.
+// Rates overhead power lines for each hour of a forecast, and names each one's weakest span.
 data Options {
   spans: cli.File,
   weather: cli.File,

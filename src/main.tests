@@ -99,6 +99,10 @@ test "bad input is refused, and no ratings are printed" with scenarios {
     expect run_command(command.replace("2027-01-07T12", "9999-12-31T23"))
       == refusal("--hours runs past the year 9999")
 
+    expect run_command(command.replace("--hours 2", "--hours {Int.max_value()}"))
+      == refusal("--hours runs past the year 9999")
+    expect run_command(command.replace("--hours 2", "--hours 0")).exit_code == 2
+
     write_file("weather.csv", samples.forecast + "South,1-2,2027-01-07T13:00:00Z,-999,4,0,0")
     expect run_command(command) == refusal("weather.csv:7: air_c: must be from -100 to 70")
   })
