@@ -14,3 +14,15 @@ SPEC.md is a short brief. These are the choices that its owner might make otherw
 4. Missing weather is replaced by the operator's worst-case values, and is always flagged.
 5. Every hour whose planned flow is above the line's rating is reported, in either direction of flow, and no other hour is.
 6. Input that's wrong or ambiguous is refused with its file and line, and no ratings are printed.
+
+## Other rules
+- Spans are compared to the milliampere. If several tie, the first in the spans file is named.
+- Lines are reported in the order that the spans file first names them, and hours are printed in UTC.
+- A flow is compared with the rounded rating, so 900.1 A is too high for a line that's rated at 900 A.
+- A line with no planned flow for an hour has empty `planned_a` and `overloaded` cells.
+- Weather and flows for hours that aren't being rated are skipped, but their names and numbers still have to be valid. Skipped flows are counted on standard error.
+- An hour has to be a whole number of hours from `--from`.
+- An unknown line or span is refused, and so is a second row for the same span, or the same line's flow, in an hour that's being rated.
+- Only an empty cell means missing weather. `NaN`, `NA` and `-999` are refused.
+- Missing weather doesn't change the exit code. A weather file with only a header rates everything in the worst case.
+- Names are matched exactly, apart from spaces around them, and are printed as they were given.
