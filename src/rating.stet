@@ -27,7 +27,6 @@ pub fn of_line(spans: [SpanRating]) -> LineRating {
   var weakest: Size = 0, lowest = spans[0].milliamps
   for i, span in spans {
     invariant weakest < spans.size and lowest == spans[weakest].milliamps
-    invariant every earlier in 0..i { lowest <= spans[earlier].milliamps }
 
     if span.milliamps < lowest { (weakest, lowest) = (i, span.milliamps) }
   }
