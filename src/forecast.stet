@@ -1,57 +1,38 @@
 // Reads the weather file, and rates each span in the weather that it gives.
 import cores
 import io
+import ./batch { Batch, Setup }
 import ./grid { Grid }
-import ./heat { Exposure }
 import ./hours { Hours }
 import ./pieces { Piece, Pieces }
-import ./rating { SpanRating }
 import ./ratings { Ratings }
 import ./rows { BadRow }
-import ./weather { Missing, Reading, Weather }
-import ./weather_rows { Entry }
+import ./weather { Weather }
+import ./weather_rows
 
-fn rate_entries(entries: [Entry], grid: Grid, worst: Weather) -> List<SpanRating> {
-  var exposures = List<Exposure>(), gaps = List<Missing>()
-  for entry in entries {
-    (weather, missing) = entry.reading.complete(grid.spans[entry.span].bearing, worst)
-    exposures.push(Exposure { span: entry.span, weather })
-    gaps.push(missing)
-  }
+data Rated { batch: Batch, line_numbers: List<Int> }
 
-  milliamps = heat.ratings(grid.terms, exposures)
-  List.filled_by(entries.size, i => SpanRating { milliamps: milliamps[i], missing: gaps[i] })
-}
-
-// A span that has no row for an hour is rated as if it had a row of empty cells.
-fn without_weather(grid: Grid, hours: Hours, worst: Weather) -> Ratings {
-  empty_rows = List.filled_by(grid.spans.size, span => {
-    Entry { line_number: 0, span, hour: 0, reading: Reading {} }
-  })
-
-  Ratings.new(rate_entries(empty_rows, grid, worst), hours.count)
-}
-
-data Rated { line_number: Int, span: Size, hour: Size, rating: SpanRating }
-
-fn rate_piece(piece: Piece, grid: Grid, hours: Hours, worst: Weather) -> List<Rated> {
-  entries = weather_rows.read(piece.bytes, grid, hours) catch e {
+fn rate_piece(piece: Piece, setup: Setup) -> Rated {
+  entries = weather_rows.read(piece.bytes, setup.grid, setup.hours) catch e {
     fail BadRow { ..e, line: e.line + piece.lines_skipped }
   }
 
-  span_ratings = rate_entries(entries, grid, worst)
-  List.filled_by(entries.size, i => Rated {
-    line_number: entries[i].line_number + piece.lines_skipped,
-    span: entries[i].span,
-    hour: entries[i].hour,
-    rating: span_ratings[i],
-  })
+  var batch = Batch.new()
+  batch.rate_entries(setup, entries)
+  Rated { batch, line_numbers: entries.map(entry => entry.line_number + piece.lines_skipped) }
 }
 
-fn record_all(edit all_ratings: Ratings, piece: [Rated]) {
-  for row in piece {
-    if not all_ratings.record(row.hour, row.span, row.rating) {
-      fail BadRow { line: row.line_number, message: "this span already has a row for this hour" }
+fn record_all(edit all_ratings: Ratings, rated: Rated, setup: Setup) {
+  var row = 0
+  for run in rated.batch.runs {
+    for i in 0..run.size {
+      place = setup.order.advance(run.first, i)
+      if not all_ratings.record(place.hour, place.span, rated.batch.ratings[row]) {
+        message = "this span already has a row for this hour"
+        fail BadRow { line: rated.line_numbers[row], message }
+      }
+
+      row += 1
     }
   }
 }
@@ -65,13 +46,15 @@ pub fn rate(
   worst: Weather,
   piece_bytes: Size = 256 * 1024,
 ) -> Ratings {
+  var source = Pieces.new(file, piece_bytes)
+  setup = Setup { grid, hours, worst, order: weather_rows.order_of(source.sample()) }
   (all_ratings, _) = cores.fold_stream(
-    Pieces.new(file, piece_bytes),
+    source,
     Pieces.next,
     :in_order,
-    without_weather(grid, hours, worst),
-    piece => rate_piece(piece, grid, hours, worst),
-    (edit so_far, take rated) => record_all(edit so_far, rated),
+    Ratings.new(batch.without_weather(grid, worst), hours.count),
+    piece => rate_piece(piece, setup),
+    (edit so_far, take rated) => record_all(edit so_far, rated, setup),
   )
 
   all_ratings

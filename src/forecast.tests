@@ -1,5 +1,7 @@
 import system { FakeDisk }
+import ./rating { SpanRating }
 import ./samples { weather_header }
+import ./weather { Missing, Value }
 
 with Fs, Disk, FileInfo, FileControl = FakeDisk.new()
 
@@ -12,16 +14,16 @@ fn rate_in_pieces(file: [u8], piece_bytes: Size) -> Ratings {
 // Tries pieces of one row, of a few rows and of the whole file.
 fn rate_sample(file: [u8]) -> Ratings { rate_in_pieces(file, each(0, 100, 10_000)) }
 
-fn amps(row: [SpanRating]) -> List<Int> { row.map(span => Int(span.milliamps / 1000)) }
+fn amps(row: [SpanRating]) -> List<Int> { row.map(span => Int(span.milliamps() / 1000)) }
 
 // The amperes were worked out from the formulas by a separate program.
 test "each span is rated in its own weather, and a gap is flagged" {
   by_hour = rate_sample(samples.forecast).by_hour
   expect amps(by_hour[0]) == [2010, 1369, 1159]
   expect amps(by_hour[1]) == [1212, 1728, 473]
-  expect by_hour[0][2].missing == Missing { air: false, wind: true, direction: false, sun: false }
-  expect by_hour[1][2].missing == Missing { air: true, wind: true, direction: true, sun: true }
-  expect by_hour.sum(row => row.count(span => span.missing.is_any())) == 2
+  expect by_hour[0][2].missing() == Missing.of([:wind])
+  expect by_hour[1][2].missing() == Missing.of(Value.all)
+  expect by_hour.sum(row => row.count(span => span.missing().is_any())) == 2
 }
 
 test "no row, an empty row and a row for another hour all mean the worst case" {
@@ -60,7 +62,7 @@ const awkward = "\u{feff}\r\n\n\"a\nnote\",{weather_header}"
 
 test "it doesn't matter where a file is cut, even inside quotes" {
   whole = rate_in_pieces(awkward, 10_000).by_hour
-  expect whole.sum(row => row.count(span => not span.missing.is_any())) == 2
+  expect whole.sum(row => row.count(span => not span.missing().is_any())) == 2
   for piece_bytes in 0..awkward.size {
     expect rate_in_pieces(awkward, piece_bytes).by_hour == whole
     expect rate_in_pieces(awkward + "\n,West,,,,,,", piece_bytes) fails BadRow { line: 9, .. }

@@ -1,7 +1,7 @@
 // The lines and their spans, as the spans file gives them.
 import csv
 import format
-import ./heat { Terms }
+import ./heat { TermColumns, Terms }
 import ./rows { BadRow, Refusal }
 import ./weather { Bearing }
 import ./wire { Wire }
@@ -12,7 +12,7 @@ data SpanRow { line: Name, span: Name, bearing_deg: Bearing, wire: format.Flat<W
 SpanRow is csv.Csv
 
 // `line` is a position in its Grid's lines.
-pub data Span { line: Size, name: Text, bearing: Bearing }
+pub data Span { line: Size, name: Text }
 
 // A line's spans are those from `first` up to `end` in its Grid.
 pub data Line { name: Text, first: Size, end: Size } where first < end
@@ -21,7 +21,7 @@ pub data Line { name: Text, first: Size, end: Size } where first < end
 pub type Grid {
   pub readonly lines: List<Line> = [],
   pub readonly spans: List<Span> = [],
-  pub readonly terms: List<Terms> = [],  // one for each span
+  pub readonly terms: TermColumns = TermColumns.new(),
   line_by_name: Map<Text, Size> = Map(),
   span_by_name: List<Map<Text, Size>> = [],  // one for each line
 }
@@ -50,8 +50,8 @@ fn Grid.add_line(edit self, name: Str, span_rows: Map<Text, SpanRow>) {
   var span_by_name = Map<Text, Size>()
   for span_name, row in span_rows {
     span_by_name[span_name] = @spans.size
-    @spans.push(Span { line: @lines.size, name: span_name, bearing: row.bearing_deg })
-    @terms.push(Terms.of(row.wire.value))
+    @spans.push(Span { line: @lines.size, name: span_name })
+    @terms.extend([Terms.of(row.bearing_deg, row.wire.value)])
   }
 
   @line_by_name[name] = @lines.size

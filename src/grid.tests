@@ -9,8 +9,8 @@ test "spans are grouped by line, and two lines may use one name for a span" {
   grid = Grid.read(samples.spans)
   expect grid.lines
     == [Line { name: "North", first: 0, end: 2 }, Line { name: "South", first: 2, end: 3 }]
-  expect grid.spans[grid.find_span("North", "2-3")] == Span { line: 0, name: "2-3", bearing: 90.0 }
-  expect grid.spans[grid.find_span("South", "1-2")] == Span { line: 1, name: "1-2", bearing: 45.0 }
+  expect grid.spans[grid.find_span("North", "2-3")] == Span { line: 0, name: "2-3" }
+  expect grid.spans[grid.find_span("South", "1-2")] == Span { line: 1, name: "1-2" }
   expect grid.find_span("South", "2-3") fails Refusal { .. }
   expect grid.find_line("West") fails Refusal { .. }
 }

@@ -4,20 +4,22 @@
 //     current² × resistance + sunshine = convection + radiation
 //
 // plain_heat.tests has the same formulas, written the obvious way.
+import arrays
+import masks
 import math { pi }
-import ./weather { Weather }
+import cpu/simd512
+import ./rating { SpanRating }
+import ./weather { Bearing, Conditions, Missing, Readings, Weather, block_rows }
 import ./wire { Wire }
 
 const stefan_boltzmann = 5.670374419e-8
 const zero_celsius = 273.15
-const lanes = 8
+const lanes = 16
 
-pub type Milliamps = u32
-
-// The parts of a wire's balance that don't depend on the weather. They fill one cache line.
+// The parts of a span's balance that don't depend on the weather.
 pub type Terms {
+  bearing: F64,
   limit: F64,
-  limit_kelvin_4th: F64,
   still: F64,
   along: F64,
   across_gain: F64,
@@ -26,12 +28,12 @@ pub type Terms {
   conductance: F64,
 }
 
-pub fn Terms.of(wire: Wire) -> Terms {
+pub fn Terms.of(bearing: Bearing, wire: Wire) -> Terms {
   diameter = wire.diameter_mm / 1000.0
   warming = 1.0 + wire.resistance_per_c * (wire.limit_c - 20.0)
   Terms {
+    bearing,
     limit: wire.limit_c,
-    limit_kelvin_4th: kelvin_4th(wire.limit_c),
     still: wire.still_cooling,
     along: wire.wind_cooling * wire.along_share,
     across_gain: wire.wind_cooling * (1.0 - wire.along_share),
@@ -41,8 +43,48 @@ pub fn Terms.of(wire: Wire) -> Terms {
   }
 }
 
-// One balance to work out. `span` is a position in a list of Terms.
-pub data Exposure { span: Size, weather: Weather }
+const term_count = 8
+
+// Every span's Terms, with a column for each term, so that one load fills a vector. Each column
+// ends with a vector of zeros, for the lanes that are past the last span.
+pub type TermColumns { columns: [List<F64>; term_count] }
+
+pub fn TermColumns.new() -> TermColumns {
+  TermColumns { columns: arrays.filled_by(_ => List.filled(lanes, 0.0)) }
+}
+
+pub fn TermColumns.extend(edit self, spans: [Terms]) {
+  first = @columns[0].size - lanes
+  for edit column in @columns { column.grow_by(spans.size, 0.0) }
+  for i, terms in spans {
+    numbers = [
+      terms.bearing,
+      terms.limit,
+      terms.still,
+      terms.along,
+      terms.across_gain,
+      terms.radiating,
+      terms.absorbing,
+      terms.conductance,
+    ]
+
+    for term in 0..term_count { @columns[term][first + i] = numbers[term] }
+  }
+}
+
+// Gathers a span's terms from a function that reads each column.
+inline fn Terms.read(column: fn(Int) -> F64) -> Terms {
+  Terms {
+    bearing: column(0),
+    limit: column(1),
+    still: column(2),
+    along: column(3),
+    across_gain: column(4),
+    radiating: column(5),
+    absorbing: column(6),
+    conductance: column(7),
+  }
+}
 
 inline fn kelvin_4th(celsius: F64) -> F64 {
   square = (celsius + zero_celsius) * (celsius + zero_celsius)
@@ -70,52 +112,108 @@ inline fn larger(a: F64, b: F64) -> F64 {
   if a > b { a } else { b }
 }
 
-// Returns the current, in amperes, that holds each exposure's wire at its limit. That's 0 if the
-// weather alone would take it there.
+// Returns the current, in amperes, that holds a wire at its limit. That's 0 if the weather alone
+// would take it there.
 //
 // The lanes are F64 because cooling and sunshine can nearly cancel, and what's left of them in an
 // F32 could be wrong by a whole ampere.
-simd fn currents(spans: [Terms], exposures: [Exposure]) -> List<F64> {
-  var amps = List<F64>()
-  var air = [0.0; lanes], wind = [0.0; lanes], angle = [0.0; lanes], sun = [0.0; lanes]
-  var limit = [0.0; lanes], limit_kelvin_4th = [0.0; lanes], conductance = [0.0; lanes]
-  var still = [0.0; lanes], along = [0.0; lanes], across_gain = [0.0; lanes]
-  var radiating = [0.0; lanes], absorbing = [0.0; lanes], row = [0.0; lanes]
-
-  for start in 0..exposures.size by lanes {
-    // A short last block fills its spare lanes with its last exposure.
-    for k in 0..lanes {
-      Exposure { span, weather } = exposures[min(start + k, exposures.size - 1)]
-      terms = spans[span]
-      (air[k], wind[k], angle[k], sun[k]) = (weather.air, weather.wind, weather.angle, weather.sun)
-      (limit[k], limit_kelvin_4th[k]) = (terms.limit, terms.limit_kelvin_4th)
-      (still[k], along[k], across_gain[k]) = (terms.still, terms.along, terms.across_gain)
-      (radiating[k], absorbing[k]) = (terms.radiating, terms.absorbing)
-      conductance[k] = terms.conductance
-    }
-
-    for k in 0..lanes {
-      rise = larger(limit[k] - air[k], 0.0)
-      natural = still[k] * rise.sqrt().sqrt()
-      forced = (along[k] + across_gain[k] * sine(angle[k])) * wind[k].sqrt()
-      radiation = radiating[k] * (limit_kelvin_4th[k] - kelvin_4th(air[k]))
-      spare = larger(natural, forced) * rise + radiation - absorbing[k] * sun[k]
-      row[k] = (larger(spare, 0.0) * conductance[k]).sqrt()
-    }
-
-    amps.extend(row)
-  }
-
-  amps.truncate(exposures.size)
-  amps
+inline fn current(terms: Terms, weather: Conditions) -> F64 {
+  rise = larger(terms.limit - weather.air, 0.0)
+  natural = terms.still * rise.sqrt().sqrt()
+  forced = (terms.along + terms.across_gain * sine(weather.angle)) * weather.wind.sqrt()
+  radiation = terms.radiating * (kelvin_4th(terms.limit) - kelvin_4th(weather.air))
+  spare = larger(natural, forced) * rise + radiation - terms.absorbing * weather.sun
+  (larger(spare, 0.0) * terms.conductance).sqrt()
 }
 
-// Returns each exposure's rating. It's rounded down to a milliampere, so that everything after
-// this is exact.
-pub fn ratings(spans: [Terms], exposures: [Exposure]) -> List<Milliamps> {
-  currents(spans, exposures).map(amps => {
-    milliamps = (amps * 1000.0).to_int(0, 2_000_000_000)
-      else panic("the ranges of a wire and its weather keep a current under 2 million amperes")
-    u32(milliamps)
-  })
+// Rates a vector of rows, which starts at `first_row`. A rating is rounded down to a milliampere,
+// so that everything after this is exact.
+inline fn rate_lanes(
+  readings: Readings,
+  first_row: Size,
+  worst: Weather,
+  edit ratings: [SpanRating],
+  terms_in: fn(Int) -> Terms,
+) {
+  require first_row < block_rows, ratings.size == lanes
+
+  var milliamps = [0.0; lanes], missing = [u32(0); lanes]
+  for k in 0..lanes {
+    terms = terms_in(k)
+    (conditions, gaps) = readings.get(first_row + k).complete(terms.bearing, worst)
+    (milliamps[k], missing[k]) = (current(terms, conditions) * 1000.0, gaps.bits)
+  }
+
+  if masks.bitmask_x16(k => milliamps[k] <= 2e9) != 0xffff {
+    panic("the ranges of a wire and its weather keep a current under 2 million amperes")
+  }
+
+  for k in 0..lanes {
+    whole = u32(milliamps[k].to_int_clamped(0, 2_000_000_000))
+    ratings[k] = SpanRating.of(whole, Missing { bits: missing[k] })
+  }
+}
+
+const unrated = SpanRating.of(0, Missing.of([]))
+
+// Adds the ratings of `count` rows from `first_row`, which are for one span after another.
+pub simd fn TermColumns.rate_spans(
+  self,
+  first_span: Size,
+  readings: Readings,
+  first_row: Size,
+  count: Size,
+  worst: Weather,
+  edit ratings: List<SpanRating>,
+) {
+  require first_row + count <= block_rows
+
+  simd512.enable()
+  before = ratings.size
+  ratings.grow_by(count + lanes, unrated)
+  for at in 0..count by lanes {
+    span = first_span + at
+    for column in @columns {
+      if span + lanes > column.size { panic("there's such a span") }
+    }
+
+    rate_lanes(
+      readings,
+      first_row + at,
+      worst,
+      edit ratings[before + at..before + at + lanes],
+      k => { Terms.read(term => @columns[term][span + k]) },
+    )
+  }
+
+  ratings.truncate(before + count)
+}
+
+// Adds the ratings of `count` rows from `first_row`, which are all for one span.
+pub simd fn TermColumns.rate_hours(
+  self,
+  span: Size,
+  readings: Readings,
+  first_row: Size,
+  count: Size,
+  worst: Weather,
+  edit ratings: List<SpanRating>,
+) {
+  require first_row + count <= block_rows
+
+  simd512.enable()
+  before = ratings.size
+  ratings.grow_by(count + lanes, unrated)
+  terms = Terms.read(term => @columns[term][span])
+  for at in 0..count by lanes {
+    rate_lanes(
+      readings,
+      first_row + at,
+      worst,
+      edit ratings[before + at..before + at + lanes],
+      _ => terms,
+    )
+  }
+
+  ratings.truncate(before + count)
 }

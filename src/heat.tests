@@ -1,5 +1,6 @@
 import random
 import ./plain_heat as plain
+import ./weather { Reading }
 
 const tolerance = 1e-6  // watts a metre
 
@@ -18,28 +19,56 @@ const drake = Wire {
 
 const summer = Weather { air: 40.0, wind: 0.61, angle: 90.0, sun: 1000.0 }
 
-fn rating(wire: Wire, weather: Weather) -> Milliamps {
-  ratings([Terms.of(wire)], [Exposure { span: 0, weather }])[0]
+// A span that runs north meets the wind at the angle that it blows from.
+fn reading_of(weather: Weather) -> Reading {
+  Reading { air: weather.air, wind: weather.wind, direction: weather.angle, sun: weather.sun }
 }
 
-// Rates the cases in one call, with the spans in the opposite order, and checks each against the
-// plain version.
-fn check_against_plain(cases: [(Wire, Weather)]) {
-  spans = cases.reversed().map(case => Terms.of(case.0))
-  exposures =
-    List.filled_by(cases.size, i => { Exposure { span: cases.size - 1 - i, weather: cases[i].1 } })
+// Rates each case as a span of its own, after one that isn't rated.
+fn rate_as_spans(cases: [(Wire, Weather)]) -> List<SpanRating> {
+  var columns = TermColumns.new(), ratings = List<SpanRating>(), readings = Readings {}
+  columns.extend([Terms.of(90.0, drake)])
+  columns.extend(cases.map(case => Terms.of(0.0, case.0)))
+  for block in cases.chunks(block_rows - 1) {
+    for i, (_, weather) in block { readings.set(1 + i, reading_of(weather)) }
+    columns.rate_spans(1 + ratings.size, readings, 1, block.size, summer, edit ratings)
+  }
 
-  amps = currents(spans, exposures)
-  milliamps = ratings(spans, exposures)
-  expect amps.size == cases.size and milliamps.size == cases.size
+  ratings
+}
+
+fn rate_as_hours(wire: Wire, hours: [Weather]) -> List<SpanRating> {
+  var columns = TermColumns.new(), ratings = List<SpanRating>(), readings = Readings {}
+  columns.extend([Terms.of(90.0, drake), Terms.of(0.0, wire)])
+  for block in hours.chunks(block_rows - 1) {
+    for i, weather in block { readings.set(1 + i, reading_of(weather)) }
+    columns.rate_hours(1, readings, 1, block.size, summer, edit ratings)
+  }
+
+  ratings
+}
+
+fn rating(wire: Wire, weather: Weather) -> u32 { rate_as_spans([(wire, weather)])[0].milliamps() }
+
+// Checks each case against the plain version, and that a span's hours are rated as spans are.
+fn check_against_plain(cases: [(Wire, Weather)]) {
+  ratings = rate_as_spans(cases)
+  expect ratings.size == cases.size
   for i, (wire, weather) in cases {
     spare = plain.spare_heat(wire, weather)
-    expect plain.electrical_heat(wire, amps[i]).is_near(spare, tolerance)
+    amps = current(Terms.of(0.0, wire), reading_of(weather).complete(0.0, summer).0)
+    expect plain.electrical_heat(wire, amps).is_near(spare, tolerance)
 
     // The rating doesn't overheat the wire, and one more milliampere leaves nothing to spare.
-    expect plain.electrical_heat(wire, F64(milliamps[i]) / 1000.0) <= spare + tolerance
-    expect plain.electrical_heat(wire, F64(milliamps[i] + 1) / 1000.0) >= spare - tolerance
+    milliamps = ratings[i].milliamps()
+    expect milliamps == (amps * 1000.0).to_int()
+    expect plain.electrical_heat(wire, F64(milliamps) / 1000.0) <= spare + tolerance
+    expect plain.electrical_heat(wire, F64(milliamps + 1) / 1000.0) >= spare - tolerance
   }
+
+  (wire, _) = cases.first() else return
+  expect rate_as_hours(wire, cases.map(case => case.1))
+    == rate_as_spans(cases.map(case => (wire, case.1)))
 }
 
 test "a balance that was worked out by hand" {

@@ -24,6 +24,13 @@ pub fn Pieces.new(take file: io.Reader, piece_bytes: Size) -> Pieces {
   Pieces { file, piece_bytes, header }
 }
 
+// Returns the header and the first few kilobytes after it, which are left to be read again.
+pub fn Pieces.sample(edit self) -> List<u8> {
+  _ = @file.fill(4096)
+  (whole_lines, _) = @file.buffered().first_items(4096).cut_last('\n')
+  concat([@header, whole_lines])
+}
+
 // There's always a first piece, so that the header is checked even if no row follows it.
 pub fn Pieces.next(edit self) -> Piece? {
   if @is_finished { return none }

@@ -1,8 +1,17 @@
 // From spans' ratings to a line's, and whether a planned flow fits it.
-import ./heat { Milliamps }
 import ./weather { Missing }
 
-pub data SpanRating { milliamps: Milliamps, missing: Missing }
+pub type Milliamps = u32
+
+// Milliamperes in the high half and Missing in the low, since a record doesn't fit in a SIMD lane.
+pub type SpanRating = distinct u64
+
+pub inline fn SpanRating.of(milliamps: Milliamps, missing: Missing) -> SpanRating {
+  SpanRating(u64(milliamps) << 32 | u64(missing.bits))
+}
+
+pub inline fn SpanRating.milliamps(self) -> Milliamps { u32(u64(self) >> 32) }
+pub inline fn SpanRating.missing(self) -> Missing { Missing { bits: u32.wrap(u64(self)) } }
 
 // `weakest` is a position among the line's spans.
 pub data LineRating { amps: u32, weakest: Size, spans_missing_weather: Size }
@@ -13,28 +22,28 @@ pub fn of_line(spans: [SpanRating]) -> LineRating {
 
   // The span that's named has the lowest rating, and is the first that has it.
   claim result.weakest < spans.size
-  claim every span in spans { spans[result.weakest].milliamps <= span.milliamps }
-  claim every i in 0..result.weakest { spans[result.weakest].milliamps < spans[i].milliamps }
-  claim result.amps == spans[result.weakest].milliamps / 1000
+  claim every span in spans { spans[result.weakest].milliamps() <= span.milliamps() }
+  claim every i in 0..result.weakest { spans[result.weakest].milliamps() < spans[i].milliamps() }
+  claim result.amps == spans[result.weakest].milliamps() / 1000
 
   // No span is asked to carry too much, and no whole ampere goes unused.
-  claim every span in spans { result.amps * 1000 <= span.milliamps }
-  claim any span in spans { span.milliamps < (result.amps + 1) * 1000 }
+  claim every span in spans { result.amps * 1000 <= span.milliamps() }
+  claim any span in spans { span.milliamps() < (result.amps + 1) * 1000 }
 
   // A gap in any span's weather is flagged, even if another span is the weakest.
-  claim result.spans_missing_weather == spans.count(span => span.missing.is_any())
+  claim result.spans_missing_weather == spans.count(span => span.missing().is_any())
 
-  var weakest: Size = 0, lowest = spans[0].milliamps
+  var weakest: Size = 0, lowest = spans[0].milliamps()
   for i, span in spans {
-    invariant weakest < spans.size and lowest == spans[weakest].milliamps
+    invariant weakest < spans.size and lowest == spans[weakest].milliamps()
 
-    if span.milliamps < lowest { (weakest, lowest) = (i, span.milliamps) }
+    if span.milliamps() < lowest { (weakest, lowest) = (i, span.milliamps()) }
   }
 
   LineRating {
     amps: lowest / 1000,
     weakest,
-    spans_missing_weather: spans.count(span => span.missing.is_any()),
+    spans_missing_weather: spans.count(span => span.missing().is_any()),
   }
 }
 
@@ -49,6 +58,6 @@ pub fn LineRating.is_exceeded_by(self, planned_amps: F64) -> Bool {
 pub proof fn accepted_flow_fits_every_span(spans: [SpanRating], planned_amps: F64) {
   require spans.size > 0, planned_amps.is_finite()
   claim if not of_line(spans).is_exceeded_by(planned_amps) {
-    every span in spans { planned_amps.abs() <= F64(span.milliamps / 1000) }
+    every span in spans { planned_amps.abs() <= F64(span.milliamps() / 1000) }
   }
 }

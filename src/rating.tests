@@ -1,7 +1,7 @@
-const nothing = Missing { air: false, wind: false, direction: false, sun: false }
+const nothing = Missing.of([])
 
 fn spans_rated(milliamps: [Milliamps]) -> List<SpanRating> {
-  milliamps.map(each_span => SpanRating { milliamps: each_span, missing: nothing })
+  milliamps.map(each_span => SpanRating.of(each_span, nothing))
 }
 
 test "the weakest span is chosen before rounding, and the first wins a tie" {
@@ -17,7 +17,7 @@ test "a rating is rounded down" {
 
 test "missing weather is flagged on a span that isn't the weakest" {
   var spans = spans_rated([500_000, 700_000])
-  spans[1].missing.sun = true
+  spans[1] = SpanRating.of(700_000, Missing.of([:sun]))
   expect of_line(spans) == LineRating { amps: 500, weakest: 0, spans_missing_weather: 1 }
 }
 

@@ -6,7 +6,7 @@ import ./hours { Hours }
 import ./plan { Flow, Plan }
 import ./rating { LineRating }
 import ./ratings { Ratings }
-import ./weather { Missing }
+import ./weather { Missing, Value }
 
 pub data Study { grid: Grid, hours: Hours, ratings: Ratings, plan: Plan }
 
@@ -90,21 +90,16 @@ fn Study.write_finding(self, edit out: csv.Writer, line: Size, hour: Size, hour_
 fn Study.write_spans(self, edit out: csv.Writer, line: Size, hour: Size, hour_text: Str) {
   for span in @grid.lines[line].first..@grid.lines[line].end {
     rating = @ratings.by_hour[hour][span]
-    milliamps = Int(rating.milliamps)
+    milliamps = Int(rating.milliamps())
     out.write_cell(@grid.lines[line].name)
     out.write_cell(hour_text)
     out.write_cell(@grid.spans[span].name)
     out.write_cell("{milliamps / 1000}.{(milliamps % 1000).zero_pad(3)}")
-    out.write_cell(missing_columns(rating.missing))
+    out.write_cell(missing_columns(rating.missing()))
     out.end_row()
   }
 }
 
 fn missing_columns(missing: Missing) -> Text {
-  var columns = List<Str>()
-  if missing.air { columns.push("air_c") }
-  if missing.wind { columns.push("wind_m_s") }
-  if missing.direction { columns.push("wind_from_deg") }
-  if missing.sun { columns.push("sun_w_m2") }
-  columns.join(" ")
+  Value.all.filter(value => missing.has(value)).map(value => value.column).join(" ")
 }

@@ -12,59 +12,112 @@ pub type Bearing = F64 where 0.0 <= it <= 360.0, "must be from 0 to 360"
 // Degrees between the wind and a span: 0 is along it, and 90 is straight across.
 pub type WindAngle = F64 where 0.0 <= it <= 90.0, "must be from 0 to 90"
 
-// All that a heat balance needs to know about the weather.
+// The weather that the operator gives for the worst case.
 pub data Weather { air: AirCelsius, wind: WindSpeed, angle: WindAngle, sun: Sunshine }
+
+// All that a heat balance needs to know about the weather. Like a Reading's, its values have plain
+// types so that they fit in SIMD lanes, and their ranges were checked as they were read.
+pub data Conditions { air: F64, wind: F64, angle: F64, sun: F64 }
+
+// Marks a value that the forecast doesn't give. A NaN in the file itself is refused.
+pub const absent = F64.nan()
 
 // What the forecast gives, which may be nothing.
 pub data Reading {
-  air: AirCelsius? = none,
-  wind: WindSpeed? = none,
-  direction: Bearing? = none,
-  sun: Sunshine? = none,
+  air: F64 = absent,
+  wind: F64 = absent,
+  direction: F64 = absent,
+  sun: F64 = absent,
+}
+
+// The values in a row of the forecast.
+pub table Value | column: Str     | bit: u32 {
+  air           | "air_c"         | 1
+  wind          | "wind_m_s"      | 2
+  direction     | "wind_from_deg" | 4
+  sun           | "sun_w_m2"      | 8
 }
 
 // Which values were taken from the worst case.
-pub data Missing { air: Bool, wind: Bool, direction: Bool, sun: Bool }
+pub data Missing { bits: u32 }
 
-pub fn Missing.is_any(self) -> Bool { @air or @wind or @direction or @sun }
+pub fn Missing.of(values: [Value]) -> Missing {
+  var bits: u32 = 0
+  for value in values { bits |= value.bit }
+  Missing { bits }
+}
+
+pub fn Missing.has(self, value: Value) -> Bool { @bits & value.bit != 0 }
+
+pub inline fn Missing.is_any(self) -> Bool { @bits != 0 }
 
 // A span has no front or back, so opposite winds meet it at the same angle.
-pub fn wind_angle(wind: Bearing, span: Bearing) -> WindAngle {
+pub inline fn wind_angle(wind: F64, span: F64) -> F64 {
   apart = (wind - span).abs()
   within_half_turn = if apart > 180.0 { apart - 180.0 } else { apart }
   if within_half_turn > 90.0 { 180.0 - within_half_turn } else { within_half_turn }
 }
 
+inline fn flag_if_absent(number: F64, value: Value) -> u32 {
+  if number.is_nan() { value.bit } else { 0 }
+}
+
 // Returns the weather at a span that runs along `bearing`, and which parts of it are from `worst`.
-pub fn Reading.complete(self, bearing: Bearing, worst: Weather) -> (Weather, Missing) {
+pub inline fn Reading.complete(self, bearing: F64, worst: Weather) -> (Conditions, Missing) {
   // A value that's given is kept, and one that isn't is the worst case's.
-  claim result.0.air == (@air else worst.air)
-  claim result.0.wind == (@wind else worst.wind)
-  claim result.0.sun == (@sun else worst.sun)
-  claim result.0.angle == (@direction.map(wind => wind_angle(wind, bearing)) else worst.angle)
+  tested claim result.0.air == if @air.is_nan() { worst.air } else { @air }
+  tested claim result.0.wind == if @wind.is_nan() { worst.wind } else { @wind }
+  tested claim result.0.sun == if @sun.is_nan() { worst.sun } else { @sun }
+  tested claim identical(
+    result.0.angle,
+    if @direction.is_nan() { worst.angle } else { wind_angle(@direction, bearing) },
+  )
 
   // Exactly the values that were replaced are flagged.
-  claim result.1.air == (@air is none) and result.1.wind == (@wind is none)
-  claim result.1.direction == (@direction is none) and result.1.sun == (@sun is none)
+  tested claim result.1.has(:air) == @air.is_nan() and result.1.has(:wind) == @wind.is_nan()
+  tested claim result.1.has(:direction) == @direction.is_nan()
+  tested claim result.1.has(:sun) == @sun.is_nan()
 
   // Weather that isn't flagged owes nothing to the worst case.
-  claim if not result.1.is_any() {
-    @air is not none and @wind is not none and @direction is not none and @sun is not none
+  tested claim if not result.1.is_any() {
+    not (@air.is_nan() or @wind.is_nan() or @direction.is_nan() or @sun.is_nan())
   }
 
-  weather = Weather {
-    air: @air else worst.air,
-    wind: @wind else worst.wind,
-    angle: if @direction is some(wind) { wind_angle(wind, bearing) } else { worst.angle },
-    sun: @sun else worst.sun,
+  conditions = Conditions {
+    air: if @air.is_nan() { worst.air } else { @air },
+    wind: if @wind.is_nan() { worst.wind } else { @wind },
+    angle: if @direction.is_nan() { worst.angle } else { wind_angle(@direction, bearing) },
+    sun: if @sun.is_nan() { worst.sun } else { @sun },
   }
 
-  missing = Missing {
-    air: @air is none,
-    wind: @wind is none,
-    direction: @direction is none,
-    sun: @sun is none,
-  }
+  bits = flag_if_absent(@air, :air)
+    | flag_if_absent(@wind, :wind)
+    | flag_if_absent(@direction, :direction)
+    | flag_if_absent(@sun, :sun)
+  (conditions, Missing { bits })
+}
 
-  (weather, missing)
+// Rows are worked on a block at a time, so that they stay in the processor's nearest cache.
+pub const block_rows = 256
+
+// SIMD code goes on past the last row to the end of its vector, so a column has spare room.
+pub const spare_rows = 16
+
+pub type Column = [F64; block_rows + spare_rows]
+
+// A block of Readings, with a column for each value.
+pub data Readings {
+  air: Column = [absent; block_rows + spare_rows],
+  wind: Column = [absent; block_rows + spare_rows],
+  direction: Column = [absent; block_rows + spare_rows],
+  sun: Column = [absent; block_rows + spare_rows],
+}
+
+pub inline fn Readings.get(self, row: Int) -> Reading {
+  Reading { air: @air[row], wind: @wind[row], direction: @direction[row], sun: @sun[row] }
+}
+
+pub fn Readings.set(edit self, row: Int, reading: Reading) {
+  (@air[row], @wind[row]) = (reading.air, reading.wind)
+  (@direction[row], @sun[row]) = (reading.direction, reading.sun)
 }

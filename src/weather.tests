@@ -14,11 +14,11 @@ test "the wind's angle has the sine of the difference in bearings" (wind: Bearin
 
 test "an empty reading becomes the worst case" {
   expect Reading {}.complete(30.0, worst)
-    == (worst, Missing { air: true, wind: true, direction: true, sun: true })
+    == (Conditions { air: 40.0, wind: 0.6, angle: 0.0, sun: 1000.0 }, Missing.of(Value.all))
 }
 
 test "only the missing values are replaced, even if the others are worse" {
   (weather, missing) = Reading { air: 45.0, direction: 75.0, sun: 0.0 }.complete(30.0, worst)
-  expect weather == Weather { air: 45.0, wind: 0.6, angle: 45.0, sun: 0.0 }
-  expect missing == Missing { air: false, wind: true, direction: false, sun: false }
+  expect weather == Conditions { air: 45.0, wind: 0.6, angle: 45.0, sun: 0.0 }
+  expect missing == Missing.of([:wind])
 }

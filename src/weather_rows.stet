@@ -5,7 +5,8 @@ import time { Timestamp }
 import ./grid { Grid }
 import ./hours { Hours }
 import ./rows
-import ./weather { AirCelsius, Bearing, Reading, Sunshine, WindSpeed }
+import ./runs { Order }
+import ./weather { AirCelsius, Bearing, Reading, Sunshine, WindSpeed, absent }
 
 data WeatherRow {
   line: Text,
@@ -22,6 +23,17 @@ WeatherRow is csv.Csv
 // A row for an hour that's being rated. `span` and `hour` are positions in the Grid and the Hours.
 pub data Entry { line_number: Int, span: Size, hour: Size, reading: Reading }
 
+// Guesses a file's order from its start, by whether most rows are for the same span as the last.
+pub fn order_of(start: [u8]) -> Order {
+  var previous: (Text, Text) = ("", ""), votes = 0
+  rows.each_record<WeatherRow>(start, (row, _) => {
+    votes += if (row.line, row.span) == previous { 1 } else { -1 }
+    previous = (row.line, row.span)
+  }) catch _ {}  // A mistake is reported when the rows are read for their weather.
+
+  if votes > 0 { :by_span } else { :by_hour }
+}
+
 // Reading is most of a run's work, so the usual kind of file has a quick way of its own.
 pub fn read(file: [u8], grid: Grid, hours: Hours) -> List<Entry> {
   read_simple(file, grid, hours) else read_any(file, grid, hours)
@@ -33,10 +45,10 @@ fn read_any(file: [u8], grid: Grid, hours: Hours) -> List<Entry> {
     span = grid.find_span(row.line, row.span)
     hour = hours.find(row.hour) else return
     reading = Reading {
-      air: row.air_c,
-      wind: row.wind_m_s,
-      direction: row.wind_from_deg,
-      sun: row.sun_w_m2,
+      air: row.air_c else absent,
+      wind: row.wind_m_s else absent,
+      direction: row.wind_from_deg else absent,
+      sun: row.sun_w_m2 else absent,
     }
 
     entries.push(Entry { line_number, span, hour, reading })

@@ -7,17 +7,21 @@ const rearranged = "\u{feff}sun_w_m2,\"note\", span,line,wind_from_deg,wind_m_s,
   + "0,,1-2,South,360,0,70,2027-01-08T12:00:00Z\n"
   + ",,2-3,North,0,150,-100,2027-01-07T12:00:00Z"
 
+// `==` would take two absent values to differ.
+fn is_same(a: [Entry], b: [Entry]) -> Bool { "{a}" == "{b}" }
+
 // If the quick reader gives an answer, the general one has to give the same.
 fn check_agreement(file: [u8], grid: Grid) {
   if read_simple(file, grid, samples.two_hours()) is some(entries) {
-    expect read_any(file, grid, samples.two_hours()) == entries
+    expect is_same(read_any(file, grid, samples.two_hours()), entries)
   }
 }
 
 test "the quick reader takes ordinary files itself" {
   file: Str = each(samples.forecast, rearranged, samples.weather_header)
   grid = Grid.read(samples.spans)
-  expect read_simple(file, grid, samples.two_hours()) == read_any(file, grid, samples.two_hours())
+  expect read_simple(file, grid, samples.two_hours()) is not none
+  check_agreement(file, grid)
 }
 
 test "the readers agree wherever a byte is added, changed or removed, or the file is cut" {
@@ -43,4 +47,10 @@ test "the vector search finds what a plain one does" (picks: List<u8>, repeats: 
 
   expected.push(text.size)
   expect cell_ends(text) == expected
+}
+
+test "a file's order is guessed from its first rows" {
+  expect order_of(samples.forecast) == :by_hour
+  row = "North,1-2,2027-01-07T12:00:00Z,5,4,270,300\n"
+  expect order_of(samples.weather_header + row.repeat(3) + each("", "North,1")) == :by_span
 }

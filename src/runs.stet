@@ -1,0 +1,28 @@
+// A weather file's rows may be in any order, but they usually come in long runs, which can be
+// worked on a vector at a time.
+
+// How a file's runs go: along the spans in one hour, or along the hours of one span. This only
+// matters for speed, since a row that's out of order is a run by itself.
+pub type Order = by_hour | by_span
+
+// Positions in the Grid and the Hours.
+pub data Place { span: Size, hour: Int }
+
+pub data Run { first: Place, size: Size }
+
+// Returns the place that's `rows` further on in a run.
+pub inline fn Order.advance(self, place: Place, rows: Size) -> Place {
+  match self {
+    :by_hour => Place { ..place, span: place.span + rows }
+    :by_span => Place { ..place, hour: place.hour + rows }
+  }
+}
+
+// Adds a run to a list, as part of the last one if it carries on from there.
+pub fn Order.append(self, edit runs: List<Run>, run: Run) {
+  if edit runs.last() is some(last) and @advance(last.first, last.size) == run.first {
+    last.size += run.size
+  } else {
+    runs.push(run)
+  }
+}
