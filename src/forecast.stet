@@ -5,7 +5,7 @@ import ./batch { Batch, Setup }
 import ./grid { Grid }
 import ./hours { Hours }
 import ./pieces { Piece, Pieces }
-import ./ratings { Ratings }
+import ./ratings { Detail, Ratings, Tally }
 import ./rows { BadRow }
 import ./weather { Weather }
 import ./weather_rows
@@ -22,18 +22,10 @@ fn rate_piece(piece: Piece, setup: Setup) -> Rated {
   Rated { batch, line_numbers: entries.map(entry => entry.line_number + piece.lines_skipped) }
 }
 
-fn record_all(edit all_ratings: Ratings, rated: Rated, setup: Setup) {
-  var row = 0
-  for run in rated.batch.runs {
-    for i in 0..run.size {
-      place = setup.order.advance(run.first, i)
-      if not all_ratings.record(place.hour, place.span, rated.batch.ratings[row]) {
-        message = "this span already has a row for this hour"
-        fail BadRow { line: rated.line_numbers[row], message }
-      }
-
-      row += 1
-    }
+fn add_piece(edit tally: Tally, rated: Rated, grid: Grid) {
+  if tally.add(grid, rated.batch) is some(repeated) {
+    message = "this span already has a row for this hour"
+    fail BadRow { line: rated.line_numbers[repeated], message }
   }
 }
 
@@ -44,18 +36,19 @@ pub fn rate(
   grid: Grid,
   hours: Hours,
   worst: Weather,
+  detail: Detail,
   piece_bytes: Size = 256 * 1024,
 ) -> Ratings {
   var source = Pieces.new(file, piece_bytes)
   setup = Setup { grid, hours, worst, order: weather_rows.order_of(source.sample()) }
-  (all_ratings, _) = cores.fold_stream(
+  (tally, _) = cores.fold_stream(
     source,
     Pieces.next,
     :in_order,
-    Ratings.new(batch.without_weather(grid, worst), hours.count),
+    Tally.new(setup, detail),
     piece => rate_piece(piece, setup),
-    (edit so_far, take rated) => record_all(edit so_far, rated, setup),
+    (edit so_far, take rated) => add_piece(edit so_far, rated, grid),
   )
 
-  all_ratings
+  tally.finish(grid, batch.without_weather(grid, worst))
 }

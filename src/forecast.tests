@@ -5,20 +5,25 @@ import ./weather { Missing, Value }
 
 with Fs, Disk, FileInfo, FileControl = FakeDisk.new()
 
-fn rate_in_pieces(file: [u8], piece_bytes: Size) -> Ratings {
+// A row for each hour, with a rating for each span.
+type ByHour = List<List<SpanRating>>
+
+fn rate_in_pieces(file: [u8], piece_bytes: Size) -> ByHour {
   io.save("weather.csv", file)
   grid = Grid.read(samples.spans)
-  rate(io.reader("weather.csv"), grid, samples.two_hours(), samples.worst, piece_bytes)
+  hours = samples.two_hours()
+  rated = rate(io.reader("weather.csv"), grid, hours, samples.worst, :spans, piece_bytes)
+  List.filled_by(2, hour => List.filled_by(3, span => rated.of_span(span, hour)))
 }
 
 // Tries pieces of one row, of a few rows and of the whole file.
-fn rate_sample(file: [u8]) -> Ratings { rate_in_pieces(file, each(0, 100, 10_000)) }
+fn rate_sample(file: [u8]) -> ByHour { rate_in_pieces(file, each(0, 100, 10_000)) }
 
 fn amps(row: [SpanRating]) -> List<Int> { row.map(span => Int(span.milliamps() / 1000)) }
 
 // The amperes were worked out from the formulas by a separate program.
 test "each span is rated in its own weather, and a gap is flagged" {
-  by_hour = rate_sample(samples.forecast).by_hour
+  by_hour = rate_sample(samples.forecast)
   expect amps(by_hour[0]) == [2010, 1369, 1159]
   expect amps(by_hour[1]) == [1212, 1728, 473]
   expect by_hour[0][2].missing() == Missing.of([:wind])
@@ -28,7 +33,7 @@ test "each span is rated in its own weather, and a gap is flagged" {
 
 test "no row, an empty row and a row for another hour all mean the worst case" {
   row = each("South,1-2,2027-01-07T12:00:00Z,,,,", "South,1-2,2027-01-07T14:00:00Z,0,9,0,0")
-  expect rate_sample(weather_header + row).by_hour == rate_sample(weather_header).by_hour
+  expect rate_sample(weather_header + row) == rate_sample(weather_header)
 }
 
 test "a mistake in a row is refused with its line" {
@@ -61,10 +66,10 @@ const awkward = "\u{feff}\r\n\n\"a\nnote\",{weather_header}"
   + ",South,\"1-2\",2027-01-07T13:00:00Z,5,4,270,300"
 
 test "it doesn't matter where a file is cut, even inside quotes" {
-  whole = rate_in_pieces(awkward, 10_000).by_hour
+  whole = rate_in_pieces(awkward, 10_000)
   expect whole.sum(row => row.count(span => not span.missing().is_any())) == 2
   for piece_bytes in 0..awkward.size {
-    expect rate_in_pieces(awkward, piece_bytes).by_hour == whole
+    expect rate_in_pieces(awkward, piece_bytes) == whole
     expect rate_in_pieces(awkward + "\n,West,,,,,,", piece_bytes) fails BadRow { line: 9, .. }
   }
 }
@@ -75,10 +80,10 @@ test "a file with no header, or a quote that's never closed, is refused" {
 }
 
 test "cores that finish in any order give the same ratings, and find the same repeated row" {
-  whole = rate_in_pieces(samples.forecast, 10_000).by_hour
+  whole = rate_in_pieces(samples.forecast, 10_000)
   repeated = samples.forecast + "North,1-2,2027-01-07T12:00:00Z,,,,\n".repeat(3)
   simulate(only: [], () => {
-    expect rate_in_pieces(samples.forecast, 0).by_hour == whole
+    expect rate_in_pieces(samples.forecast, 0) == whole
     expect rate_in_pieces(repeated, 0) fails BadRow { line: 7, .. }
   })
 }

@@ -52,8 +52,10 @@ fn read_study(options: Options) -> Study {
   hours = Hours.of(options.from, options.hours)
     else fail BadInput { message: "--hours runs past the year 9999" }
   grid = read_file(options.spans, (take file) => Grid.read(file.read_all()))
-  ratings =
-    read_file(options.weather, (take file) => forecast.rate(file, grid, hours, options.worst()))
+  ratings = read_file(options.weather, (take file) => {
+    forecast.rate(file, grid, hours, options.worst(), options.report.detail)
+  })
+
   plan = if options.flows is some(flows) {
     read_file(flows, (take file) => Plan.read(file.read_all(), grid, hours))
   } else {

@@ -16,7 +16,8 @@ pub inline fn SpanRating.missing(self) -> Missing { Missing { bits: u32.wrap(u64
 // `weakest` is a position among the line's spans.
 pub data LineRating { amps: u32, weakest: Size, spans_missing_weather: Size }
 
-// Rates a line for one hour, from its spans' ratings for that hour.
+// Rates a line for one hour, from its spans' ratings for that hour. This is the plain version,
+// which line_table.stet is tested against.
 pub fn of_line(spans: [SpanRating]) -> LineRating {
   require spans.size > 0
 

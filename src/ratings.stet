@@ -1,40 +1,111 @@
-// Every span's rating for every hour.
-import ./grid { Line }
+// The ratings of every line, and perhaps of every span, for every hour.
+import ./batch { Batch, Setup }
+import ./grid { Grid }
+import ./line_table { LineTable }
 import ./rating { LineRating, SpanRating }
+import ./runs { Order, Place, Run }
+import ./seen { Seen }
+import ./span_table { SpanTable }
 
-// An hour's row has a rating for each span, in the Grid's order.
-pub type Ratings { pub readonly by_hour: List<List<SpanRating>>, is_recorded: List<List<Bool>> }
+// Numbers every span and hour, so that a run's rows have one position after another.
+data Layout { order: Order, span_count: Size, hour_count: Size }
 
-// Each span keeps its rating in `worst` for every hour that nothing is recorded for.
-pub fn Ratings.new(worst: [SpanRating], hour_count: Size) -> Ratings {
-  claim result.by_hour.size == hour_count
-  claim every row in result.by_hour { row == worst }
-
-  Ratings {
-    by_hour: List.filled(hour_count, copy worst),
-    is_recorded: List.filled(hour_count, List.filled(worst.size, false)),
+inline fn Layout.position(self, place: Place) -> Size {
+  match @order {
+    :by_hour => place.hour * @span_count + place.span
+    :by_span => place.span * @hour_count + place.hour
   }
 }
 
-// Returns false if the span already has a rating recorded for the hour.
-pub fn Ratings.record(edit self, hour: Size, span: Size, given: SpanRating) -> Bool {
-  claim result == not (old @is_recorded)[hour][span]
-  claim @is_recorded[hour][span]
-  claim if result { @by_hour[hour][span] == given } else { @by_hour == old @by_hour }
-
-  // No other span or hour changes.
-  claim @by_hour.size == (old @by_hour).size
-  claim every h, row in old @by_hour {
-    @by_hour[h].size == row.size
-      and every s, before in row { (h == hour and s == span) or @by_hour[h][s] == before }
+// Returns as much of `count` positions from `first` as one run can cover.
+fn Layout.run_at(self, first: Size, count: Size) -> Run {
+  longest = if @order is :by_hour { @span_count } else { @hour_count }
+  (major, minor) = (first / longest, first % longest)
+  place = match @order {
+    :by_hour => Place { span: minor, hour: major }
+    :by_span => Place { span: major, hour: minor }
   }
 
-  if @is_recorded[hour][span] { return false }
-  @is_recorded[hour][span] = true
-  @by_hour[hour][span] = given
-  true
+  Run { first: place, size: min(count, longest - minor) }
 }
 
-pub fn Ratings.of_line(self, line: Line, hour: Size) -> LineRating {
-  rating.of_line(@by_hour[hour][line.first..line.end])
+// Which ratings to keep. The spans' take far more memory than the lines'.
+pub type Detail = lines | spans
+
+pub type Ratings { layout: Layout, lines: LineTable, spans: SpanTable? }
+
+pub fn Ratings.of_line(self, line: Size, hour: Size) -> LineRating {
+  @lines.get(line * @layout.hour_count + hour)
+}
+
+pub inline fn Ratings.of_span(self, span: Size, hour: Size) -> SpanRating {
+  spans = @spans else panic("the spans' ratings were kept")
+  spans.get(@layout.position(Place { span, hour }))
+}
+
+fn Ratings.add(edit self, grid: Grid, run: Run, ratings: [SpanRating]) {
+  if edit @spans is some(spans) { spans.store(@layout.position(run.first), ratings) }
+
+  // A run along the spans may cross several lines.
+  var done: Size = 0
+  while done < ratings.size {
+    span = run.first.span + done
+    line = grid.spans[span].line
+    cell = line * @layout.hour_count + run.first.hour
+    position = span - grid.lines[line].first
+    if @layout.order is :by_span {
+      @lines.add_hours(cell, u32(position), ratings)
+      return
+    }
+
+    count = min(ratings.size - done, grid.lines[line].end - span)
+    @lines.add_spans(cell, position, ratings[done..done + count])
+    done += count
+  }
+}
+
+// Ratings that are still being collected.
+pub type Tally { ratings: Ratings, seen: Seen }
+
+pub fn Tally.new(setup: Setup, detail: Detail) -> Tally {
+  (span_count, hour_count) = (setup.grid.spans.size, setup.hours.count)
+  ratings = Ratings {
+    layout: Layout { order: setup.order, span_count, hour_count },
+    lines: LineTable.new(setup.grid.lines.size * hour_count),
+    spans: if detail is :spans { SpanTable.new(span_count * hour_count) } else { none },
+  }
+
+  Tally { ratings, seen: Seen.new(span_count * hour_count) }
+}
+
+// If a span already has a rating for an hour, this stops, and returns which of the batch's ratings
+// is the first such. The Tally is then of no more use.
+pub fn Tally.add(edit self, grid: Grid, batch: Batch) -> Size? {
+  var done: Size = 0
+  for run in batch.runs {
+    first = @ratings.layout.position(run.first)
+    if @seen.mark(first, run.size) is some(repeated) { return done + repeated - first }
+    @ratings.add(grid, run, batch.ratings[done..done + run.size])
+    done += run.size
+  }
+
+  none
+}
+
+// Gives each span its rating in `worst` for every hour that it has none for.
+pub fn Tally.finish(take self, grid: Grid, worst: [SpanRating]) -> Ratings {
+  var ratings = take @ratings, filler = List<SpanRating>()
+  layout = ratings.layout
+  @seen.each_gap((first, count) => {
+    var done: Size = 0
+    while done < count {
+      run = layout.run_at(first + done, count - done)
+      filler.clear()
+      for i in 0..run.size { filler.push(worst[layout.order.advance(run.first, i).span]) }
+      ratings.add(grid, run, filler)
+      done += run.size
+    }
+  })
+
+  ratings
 }

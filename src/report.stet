@@ -5,15 +5,15 @@ import ./grid { Grid }
 import ./hours { Hours }
 import ./plan { Flow, Plan }
 import ./rating { LineRating }
-import ./ratings { Ratings }
+import ./ratings { Detail, Ratings }
 import ./weather { Missing, Value }
 
 pub data Study { grid: Grid, hours: Hours, ratings: Ratings, plan: Plan }
 
-pub table Report | header: Str {
-  lines          | line_header
-  overloads      | line_header
-  spans          | "line,hour,span,rating_a,missing\n"
+pub table Report | detail: Detail | header: Str {
+  lines          | :lines         | line_header
+  overloads      | :lines         | line_header
+  spans          | :spans         | "line,hour,span,rating_a,missing\n"
 }
 
 const line_header = "line,hour,rating_a,weakest_span,spans_missing_weather,planned_a,overloaded\n"
@@ -24,7 +24,7 @@ data Finding { rating: LineRating, planned: Flow? }
 fn Finding.is_overloaded(self) -> Bool { @planned is some(flow) and @rating.is_exceeded_by(flow) }
 
 fn Study.finding(self, line: Size, hour: Size) -> Finding {
-  Finding { rating: @ratings.of_line(@grid.lines[line], hour), planned: @plan.flow(line, hour) }
+  Finding { rating: @ratings.of_line(line, hour), planned: @plan.flow(line, hour) }
 }
 
 // Counts of hourly ratings, of which each line has one for each hour.
@@ -89,7 +89,7 @@ fn Study.write_finding(self, edit out: csv.Writer, line: Size, hour: Size, hour_
 
 fn Study.write_spans(self, edit out: csv.Writer, line: Size, hour: Size, hour_text: Str) {
   for span in @grid.lines[line].first..@grid.lines[line].end {
-    rating = @ratings.by_hour[hour][span]
+    rating = @ratings.of_span(span, hour)
     milliamps = Int(rating.milliamps())
     out.write_cell(@grid.lines[line].name)
     out.write_cell(hour_text)

@@ -1,0 +1,58 @@
+// Works out each line's rating for each hour, from span ratings that arrive in any order.
+import cpu/simd512
+import ./rating { LineRating, SpanRating }
+
+// A span's milliamperes above its position in its line, so that the lowest Rank is that of the
+// first span with the lowest rating.
+type Rank = u64
+
+inline fn rank(rating: SpanRating, position: u32) -> Rank {
+  u64(rating.milliamps()) << 32 | u64(position)
+}
+
+// Each list has a cell for every line and hour, which covers the spans that have been added to it.
+pub type LineTable { lowest: List<Rank>, spans_missing_weather: List<u32> }
+
+pub fn LineTable.new(cell_count: Size) -> LineTable {
+  LineTable {
+    lowest: List.filled(cell_count, u64.max_value()),
+    spans_missing_weather: List.filled(cell_count, u32(0)),
+  }
+}
+
+// Adds some of a line's spans to one cell. The first of them is at `position` in the line.
+pub simd fn LineTable.add_spans(edit self, cell: Size, position: Size, ratings: [SpanRating]) {
+  require position + ratings.size < 1 << 32
+
+  simd512.enable()
+  var lowest = @lowest[cell], flagged = 0
+  for i, rating in ratings {
+    lowest = min(lowest, rank(rating, u32(position + i)))
+    flagged += Int(rating.missing().is_any())
+  }
+
+  @lowest[cell] = lowest
+  @spans_missing_weather[cell] += u32(flagged)
+}
+
+// Adds the span at `position` in its line to each cell from `first_cell` on.
+pub simd fn LineTable.add_hours(edit self, first_cell: Size, position: u32, ratings: [SpanRating]) {
+  simd512.enable()
+  edit lowest = @lowest[first_cell..first_cell + ratings.size]
+  edit flagged = @spans_missing_weather[first_cell..first_cell + ratings.size]
+  for i, rating in ratings {
+    lowest[i] = min(lowest[i], rank(rating, position))
+
+    // This can't wrap, since each span is added once and its position is a u32.
+    flagged[i] +%= u32(rating.missing().is_any())
+  }
+}
+
+// Returns a line's rating for an hour, once all of its spans have been added.
+pub fn LineTable.get(self, cell: Size) -> LineRating {
+  LineRating {
+    amps: u32(@lowest[cell] >> 32) / 1000,
+    weakest: Int(@lowest[cell] & 0xffff_ffff),
+    spans_missing_weather: @spans_missing_weather[cell],
+  }
+}
