@@ -7,12 +7,17 @@ import ./weather { Readings, Weather, block_rows }
 import ./weather_rows { Entry }
 
 // What it takes to rate any part of one weather file.
-pub data Setup { grid: read Grid, hours: Hours, worst: Weather, order: Order }
+pub data Setup { header: List<u8>, grid: read Grid, hours: Hours, worst: Weather, order: Order }
 
 // The ratings from a piece of the file. Each run has the next `size` of them.
 pub type Batch { pub readonly runs: List<Run> = [], pub readonly ratings: List<SpanRating> = [] }
 
 pub fn Batch.new() -> Batch { Batch {} }
+
+pub fn Batch.clear(edit self) {
+  @runs.clear()
+  @ratings.clear()
+}
 
 // Rates a run, whose weather is in `readings` from `first_row` on.
 pub fn Batch.rate(edit self, setup: Setup, run: Run, readings: Readings, first_row: Size) {

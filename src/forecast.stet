@@ -4,51 +4,119 @@ import io
 import ./batch { Batch, Setup }
 import ./grid { Grid }
 import ./hours { Hours }
-import ./pieces { Piece, Pieces }
+import ./pieces { Cuts, Piece, Pieces }
 import ./ratings { Detail, Ratings, Tally }
 import ./rows { BadRow }
 import ./weather { Weather }
-import ./weather_rows
+import ./weather_rows { Entry }
 
-data Rated { batch: Batch, line_numbers: List<Int> }
-
-fn rate_piece(piece: Piece, setup: Setup) -> Rated {
-  entries = weather_rows.read(piece.bytes, setup.grid, setup.hours) catch e {
-    fail BadRow { ..e, line: e.line + piece.lines_skipped }
-  }
-
-  var batch = Batch.new()
-  batch.rate_entries(setup, entries)
-  Rated { batch, line_numbers: entries.map(entry => entry.line_number + piece.lines_skipped) }
+// A mistake's line is counted as if the piece came straight after the header.
+fn read_entries(piece: Piece, setup: Setup) -> List<Entry> {
+  weather_rows.read(concat([setup.header, piece.rows()]), setup.grid, setup.hours)
 }
 
-fn add_piece(edit tally: Tally, rated: Rated, grid: Grid) {
-  if tally.add(grid, rated.batch) is some(repeated) {
-    message = "this span already has a row for this hour"
-    fail BadRow { line: rated.line_numbers[repeated], message }
+fn rate_piece(piece: Piece, setup: Setup, edit batch: Batch) {
+  batch.clear()
+  batch.rate_entries(setup, read_entries(piece, setup))
+}
+
+// What the cores share while they read a file in any order. It has no Tally once one has given up.
+type Progress { tally: Tally?, piece_count: Size, next_piece: Size = 0 }
+
+// Adds the core's last batch, and returns the number of the next piece for it to rate.
+fn Progress.swap(edit self, grid: Grid, batch: Batch) -> Size? {
+  edit tally = @tally else return none
+  if tally.add(grid, batch) is not none { @tally = none }
+  if @next_piece == @piece_count { return none }
+  @next_piece += 1
+  @next_piece - 1
+}
+
+fn Progress.take_tally(edit self) -> Tally? { @tally.take() }
+
+locked port SharedProgress = Progress { swap, take_tally }
+
+fn rate_cut(
+  file: io.File,
+  cuts: Cuts,
+  number: Size,
+  setup: Setup,
+  edit piece: Piece,
+  edit batch: Batch,
+) -> Bool {
+  if not cuts.read(file, number, edit piece) { return false }
+  rate_piece(piece, setup, edit batch)
+  true
+}
+
+// Has each core read its own pieces of the file. Returns none if anything is wrong, without saying
+// what, since a core knows neither its line numbers nor whether an earlier piece has a mistake too.
+fn rate_in_any_order(file: io.File, cuts: Cuts, setup: Setup, detail: Detail) -> Tally? {
+  with SharedProgress = Progress { tally: Tally.new(setup, detail), piece_count: cuts.count() } {
+    cores.each(min(cores.count(), cuts.count()), _ => {
+      var piece = Piece.of(""), batch = Batch.new()
+      while SharedProgress.swap(setup.grid, batch) is some(number) {
+        if not (rate_cut(file, cuts, number, setup, edit piece, edit batch) catch _ { false }) {
+          _ = SharedProgress.take_tally()
+          return
+        }
+      }
+    })
+
+    SharedProgress.take_tally()
   }
+}
+
+data Rated { piece: Piece, lines_skipped: Int, batch: Batch }
+
+fn add_in_order(edit tally: Tally, rated: Rated, setup: Setup) {
+  repeated = tally.add(setup.grid, rated.batch) else return
+  line = read_entries(rated.piece, setup)[repeated].line_number + rated.lines_skipped
+  fail BadRow { line, message: "this span already has a row for this hour" }
+}
+
+// Has the cores take turns at reading. That's slower, but suits a pipe, and finds the first
+// mistake.
+fn rate_in_order(take source: Pieces, setup: Setup, detail: Detail) -> Tally {
+  (tally, _) = cores.fold_stream(
+    source,
+    Pieces.next,
+    :in_order,
+    Tally.new(setup, detail),
+    (take numbered) => {
+      (piece, lines_skipped) = take numbered
+      var batch = Batch.new()
+      rate_piece(piece, setup, edit batch) catch e {
+        fail BadRow { ..e, line: e.line + lines_skipped }
+      }
+
+      Rated { piece, lines_skipped, batch }
+    },
+    (edit so_far, take rated) => add_in_order(edit so_far, rated, setup),
+  )
+
+  tally
 }
 
 // The rows may be in any order. Each core reads and rates a piece of the file at a time, and only
 // the ratings are kept.
 pub fn rate(
-  take file: io.Reader,
+  file: io.File,
   grid: Grid,
   hours: Hours,
   worst: Weather,
   detail: Detail,
   piece_bytes: Size = 256 * 1024,
 ) -> Ratings {
-  var source = Pieces.new(file, piece_bytes)
-  setup = Setup { grid, hours, worst, order: weather_rows.order_of(source.sample()) }
-  (tally, _) = cores.fold_stream(
-    source,
-    Pieces.next,
-    :in_order,
-    Tally.new(setup, detail),
-    piece => rate_piece(piece, setup),
-    (edit so_far, take rated) => add_piece(edit so_far, rated, grid),
-  )
+  var source = Pieces.new(file.reader(), piece_bytes)
+  order = weather_rows.order_of(source.sample())
+  setup = Setup { header: source.header, grid, hours, worst, order }
+  quick = if source.cuts() is some(cuts) {
+    rate_in_any_order(file, cuts, setup, detail)
+  } else {
+    none
+  }
 
+  tally = quick else rate_in_order(source, setup, detail)
   tally.finish(grid, batch.without_weather(grid, worst))
 }

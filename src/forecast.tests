@@ -12,7 +12,7 @@ fn rate_in_pieces(file: [u8], piece_bytes: Size) -> ByHour {
   io.save("weather.csv", file)
   grid = Grid.read(samples.spans)
   hours = samples.two_hours()
-  rated = rate(io.reader("weather.csv"), grid, hours, samples.worst, :spans, piece_bytes)
+  rated = rate(io.open("weather.csv"), grid, hours, samples.worst, :spans, piece_bytes)
   List.filled_by(2, hour => List.filled_by(3, span => rated.of_span(span, hour)))
 }
 

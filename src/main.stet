@@ -37,8 +37,8 @@ fn Options.worst(self) -> Weather {
 
 data BadInput { message: Text }
 
-fn read_file<T: Owned>(file: cli.File, read: fn(take io.Reader) -> T fails BadRow | io.Error) -> T {
-  read(io.reader(file.path())) catch e {
+fn read_file<T: Owned>(file: cli.File, read: fn(io.File) -> T fails BadRow | io.Error) -> T {
+  read(io.open(file.path())) catch e {
     message = match e {
       io.Error(error) => "{error.unquoted()}"
       BadRow(row) => "{file.text()}:{row.line}: {row.message}"
@@ -51,13 +51,13 @@ fn read_file<T: Owned>(file: cli.File, read: fn(take io.Reader) -> T fails BadRo
 fn read_study(options: Options) -> Study {
   hours = Hours.of(options.from, options.hours)
     else fail BadInput { message: "--hours runs past the year 9999" }
-  grid = read_file(options.spans, (take file) => Grid.read(file.read_all()))
-  ratings = read_file(options.weather, (take file) => {
+  grid = read_file(options.spans, file => Grid.read(file.reader().read_all()))
+  ratings = read_file(options.weather, file => {
     forecast.rate(file, grid, hours, options.worst(), options.report.detail)
   })
 
   plan = if options.flows is some(flows) {
-    read_file(flows, (take file) => Plan.read(file.read_all(), grid, hours))
+    read_file(flows, file => Plan.read(file.reader().read_all(), grid, hours))
   } else {
     Plan.empty(grid, hours)
   }

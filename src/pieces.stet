@@ -1,14 +1,25 @@
 // Cuts a long CSV file into pieces that can be read apart from each other, on different cores.
 import io
 
-// The file's header and some of its rows. Add `lines_skipped` to a row's line number here to get
-// its line number in the file.
-pub data Piece { bytes: List<u8>, lines_skipped: Int }
+// Vector loads run past both ends of a piece's rows, so it has this many spare bytes at each.
+pub const margin = 128
 
+// Some whole rows of a file, which are `bytes[from..to]`.
+pub data Piece { bytes: List<u8>, from: Size, to: Size }
+  where margin <= from <= to and to + margin <= bytes.size
+
+pub fn Piece.of(rows: [u8]) -> Piece {
+  bytes = concat([[u8(0); margin], rows, [u8(0); margin]])
+  Piece { bytes, from: margin, to: margin + rows.size }
+}
+
+pub fn Piece.rows(self) -> [u8] { @bytes[@from..@to] }
+
+// Reads a file or a pipe in order, so that it knows where quotes begin and how lines are numbered.
 pub type Pieces {
   file: io.Reader,
   piece_bytes: Size,
-  header: List<u8>,
+  pub readonly header: List<u8>,
   lines_skipped: Int = 0,
   is_finished: Bool = false,
 }
@@ -31,22 +42,68 @@ pub fn Pieces.sample(edit self) -> List<u8> {
   concat([@header, whole_lines])
 }
 
-// There's always a first piece, so that the header is checked even if no row follows it.
-pub fn Pieces.next(edit self) -> Piece? {
+// Returns a piece, and how many lines are between it and the header. There's always a first piece,
+// so that the header is checked even if no row follows it.
+pub fn Pieces.next(edit self) -> (Piece, Int)? {
   if @is_finished { return none }
 
   var bytes = List<u8>()
-  bytes.reserve(@header.size + @piece_bytes + 256)
-  bytes.extend(@header)
+  bytes.reserve(@piece_bytes + 4 * margin)
+  bytes.grow_by(margin, 0)
   size = min(@file.fill(@piece_bytes), @piece_bytes)
   bytes.extend(@file.buffered()[..size])
   @file.skip(size)
-  in_quotes = has_odd_quotes(bytes[@header.size..])
+  in_quotes = has_odd_quotes(bytes)
   @is_finished = not finish_row(edit @file, edit bytes, in_quotes)
 
   lines_skipped = @lines_skipped
-  @lines_skipped += count_of(bytes[@header.size..], '\n')
-  Piece { bytes, lines_skipped }
+  @lines_skipped += count_of(bytes, '\n')
+  to = bytes.size
+  bytes.grow_by(margin, 0)
+  (Piece { bytes, from: margin, to }, lines_skipped)
+}
+
+// Returns a way to read the rest in any order, or none if it's a pipe or has nothing left.
+pub fn Pieces.cuts(self) -> Cuts? {
+  (start, end) = (@file.position(), try @file.size())
+  if start <= 0 or end <= start { return none }
+  Cuts { start, end, piece_bytes: max(@piece_bytes, 1) }
+}
+
+// Cuts the part of a file from `start` to `end` at line breaks, without reading what comes before.
+//
+// Such a break may be inside quotes. But then the first piece that's cut wrongly has a quote that
+// isn't closed, so if every piece is valid CSV, they were all cut between rows.
+pub type Cuts { start: Size, end: Size, piece_bytes: Size } where 0 < start < end, piece_bytes > 0
+
+pub fn Cuts.count(self) -> Int { (@end - @start).ceil_div(@piece_bytes) }
+
+// How far a piece's last line may reach into the next piece's share of the file.
+const overlap = 1024
+
+// Copying from a file is quickest when it starts at a cache line.
+const cache_line = 64
+
+// Replaces `piece` with the lines that start in one share of the file, and uses its memory again.
+// Returns false if the last of them is too long, or if the file has become shorter.
+pub fn Cuts.read(self, file: io.File, number: Size, edit piece: Piece) -> Bool {
+  first = @start + number * @piece_bytes
+  last = min(first + @piece_bytes, @end) - 1
+  offset = (first - 1) / cache_line * cache_line
+  size = min(last + overlap, @end) - offset
+  piece.bytes.grow_to(size + 2 * margin, 0)
+  if file.read_at(offset, edit piece.bytes[margin..margin + size]) < size { return false }
+
+  text = piece.bytes[margin..margin + size]
+  (from, to) = (line_after(text, first - 1 - offset), line_after(text, last - offset))
+  if text[to - 1] != '\n' and offset + to < @end { return false }
+  (piece.from, piece.to) = (margin + from, margin + to)
+  true
+}
+
+// Returns where the next line starts, or the text's size if it has no more line breaks.
+fn line_after(text: [u8], at: Size) -> Size {
+  min(at + text[at..].find_or_end('\n') + 1, text.size)
 }
 
 // Reads up to the next line break that isn't inside quotes. Returns false if the file ends first.

@@ -1,0 +1,39 @@
+import system { FakeDisk }
+
+with Fs, Disk, FileInfo, FileControl = FakeDisk.new()
+
+// Returns the rows of each piece, or none if any can't be read.
+fn cut_up(rows: Str, piece_bytes: Size) -> List<List<u8>>? {
+  io.save("file.csv", "\nheader\n" + rows)
+  file = io.open("file.csv")
+  cuts = try Pieces.new(file.reader(), piece_bytes).cuts()
+  var piece = Piece.of(""), pieces = List<List<u8>>()
+  for number in 0..cuts.count() {
+    if not cuts.read(file, number, edit piece) { return none }
+    pieces.push(piece.rows())
+  }
+
+  pieces
+}
+
+test "cuts share out every line once" (sizes: List<u8>, piece_bytes: u8) {
+  rows = sizes.map(size => "x".repeat(size) + "\n").join("") + each("end", "end\n")
+  pieces = cut_up(rows, piece_bytes) else panic("the lines are short")
+  expect pieces.flatten() == rows.bytes
+  expect pieces.all(piece => piece.is_empty() or piece.ends_with("\n") or piece.ends_with("end"))
+}
+
+test "a line that's too long to cut is never cut short" {
+  long = "x".repeat(2 * overlap)
+  expect cut_up("a\n{long}\nb\n", 100) is none
+  expect cut_up("a\n{long}\nb\n", 2 * overlap)?.flatten() == "a\n{long}\nb\n".bytes
+}
+
+test "a file that has become shorter isn't read" {
+  io.save("file.csv", "header\na\nb\n")
+  file = io.open("file.csv")
+  cuts = Pieces.new(file.reader(), 100).cuts() else panic("it has rows")
+  io.open_to_write("file.csv").resize(9)
+  var piece = Piece.of("")
+  expect not cuts.read(file, 0, edit piece)
+}
