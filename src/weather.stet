@@ -30,6 +30,16 @@ pub data Reading {
   sun: F64 = absent,
 }
 
+// Reads a row's four cells. Returns none if any is neither empty nor a number in its range.
+pub inline fn Reading.parse(air: [u8], wind: [u8], direction: [u8], sun: [u8]) -> Reading? {
+  var reading = Reading {}
+  if not air.is_empty() { reading.air = try AirCelsius.of(try air.to_float()) }
+  if not wind.is_empty() { reading.wind = try WindSpeed.of(try wind.to_float()) }
+  if not direction.is_empty() { reading.direction = try Bearing.of(try direction.to_float()) }
+  if not sun.is_empty() { reading.sun = try Sunshine.of(try sun.to_float()) }
+  reading
+}
+
 // The values in a row of the forecast.
 pub table Value | column: Str     | bit: u32 {
   air           | "air_c"         | 1
@@ -117,7 +127,7 @@ pub inline fn Readings.get(self, row: Int) -> Reading {
   Reading { air: @air[row], wind: @wind[row], direction: @direction[row], sun: @sun[row] }
 }
 
-pub fn Readings.set(edit self, row: Int, reading: Reading) {
+pub inline fn Readings.set(edit self, row: Int, reading: Reading) {
   (@air[row], @wind[row]) = (reading.air, reading.wind)
   (@direction[row], @sun[row]) = (reading.direction, reading.sun)
 }

@@ -81,25 +81,16 @@ fn read_simple(file: [u8], grid: Grid, hours: Hours) -> List<Entry>? {
       found
     }
 
-    reading = try read_values(row, columns)
+    reading = try Reading.parse(
+      row[columns.air],
+      row[columns.wind],
+      row[columns.direction],
+      row[columns.sun],
+    )
     if rated_hour is some(hour) { entries.push(Entry { line_number, span, hour, reading }) }
   }
 
   entries
-}
-
-inline fn read_values(row: [Str], columns: Columns) -> Reading? {
-  air = row[columns.air]
-  wind = row[columns.wind]
-  direction = row[columns.direction]
-  sun = row[columns.sun]
-
-  var reading = Reading {}
-  if not air.is_empty() { reading.air = try AirCelsius.of(try air.to_float()) }
-  if not wind.is_empty() { reading.wind = try WindSpeed.of(try wind.to_float()) }
-  if not direction.is_empty() { reading.direction = try Bearing.of(try direction.to_float()) }
-  if not sun.is_empty() { reading.sun = try Sunshine.of(try sun.to_float()) }
-  reading
 }
 
 // How many cells a row has, and where each of WeatherRow's fields is among them.
