@@ -54,8 +54,8 @@ pub fn Batch.rate_entries(edit self, setup: Setup, entries: [Entry]) {
 pub fn without_weather(grid: Grid, worst: Weather) -> List<SpanRating> {
   var ratings = List<SpanRating>()
   empty_rows = Readings {}
-  for span in 0..grid.spans.size by block_rows {
-    count = min(grid.spans.size - span, block_rows)
+  for span in 0..grid.span_count() by block_rows {
+    count = min(grid.span_count() - span, block_rows)
     grid.terms.rate_spans(span, empty_rows, 0, count, worst, edit ratings)
   }
 

@@ -8,9 +8,10 @@ fn mistake_in(file: [u8]) -> Text {
 test "spans are grouped by line, and two lines may use one name for a span" {
   grid = Grid.read(samples.spans)
   expect grid.lines
-    == [Line { name: "North", first: 0, end: 2 }, Line { name: "South", first: 2, end: 3 }]
-  expect grid.spans[grid.find_span("North", "2-3")] == Span { line: 0, name: "2-3" }
-  expect grid.spans[grid.find_span("South", "1-2")] == Span { line: 1, name: "1-2" }
+    == [Line { cell: "North,", first: 0, end: 2 }, Line { cell: "South,", first: 2, end: 3 }]
+  expect grid.line_of_span == [0, 0, 1]
+  expect grid.labels.get(grid.find_span("North", "2-3")) == "North,2-3,"
+  expect grid.find_span("North", "2-3") == 1 and grid.find_span("South", "1-2") == 2
   expect grid.find_span("South", "2-3") fails Refusal { .. }
   expect grid.find_line("West") fails Refusal { .. }
 }
@@ -26,7 +27,7 @@ test "a guess never changes which span is found" {
 test "a spreadsheet's marks, stray spaces and extra columns don't split a line" {
   file = "\u{feff}note, {spans_header}\"a,\nb\",North,1,0,100,{drake}\r\n"
     + ",,,,,,,,,,,,\r\n,North ,2, 0,100,{drake}"
-  expect Grid.read(file).lines == [Line { name: "North", first: 0, end: 2 }]
+  expect Grid.read(file).lines == [Line { cell: "North,", first: 0, end: 2 }]
 }
 
 test "a mistake in a row is refused with its line" {

@@ -29,6 +29,20 @@ pub fn Hours.find(self, start: Timestamp) -> Size? {
 // When an hour starts, in UTC.
 pub fn Hours.text(self, position: Size) -> Text { "{Timestamp.of(@first + 1h * position)}" }
 
+// Finds hours by how they're written, and only reads each text once.
+pub type HourCache { hours: Hours, by_text: Map<Text, Size?> }
+
+pub fn HourCache.new(hours: Hours) -> HourCache { HourCache { hours, by_text: Map() } }
+
+// Returns what `Hours.find` does for the time that `text` gives.
+pub inline fn HourCache.find(edit self, text: Str) -> Size? {
+  if @by_text.get(text) is some(known) { return known }
+  start = Timestamp.read(text) else fail Refusal { message: "hour: must be a date and time" }
+  found = @hours.find(start)
+  @by_text[text] = found
+  found
+}
+
 fn at(text: Str) -> Timestamp { Timestamp.read(text) else panic("that's a time") }
 
 test "hours are found by their start, in any time zone" {

@@ -50,7 +50,7 @@ fn Ratings.add(edit self, grid: Grid, run: Run, ratings: [SpanRating]) {
   var done: Size = 0
   while done < ratings.size {
     span = run.first.span + done
-    line = grid.spans[span].line
+    line = Int(grid.line_of_span[span])
     cell = line * @layout.hour_count + run.first.hour
     position = span - grid.lines[line].first
     if @layout.order is :by_span {
@@ -68,7 +68,7 @@ fn Ratings.add(edit self, grid: Grid, run: Run, ratings: [SpanRating]) {
 pub type Tally { ratings: Ratings, seen: Seen }
 
 pub fn Tally.new(setup: Setup, detail: Detail) -> Tally {
-  (span_count, hour_count) = (setup.grid.spans.size, setup.hours.count)
+  (span_count, hour_count) = (setup.grid.span_count(), setup.hours.count)
   ratings = Ratings {
     layout: Layout { order: setup.order, span_count, hour_count },
     lines: LineTable.new(setup.grid.lines.size * hour_count),

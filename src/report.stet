@@ -1,7 +1,6 @@
 // Writes the results as CSV, a line of the grid at a time.
-import csv
 import io
-import ./grid { Grid }
+import ./grid { Grid, Line }
 import ./hours { Hours }
 import ./plan { Flow, Plan }
 import ./rating { LineRating }
@@ -53,7 +52,7 @@ pub fn Study.summary(self) -> Summary {
 pub fn Study.write(self, report: Report, add: fn([u8]) fails io.Error) {
   add(report.header)
   hour_texts = List.filled_by(@hours.count, hour => @hours.text(hour))
-  var out = csv.Writer.for_programs(',', line_ending: :lf)
+  var out = List<u8>()
   for line in 0..@grid.lines.size {
     for hour, hour_text in hour_texts {
       match report {
@@ -65,38 +64,35 @@ pub fn Study.write(self, report: Report, add: fn([u8]) fails io.Error) {
       }
     }
 
-    add(out.take_text())
+    add(out)
+    out.clear()
   }
 }
 
-fn Study.write_finding(self, edit out: csv.Writer, line: Size, hour: Size, hour_text: Str) {
+fn Study.write_finding(self, edit out: List<u8>, line: Size, hour: Size, hour_text: Str) {
   finding = @finding(line, hour)
-  out.write_cell(@grid.lines[line].name)
-  out.write_cell(hour_text)
-  out.write_cell("{finding.rating.amps}")
-  out.write_cell(@grid.spans[@grid.lines[line].first + finding.rating.weakest].name)
-  out.write_cell("{finding.rating.spans_missing_weather}")
+  Line { cell, first, .. } = @grid.lines[line]
+  out.extend(cell)
+  out.extend("{hour_text},{finding.rating.amps},")
+  out.extend(@grid.labels.get(first + finding.rating.weakest)[cell.size..])
+  out.extend("{finding.rating.spans_missing_weather},")
   if finding.planned is some(flow) {
-    out.write_cell("{flow}")
-    out.write_cell(if finding.is_overloaded() { "yes" } else { "no" })
+    out.extend("{flow},{if finding.is_overloaded() { "yes" } else { "no" }}\n")
   } else {
-    out.write_cell("")
-    out.write_cell("")
+    out.extend(",\n")
   }
-
-  out.end_row()
 }
 
-fn Study.write_spans(self, edit out: csv.Writer, line: Size, hour: Size, hour_text: Str) {
-  for span in @grid.lines[line].first..@grid.lines[line].end {
+fn Study.write_spans(self, edit out: List<u8>, line: Size, hour: Size, hour_text: Str) {
+  Line { cell, first, end } = @grid.lines[line]
+  for span in first..end {
     rating = @ratings.of_span(span, hour)
     milliamps = Int(rating.milliamps())
-    out.write_cell(@grid.lines[line].name)
-    out.write_cell(hour_text)
-    out.write_cell(@grid.spans[span].name)
-    out.write_cell("{milliamps / 1000}.{(milliamps % 1000).zero_pad(3)}")
-    out.write_cell(missing_columns(rating.missing()))
-    out.end_row()
+    out.extend(cell)
+    out.extend("{hour_text},")
+    out.extend(@grid.labels.get(span)[cell.size..])
+    out.extend("{milliamps / 1000}.{(milliamps % 1000).zero_pad(3)},")
+    out.extend("{missing_columns(rating.missing())}\n")
   }
 }
 

@@ -1,11 +1,11 @@
 // Reads the rows of the weather file.
 import csv
-import masks
 import time { Timestamp }
 import ./grid { Grid }
-import ./hours { Hours }
+import ./hours { HourCache, Hours }
 import ./rows
 import ./runs { Order }
+import ./simple_csv
 import ./weather { AirCelsius, Bearing, Reading, Sunshine, WindSpeed, absent }
 
 data WeatherRow {
@@ -60,37 +60,25 @@ fn read_any(file: [u8], grid: Grid, hours: Hours) -> List<Entry> {
 // Returns what `read_any` would, or none for anything unusual: a quote, a space around a cell, a
 // blank line or a mistake. `read_any` then decides, and words the error.
 fn read_simple(file: [u8], grid: Grid, hours: Hours) -> List<Entry>? {
-  (header, rest) = (try file.utf8()).cut('\n')
+  (header, rest) = file.cut('\n')
   body = try rest
   columns = try Columns.of(file[..header.size + 1])
-  var cells = Cells { text: body, ends: cell_ends(body) }
-  var row = List<Str>.filled(columns.count, ""), entries = List<Entry>(), line_number = 1
-  var hour_by_text = Map<Str, Size?>(), span: Size = 0
-
-  while cells.start < body.size {
-    if not cells.read_row(edit row) { return none }
+  var entries = List<Entry>(), line_number = 1, known_hours = HourCache.new(hours), span: Size = 0
+  is_simple = simple_csv.each_row(body, columns.count, row => {
     line_number += 1
-
-    span = grid.find_span_after(span, row[columns.line], row[columns.span]) catch _ { return none }
-    start = row[columns.hour]
-    rated_hour = if hour_by_text.get(start) is some(known) {
-      known
-    } else {
-      found = hours.find(try Timestamp.read(start)) catch _ { return none }
-      hour_by_text[start] = found
-      found
-    }
-
-    reading = try Reading.parse(
+    span = grid.find_span_after(span, row[columns.line], row[columns.span]) catch _ { return false }
+    rated_hour = known_hours.find(row[columns.hour]) catch _ { return false }
+    reading = Reading.parse(
       row[columns.air],
       row[columns.wind],
       row[columns.direction],
       row[columns.sun],
-    )
+    ) else return false
     if rated_hour is some(hour) { entries.push(Entry { line_number, span, hour, reading }) }
-  }
+    true
+  })
 
-  entries
+  if is_simple { entries } else { none }
 }
 
 // How many cells a row has, and where each of WeatherRow's fields is among them.
@@ -117,49 +105,4 @@ fn Columns.of(header: [u8]) -> Columns? {
     direction: try names.find("wind_from_deg"),
     sun: try names.find("sun_w_m2"),
   }
-}
-
-// A place in CSV text. The next cell runs from `start` to `ends[next]`.
-type Cells { text: Str, ends: List<Size>, next: Size = 0, start: Size = 0 }
-
-// Fills `row`, or returns false if the next row has a quote or another number of cells.
-inline fn Cells.read_row(edit self, edit row: [Str]) -> Bool {
-  for column in 0..row.size {
-    end = @ends[@next]
-    row[column] = @text[@start..end]
-    (@start, @next) = (end + 1, @next + 1)
-    if column + 1 < row.size and @text.get(end) != ',' { return false }
-  }
-
-  if @text.get(@start - 1) == '\r' and @text.get(@start) == '\n' {
-    (@start, @next) = (@start + 1, @next + 1)
-  }
-
-  @start > @text.size or @text[@start - 1] == '\n'
-}
-
-inline fn is_special(byte: u8) -> Bool {
-  (byte == ',') | (byte == '\n') | (byte == '\r') | (byte == '"')
-}
-
-// Returns the position of each byte that's special in CSV, and then the text's size.
-simd fn cell_ends(text: [u8]) -> List<Size> {
-  var ends = List<Size>(), at: Size = 0
-  while at + 64 <= text.size {
-    block = text[at..at + 64]
-    var found = masks.bitmask_x64(k => is_special(block[k]))
-    while found != 0 {
-      ends.push(at + masks.first_set_bit(found))
-      found = masks.clear_first_set_bit(found)
-    }
-
-    at += 64
-  }
-
-  for position in at..text.size {
-    if is_special(text[position]) { ends.push(position) }
-  }
-
-  ends.push(text.size)
-  ends
 }

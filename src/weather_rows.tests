@@ -38,17 +38,6 @@ test "the readers agree wherever a byte is added, changed or removed, or the fil
   }
 }
 
-test "the vector search finds what a plain one does" (picks: List<u8>, repeats: u8) {
-  text = picks.map(pick => ",\n\r\"a1".bytes[pick % 6]).repeat(repeats % 8)
-  var expected = List<Size>()
-  for at, byte in text {
-    if ",\n\r\"".bytes.has(byte) { expected.push(at) }
-  }
-
-  expected.push(text.size)
-  expect cell_ends(text) == expected
-}
-
 test "a file's order is guessed from its first rows" {
   expect order_of(samples.forecast) == :by_hour
   row = "North,1-2,2027-01-07T12:00:00Z,5,4,270,300\n"
