@@ -7,7 +7,20 @@ import ./weather { Readings, Weather, block_rows }
 import ./weather_rows { Entry }
 
 // What it takes to rate any part of one weather file.
-pub data Setup { header: List<u8>, grid: read Grid, hours: Hours, worst: Weather, order: Order }
+pub data Setup {
+  header: List<u8>,
+  grid: read Grid,
+  hours: Hours,
+  worst: Weather,
+  order: Order,
+  is_scannable: Bool,  // whether a Scanner can read its rows, which it takes to be one line each
+}
+
+// `sample` is the start of the file.
+pub fn Setup.of(header: [u8], sample: [u8], grid: Grid, hours: Hours, worst: Weather) -> Setup {
+  is_scannable = weather_rows.has_usual_columns(header) and not grid.labels.text.has('\n')
+  Setup { header, grid, hours, worst, order: weather_rows.order_of(sample), is_scannable }
+}
 
 // The ratings from a piece of the file. Each run has the next `size` of them.
 pub type Batch { pub readonly runs: List<Run> = [], pub readonly ratings: List<SpanRating> = [] }
@@ -19,16 +32,37 @@ pub fn Batch.clear(edit self) {
   @ratings.clear()
 }
 
-// Rates a run, whose weather is in `readings` from `first_row` on.
-pub fn Batch.rate(edit self, setup: Setup, run: Run, readings: Readings, first_row: Size) {
+// Rates the runs that a block's rows make, apart from the hours that aren't being rated.
+pub fn Batch.rate(edit self, setup: Setup, runs: [Run], readings: Readings) {
   terms = setup.grid.terms
-  span = run.first.span
-  match setup.order {
-    :by_hour => terms.rate_spans(span, readings, first_row, run.size, setup.worst, edit @ratings)
-    :by_span => terms.rate_hours(span, readings, first_row, run.size, setup.worst, edit @ratings)
+  var next_row: Size = 0
+  for run in runs {
+    Place { span, hour } = run.first
+    row = next_row
+    next_row += run.size
+    match setup.order {
+      :by_hour => if 0 <= hour < setup.hours.count {
+        terms.rate_spans(span, readings, row, run.size, setup.worst, edit @ratings)
+        setup.order.append(edit @runs, run)
+      }
+      :by_span => {
+        (first, end) = (max(hour, 0), min(hour + run.size, setup.hours.count))
+        if first >= end { continue }
+        terms.rate_hours(
+          span,
+          readings,
+          row + first - hour,
+          end - first,
+          setup.worst,
+          edit @ratings,
+        )
+        setup.order.append(edit @runs, Run {
+          first: Place { span, hour: first },
+          size: end - first,
+        })
+      }
+    }
   }
-
-  setup.order.append(edit @runs, run)
 }
 
 pub fn Batch.rate_entries(edit self, setup: Setup, entries: [Entry]) {
@@ -41,11 +75,7 @@ pub fn Batch.rate_entries(edit self, setup: Setup, entries: [Entry]) {
       setup.order.append(edit block_runs, Run { first, size: 1 })
     }
 
-    var row: Size = 0
-    for run in block_runs {
-      @rate(setup, run, readings, row)
-      row += run.size
-    }
+    @rate(setup, block_runs, readings)
   }
 }
 

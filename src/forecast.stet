@@ -7,6 +7,7 @@ import ./hours { Hours }
 import ./pieces { Cuts, Piece, Pieces }
 import ./ratings { Detail, Ratings, Tally }
 import ./rows { BadRow }
+import ./scanner { Scanner }
 import ./weather { Weather }
 import ./weather_rows { Entry }
 
@@ -15,9 +16,21 @@ fn read_entries(piece: Piece, setup: Setup) -> List<Entry> {
   weather_rows.read(concat([setup.header, piece.rows()]), setup.grid, setup.hours)
 }
 
-fn rate_piece(piece: Piece, setup: Setup, edit batch: Batch) {
-  batch.clear()
-  batch.rate_entries(setup, read_entries(piece, setup))
+// All the memory that a core needs, which it uses again for each piece.
+type Worker { scanner: Scanner, piece: Piece = Piece.of(""), batch: Batch = Batch.new() }
+
+// Replaces the batch with the ratings of the piece.
+fn Worker.rate(edit self, setup: Setup) {
+  @batch.clear()
+  if @scanner.rate(@piece, setup, edit @batch) { return }
+  @batch.clear()
+  @batch.rate_entries(setup, read_entries(@piece, setup))
+}
+
+fn Worker.rate_cut(edit self, file: io.File, cuts: Cuts, number: Size, setup: Setup) -> Bool {
+  if not cuts.read(file, number, edit @piece) { return false }
+  @rate(setup)
+  true
 }
 
 // What the cores share while they read a file in any order. It has no Tally once one has given up.
@@ -36,27 +49,14 @@ fn Progress.take_tally(edit self) -> Tally? { @tally.take() }
 
 locked port SharedProgress = Progress { swap, take_tally }
 
-fn rate_cut(
-  file: io.File,
-  cuts: Cuts,
-  number: Size,
-  setup: Setup,
-  edit piece: Piece,
-  edit batch: Batch,
-) -> Bool {
-  if not cuts.read(file, number, edit piece) { return false }
-  rate_piece(piece, setup, edit batch)
-  true
-}
-
 // Has each core read its own pieces of the file. Returns none if anything is wrong, without saying
 // what, since a core knows neither its line numbers nor whether an earlier piece has a mistake too.
 fn rate_in_any_order(file: io.File, cuts: Cuts, setup: Setup, detail: Detail) -> Tally? {
   with SharedProgress = Progress { tally: Tally.new(setup, detail), piece_count: cuts.count() } {
     cores.each(min(cores.count(), cuts.count()), _ => {
-      var piece = Piece.of(""), batch = Batch.new()
-      while SharedProgress.swap(setup.grid, batch) is some(number) {
-        if not (rate_cut(file, cuts, number, setup, edit piece, edit batch) catch _ { false }) {
+      var worker = Worker { scanner: Scanner.new(setup) }
+      while SharedProgress.swap(setup.grid, worker.batch) is some(number) {
+        if not (worker.rate_cut(file, cuts, number, setup) catch _ { false }) {
           _ = SharedProgress.take_tally()
           return
         }
@@ -85,12 +85,9 @@ fn rate_in_order(take source: Pieces, setup: Setup, detail: Detail) -> Tally {
     Tally.new(setup, detail),
     (take numbered) => {
       (piece, lines_skipped) = take numbered
-      var batch = Batch.new()
-      rate_piece(piece, setup, edit batch) catch e {
-        fail BadRow { ..e, line: e.line + lines_skipped }
-      }
-
-      Rated { piece, lines_skipped, batch }
+      var worker = Worker { scanner: Scanner.new(setup), piece }
+      worker.rate(setup) catch e { fail BadRow { ..e, line: e.line + lines_skipped } }
+      Rated { piece: take worker.piece, lines_skipped, batch: take worker.batch }
     },
     (edit so_far, take rated) => add_in_order(edit so_far, rated, setup),
   )
@@ -109,8 +106,8 @@ pub fn rate(
   piece_bytes: Size = 256 * 1024,
 ) -> Ratings {
   var source = Pieces.new(file.reader(), piece_bytes)
-  order = weather_rows.order_of(source.sample())
-  setup = Setup { header: source.header, grid, hours, worst, order }
+  sample = source.sample()
+  setup = Setup.of(source.header, sample, grid, hours, worst)
   quick = if source.cuts() is some(cuts) {
     rate_in_any_order(file, cuts, setup, detail)
   } else {

@@ -13,16 +13,21 @@ pub fn Hours.of(first: Timestamp, count: Int) -> Hours? {
   Hours { first: first.moment(), count }
 }
 
-// Returns the position of the hour that starts at `start`, or none if it isn't being rated. A time
-// that falls between two hours is refused, since rounding it could put weather in the wrong one.
-pub fn Hours.find(self, start: Timestamp) -> Size? {
-  offset = (start.moment() - @first).micros()
+// Returns how many hours `start` is after the first. A time that falls between two hours is
+// refused, since rounding it could put weather in the wrong one.
+pub fn Hours.offset(self, start: Timestamp) -> Int {
+  micros = (start.moment() - @first).micros()
   hour = 1h.micros()
-  if offset % hour != 0 {
+  if micros % hour != 0 {
     fail Refusal { message: "hour: must be a whole number of hours from {@text(0)}" }
   }
 
-  position = offset / hour
+  micros / hour
+}
+
+// Returns the position of the hour that starts at `start`, or none if it isn't being rated.
+pub fn Hours.find(self, start: Timestamp) -> Size? {
+  position = @offset(start)
   if 0 <= position < @count { position } else { none }
 }
 

@@ -5,7 +5,7 @@
 // matters for speed, since a row that's out of order is a run by itself.
 pub type Order = by_hour | by_span
 
-// Positions in the Grid and the Hours.
+// Positions in the Grid and the Hours. While a file is being read, `hour` may be outside them.
 pub data Place { span: Size, hour: Int }
 
 pub data Run { first: Place, size: Size }

@@ -34,12 +34,12 @@ pub fn order_of(start: [u8]) -> Order {
   if votes > 0 { :by_span } else { :by_hour }
 }
 
-// Reading is most of a run's work, so the usual kind of file has a quick way of its own.
+// Reads a file that a Scanner can't. Most such files are still simple CSV, which has a quicker way.
 pub fn read(file: [u8], grid: Grid, hours: Hours) -> List<Entry> {
   read_simple(file, grid, hours) else read_any(file, grid, hours)
 }
 
-fn read_any(file: [u8], grid: Grid, hours: Hours) -> List<Entry> {
+pub fn read_any(file: [u8], grid: Grid, hours: Hours) -> List<Entry> {
   var entries = List<Entry>()
   rows.each_record<WeatherRow>(file, (row, line_number) => {
     span = grid.find_span(row.line, row.span)
@@ -105,4 +105,10 @@ fn Columns.of(header: [u8]) -> Columns? {
     direction: try names.find("wind_from_deg"),
     sun: try names.find("sun_w_m2"),
   }
+}
+
+// Whether a header has just the columns that README.md lists, and in that order.
+pub fn has_usual_columns(header: [u8]) -> Bool {
+  Columns.of(header)
+    == Columns { count: 7, line: 0, span: 1, hour: 2, air: 3, wind: 4, direction: 5, sun: 6 }
 }
