@@ -1,11 +1,14 @@
 // The lines and their spans, as the spans file gives them.
 import csv
 import format
+import io
 import ./heat { TermColumns, Terms }
 import ./labels { Labels }
+import ./pieces
 import ./rows { BadRow, Refusal }
+import ./simple_csv
 import ./weather { Bearing }
-import ./wire { Wire }
+import ./wire { Cooling, Diameter, LimitCelsius, Resistance, RisePerDegree, Share, Wire }
 
 type Name = Text where not it.is_empty(), "can't be blank"
 
@@ -66,6 +69,69 @@ fn Grid.append(edit self, stretch: Stretch) -> Bool {
   @labels.extend(stretch.labels, stretch.label_ends)
   @terms.extend(stretch.terms)
   true
+}
+
+// Whether the general reader would leave a name as it is.
+inline fn is_tidy(name: Str) -> Bool { not name.is_empty() and name.trim().size == name.size }
+
+// Returns none for anything unusual, as `simple_csv` does, or for a mistake.
+fn Stretch.read_simple(header: [u8], text: [u8]) -> Stretch? {
+  (column_count, columns) = try rows.find_columns<SpanRow>(header)
+  var stretch = Stretch {}
+  is_simple = simple_csv.each_row(text, column_count, row => {
+    (line, span) = (row[columns[0]], row[columns[1]])
+    if not (is_tidy(line) and is_tidy(span)) { return false }
+    terms = read_terms(field => row[columns[2 + field]].to_float()) else return false
+    stretch.push(line, span, terms)
+    true
+  })
+
+  if is_simple { stretch } else { none }
+}
+
+// `number` reads the fields that follow a SpanRow's names, by their order in it and in Wire.
+inline fn read_terms(number: fn(Int) -> F64?) -> Terms? {
+  wire = Wire {
+    diameter_mm: try Diameter.of(try number(1)),
+    resistance_ohm_km: try Resistance.of(try number(2)),
+    resistance_per_c: try RisePerDegree.of(try number(3)),
+    emissivity: try Share.of(try number(4)),
+    absorptivity: try Share.of(try number(5)),
+    limit_c: try LimitCelsius.of(try number(6)),
+    still_cooling: try Cooling.of(try number(7)),
+    wind_cooling: try Cooling.of(try number(8)),
+    along_share: try Share.of(try number(9)),
+  }
+
+  Terms.of(try Bearing.of(try number(0)), wire)
+}
+
+// Returns what `Grid.read` would, or none unless the file is simple CSV that has each line's spans
+// together and no mistakes.
+fn Grid.load_simple(file: io.File, piece_bytes: Size) -> Grid? {
+  var grid = try pieces.fold(
+    file,
+    piece_bytes,
+    Grid {},
+    Stretch.read_simple,
+    (edit so_far, stretch, count) => {
+      // A guess at the whole size saves moving the lists as they grow.
+      if so_far.span_count() == 0 { so_far.reserve(stretch, count + count / 4) }
+      so_far.append(stretch)
+    },
+  )
+
+  if grid.labels.index() { grid } else { none }
+}
+
+fn Grid.reserve(edit self, stretch: Stretch, copies: Size) {
+  @line_of_span.reserve(stretch.terms.size * copies)
+  @terms.reserve(stretch.terms.size * copies)
+  @labels.reserve(stretch.terms.size * copies, stretch.labels.size * copies)
+}
+
+pub fn Grid.load(file: io.File) -> Grid {
+  Grid.load_simple(file, 64 * 1024) else Grid.read(file.reader().read_all())
 }
 
 // A line's spans needn't be next to each other in the file.

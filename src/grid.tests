@@ -1,4 +1,7 @@
+import system { FakeDisk }
 import ./samples { drake, spans_header }
+
+with Fs, Disk, FileInfo, FileControl = FakeDisk.new()
 
 fn mistake_in(file: [u8]) -> Text {
   _ = Grid.read(file) catch e { return "{e.line}: {e.message}" }
@@ -51,4 +54,36 @@ test "a file that has no spans, or isn't text, is refused" {
     == "1: the header has no column named emissivity"
   expect mistake_in(spans_header) == "1: there are no spans"
   expect mistake_in(concat([samples.spans, [u8(0xff)]])) == "5: the text isn't UTF-8"
+}
+
+fn load_simple(file: [u8], piece_bytes: Size) -> Grid? {
+  io.save("spans.csv", file)
+  Grid.load_simple(io.open("spans.csv"), piece_bytes)
+}
+
+// No two numbers in a row are the same, so that reading the wrong column would show.
+const simple_rows = "North,1,10,90,28.14,0.07,0.004,0.7,0.8,0.25,1.75,0.388\n"
+  + "North,2,20,80,21.8,0.12,0.003,0.6,0.9,0.21,1.53,0.4\r\n"
+  + "Süd,1,360,75,1,1e3,0,1,0.5,100,2,0.3"
+
+test "the quick reader takes a simple file in any pieces, with its columns in any order" {
+  reversed = (spans_header + simple_rows).lines()
+    .map(row => row.split(',').list().reversed().join(",") + ",x")
+  file = each(spans_header + simple_rows, reversed.join("\n"))
+  expect load_simple(file, each(1, 60, 1000)) == Grid.read(file)
+}
+
+test "the quick reader leaves a repeated span, and a line whose spans are apart" {
+  expect load_simple(samples.spans, each(1, 1000)) is none
+  expect load_simple(spans_header + "North,1,0,100,{drake}\n".repeat(2), each(1, 1000)) is none
+}
+
+test "the readers agree on damaged rows" {
+  samples.each_damaged(simple_rows, text => {
+    stretch = Stretch.read_simple(spans_header, text) else return
+    var grid = Grid {}
+    if not text.is_empty() and grid.append(stretch) and grid.labels.index() {
+      expect grid == (Grid.read(concat([spans_header, text])) catch e { panic("{e.message}") })
+    }
+  })
 }

@@ -53,6 +53,10 @@ pub fn TermColumns.new() -> TermColumns {
   TermColumns { columns: arrays.filled_by(_ => List.filled(lanes, 0.0)) }
 }
 
+pub fn TermColumns.reserve(edit self, span_count: Size) {
+  for edit column in @columns { column.reserve(span_count) }
+}
+
 pub fn TermColumns.extend(edit self, spans: [Terms]) {
   first = @columns[0].size - lanes
   for edit column in @columns { column.grow_by(spans.size, 0.0) }

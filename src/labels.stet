@@ -33,6 +33,11 @@ pub inline fn add_cell(edit out: List<u8>, name: Str) {
   }
 }
 
+pub fn Labels.reserve(edit self, count: Size, bytes: Size) {
+  @bounds.reserve(count)
+  @text.reserve(bytes)
+}
+
 // Adds the labels that are end to end in `text`. Call `index` after the last.
 pub fn Labels.extend(edit self, text: [u8], ends: [Size]) {
   start = @text.size - margin

@@ -51,15 +51,15 @@ fn read_file<T: Owned>(file: cli.File, read: fn(io.File) -> T fails BadRow | io.
 fn read_study(options: Options) -> Study {
   hours = Hours.of(options.from, options.hours)
     else fail BadInput { message: "--hours runs past the year 9999" }
-  grid = read_file(options.spans, file => Grid.read(file.reader().read_all()))
+  grid = read_file(options.spans, Grid.load)
   ratings = read_file(options.weather, file => {
     forecast.rate(file, grid, hours, options.worst(), options.report.detail)
   })
 
   plan = if options.flows is some(flows) {
-    read_file(flows, file => Plan.read(file.reader().read_all(), grid, hours))
+    read_file(flows, file => Plan.load(file, grid, hours))
   } else {
-    Plan.empty(grid, hours)
+    Plan.empty()
   }
 
   Study { grid, hours, ratings, plan }

@@ -1,4 +1,5 @@
 // Cuts a long CSV file into pieces that can be read apart from each other, on different cores.
+import cores
 import io
 
 // Vector loads run past both ends of a piece's rows, so it has this many spare bytes at each.
@@ -100,6 +101,39 @@ pub fn Cuts.read(self, file: io.File, number: Size, edit piece: Piece) -> Bool {
   (piece.from, piece.to) = (margin + from, margin + to)
   true
 }
+
+// Reads a file's pieces on all cores, and passes what `read` makes of each to `add`, in order.
+// `read` is also given the header, and `add` the number of pieces. Returns none if either fails, or
+// if the file can't be cut, and then nothing has been taken from a pipe.
+pub inline fn fold<S: Owned, R: Copy + Owned>(
+  file: io.File,
+  piece_bytes: Size,
+  take initial: S,
+  read: concurrent fn([u8], [u8]) -> R?,
+  add: concurrent fn(edit S, R, Size) -> Bool,
+) -> S? {
+  reader = file.reader()
+  if reader.size() is none { return none }
+  source = Pieces.new(reader, piece_bytes) catch _ { return none }
+  cuts = try source.cuts()
+  header = source.header
+  count = cuts.count()
+  cores.fold(
+    List.filled_by(count, number => number),
+    :in_order,
+    initial,
+    number => {
+      var piece = Piece.of("")
+      if not (cuts.read(file, number, edit piece) catch _ { false }) { fail GaveUp {} }
+      read(header, piece.rows()) else fail GaveUp {}
+    },
+    (edit so_far, take part) => if not add(edit so_far, part, count) { fail GaveUp {} },
+  ) catch _ {
+    return none
+  }
+}
+
+type GaveUp {}
 
 // Returns where the next line starts, or the text's size if it has no more line breaks.
 fn line_after(text: [u8], at: Size) -> Size {

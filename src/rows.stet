@@ -21,6 +21,12 @@ pub fn open<T: Csv>(file: [u8]) -> csv.Reader {
   reader
 }
 
+// Returns how many cells a row has, and where T's fields are among them, or none for a bad header.
+pub fn find_columns<T: Csv>(header: [u8]) -> (Size, List<Size>)? {
+  names = open<T>(header).names catch _ { return none }
+  (names.size, csv.column_names<T>().filter_map(column => names.find(column)))
+}
+
 // Passes each row after the header to `handle`, with its line number. Columns are found by name,
 // and spaces around a cell are dropped, so that "North " can't become a second line beside "North".
 pub fn each_record<T: Csv + Owned>(file: [u8], handle: fn(T, Int) fails Refusal) {

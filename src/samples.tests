@@ -37,3 +37,16 @@ pub const flows = "line,hour,planned_a\n"
   + "North,2027-01-07T13:00:00Z,-1212.5\n"
   + "North,2027-01-07T12:00:00Z,1369\n"
   + "South,2027-01-07T13:00:00Z,600\n"
+
+// Passes on the file with each byte removed, and with each of some bytes added or put in its place.
+pub fn each_damaged(file: [u8], check: fn([u8])) {
+  for at in 0..file.size {
+    (before, after) = (file[..at], file[at..])
+    check(before)
+    check(concat([before, after[1..]]))
+    for byte in ",\"\r\n 139-.e".bytes + [0, 0xff] {
+      check(concat([before, [byte], after]))
+      check(concat([before, [byte], after[1..]]))
+    }
+  }
+}

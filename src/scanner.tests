@@ -31,15 +31,7 @@ test "the readers agree wherever a byte is added, changed or removed" {
   setup = setup_for(grid, each(Order.all))
   var scanner = Scanner.new(setup)
   expect is_scanned(edit scanner, rows, setup)
-  for at in 0..rows.size {
-    (before, after) = (rows[..at], rows[at..])
-    _ = is_scanned(edit scanner, before, setup)
-    _ = is_scanned(edit scanner, concat([before, after[1..]]), setup)
-    for byte in ",\"\r\n 139-.e".bytes + [0, 0xff] {
-      _ = is_scanned(edit scanner, concat([before, [byte], after]), setup)
-      _ = is_scanned(edit scanner, concat([before, [byte], after[1..]]), setup)
-    }
-  }
+  samples.each_damaged(rows, damaged => { _ = is_scanned(edit scanner, damaged, setup) })
 }
 
 fn any_cell(edit rng: random.Rng, low: Int, high: Int) -> Text {

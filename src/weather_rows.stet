@@ -94,17 +94,9 @@ data Columns {
 }
 
 fn Columns.of(header: [u8]) -> Columns? {
-  names = rows.open<WeatherRow>(header).names catch _ { return none }
-  Columns {
-    count: names.size,
-    line: try names.find("line"),
-    span: try names.find("span"),
-    hour: try names.find("hour"),
-    air: try names.find("air_c"),
-    wind: try names.find("wind_m_s"),
-    direction: try names.find("wind_from_deg"),
-    sun: try names.find("sun_w_m2"),
-  }
+  (count, [line, span, hour, air, wind, direction, sun]) =
+    try rows.find_columns<WeatherRow>(header) else panic("a WeatherRow has seven fields")
+  Columns { count, line, span, hour, air, wind, direction, sun }
 }
 
 // Whether a header has just the columns that README.md lists, and in that order.

@@ -27,15 +27,7 @@ test "the quick reader takes ordinary files itself" {
 test "the readers agree wherever a byte is added, changed or removed, or the file is cut" {
   file: [u8] = each(samples.forecast.bytes, rearranged.bytes)
   grid = Grid.read(samples.spans)
-  for at in 0..file.size {
-    (before, after) = (file[..at], file[at..])
-    check_agreement(before, grid)
-    check_agreement(concat([before, after[1..]]), grid)
-    for byte in ",\"\r\n 19-.e".bytes + [0, 0xff] {
-      check_agreement(concat([before, [byte], after]), grid)
-      check_agreement(concat([before, [byte], after[1..]]), grid)
-    }
-  }
+  samples.each_damaged(file, damaged => check_agreement(damaged, grid))
 }
 
 test "a file's order is guessed from its first rows" {
