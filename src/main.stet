@@ -88,7 +88,8 @@ fn main() -> u8 {
     return io.report(2, "line-ratings: {system.unquoted_line(e.message)}")
   }
 
-  io.with_stdout(add => study.write(options.report, add)) catch e {
+  study.print(options.report) catch e {
+    if e.reason is :closed { return 141 }  // This is how `| head` ends any other tool.
     return io.report(3, "line-ratings: the report is incomplete: {e}")
   }
 
