@@ -16,13 +16,14 @@ fn read_entries(piece: Piece, setup: Setup) -> List<Entry> {
   weather_rows.read(concat([setup.header, piece.rows()]), setup.grid, setup.hours)
 }
 
-// All the memory that a core needs, which it uses again for each piece.
-type Worker { scanner: Scanner, piece: Piece = Piece.of(""), batch: Batch = Batch.new() }
+// All the memory that a core needs, which it uses again for each piece. In a Box, the Scanner's
+// vectors are aligned, which they may not be on the stack.
+type Worker { scanner: Box<Scanner>, piece: Piece = Piece.of(""), batch: Batch = Batch.new() }
 
 // Replaces the batch with the ratings of the piece.
 fn Worker.rate(edit self, setup: Setup) {
   @batch.clear()
-  if @scanner.rate(@piece, setup, edit @batch) { return }
+  if @scanner.value.rate(@piece, setup, edit @batch) { return }
   @batch.clear()
   @batch.rate_entries(setup, read_entries(@piece, setup))
 }
@@ -54,7 +55,7 @@ locked port SharedProgress = Progress { swap, take_tally }
 fn rate_in_any_order(file: io.File, cuts: Cuts, setup: Setup, detail: Detail) -> Tally? {
   with SharedProgress = Progress { tally: Tally.new(setup, detail), piece_count: cuts.count() } {
     cores.each(min(cores.count(), cuts.count()), _ => {
-      var worker = Worker { scanner: Scanner.new(setup) }
+      var worker = Worker { scanner: Box.of(Scanner.new(setup)) }
       while SharedProgress.swap(setup.grid, worker.batch) is some(number) {
         if not (worker.rate_cut(file, cuts, number, setup) catch _ { false }) {
           _ = SharedProgress.take_tally()
@@ -85,7 +86,7 @@ fn rate_in_order(take source: Pieces, setup: Setup, detail: Detail) -> Tally {
     Tally.new(setup, detail),
     (take numbered) => {
       (piece, lines_skipped) = take numbered
-      var worker = Worker { scanner: Scanner.new(setup), piece }
+      var worker = Worker { scanner: Box.of(Scanner.new(setup)), piece }
       worker.rate(setup) catch e { fail BadRow { ..e, line: e.line + lines_skipped } }
       Rated { piece: take worker.piece, lines_skipped, batch: take worker.batch }
     },

@@ -29,6 +29,11 @@ pub type Grid {
 
 pub fn Grid.span_count(self) -> Size { @line_of_span.size }
 
+// Returns a span's line. A right guess saves a read that would miss the cache.
+pub inline fn Grid.line_of(self, span: Size, guess: Size) -> Size {
+  if @lines[guess].first <= span < @lines[guess].end { guess } else { Int(@line_of_span[span]) }
+}
+
 // Some spans that are next to each other in a Grid.
 type Stretch {
   lines: List<(Text, Size)> = [],  // a name, and how many spans in a row have it

@@ -5,11 +5,13 @@ import csv
 // Vector loads run past both ends of a label, so the text has this many spare bytes at each.
 pub const margin = 64
 
+const free = u32.max_value()
+
 // A span's label is `text[bounds[span]..bounds[span + 1]]`.
 pub type Labels {
   pub readonly text: List<u8> = List.filled(2 * margin, 0),
   pub readonly bounds: List<Size> = [margin],
-  slots: List<u32> = [],  // a hash table of spans, each plus 1, with 0 in a free slot
+  slots: List<u32> = [],  // a hash table of spans, by their labels
 }
 
 pub fn Labels.new() -> Labels { Labels {} }
@@ -65,7 +67,7 @@ inline fn mix(word: u64) -> u64 {
 // Returns the slot that has the label's span, or else the free one where it belongs.
 inline fn Labels.slot_of(self, label: [u8]) -> Size {
   var slot = Size(hash(label).mul_high(u64(@slots.size)))
-  while @slots[slot] != 0 and @get(Int(@slots[slot]) - 1) != label {
+  while @slots[slot] != free and @get(@slots[slot]) != label {
     slot = if slot + 1 == @slots.size { 0 } else { slot + 1 }
   }
 
@@ -74,17 +76,20 @@ inline fn Labels.slot_of(self, label: [u8]) -> Size {
 
 // Prepares for `find`. Returns false if two labels are the same.
 pub fn Labels.index(edit self) -> Bool {
-  @slots = List.filled(2 * @count() + 1, 0)
+  @slots = List.filled(2 * @count() + 1, free)
   for span in 0..@count() {
     slot = @slot_of(@get(span))
-    if @slots[slot] != 0 { return false }
-    @slots[slot] = u32(span + 1)
+    if @slots[slot] != free { return false }
+    @slots[slot] = u32(span)
   }
 
   true
 }
 
-pub fn Labels.find(self, label: [u8]) -> Size? { Size.of(Int(@slots[@slot_of(label)]) - 1) }
+pub fn Labels.find(self, label: [u8]) -> Size? {
+  span = @slots[@slot_of(label)]
+  if span == free { none } else { span }
+}
 
 test "labels are found as a List would find them" (drawn: List<List<u8>>, other: List<u8>) {
   var labels = Labels.new()

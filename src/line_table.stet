@@ -6,8 +6,10 @@ import ./rating { LineRating, SpanRating }
 // first span with the lowest rating.
 type Rank = u64
 
-inline fn rank(rating: SpanRating, position: u32) -> Rank {
-  u64(rating.milliamps()) << 32 | u64(position)
+const lanes = 8
+
+inline fn rank(rating: SpanRating, position: u64) -> Rank {
+  u64(rating.milliamps()) << 32 | position
 }
 
 // Each list has a cell for every line and hour, which covers the spans that have been added to it.
@@ -25,13 +27,30 @@ pub simd fn LineTable.add_spans(edit self, cell: Size, position: Size, ratings: 
   require position + ratings.size < 1 << 32
 
   simd512.enable()
-  var lowest = @lowest[cell], flagged = 0
-  for i, rating in ratings {
-    lowest = min(lowest, rank(rating, u32(position + i)))
-    flagged += Int(rating.missing().is_any())
+  var lowest = u64.max_value(), flagged: u64 = 0
+  if ratings.size < lanes {
+    for i, rating in ratings {
+      lowest = min(lowest, rank(rating, u64(position + i)))
+      flagged += u64(rating.missing().is_any())
+    }
+  } else {
+    // The last vector overlaps the one before it, so a line's few spans need no second loop.
+    var lowest_in = [u64.max_value(); lanes], flagged_in = [u64(0); lanes]
+    for done in 0..ratings.size by lanes {
+      at = min(done, ratings.size - lanes)
+      for k in 0..lanes {
+        rating = ratings[at + k]
+        lowest_in[k] = min(lowest_in[k], rank(rating, u64(position + at + k)))
+        flagged_in[k] +%= u64(rating.missing().is_any() & (at + k >= done))
+      }
+    }
+
+    for k in 0..lanes {
+      (lowest, flagged) = (min(lowest, lowest_in[k]), flagged +% flagged_in[k])
+    }
   }
 
-  @lowest[cell] = lowest
+  @lowest[cell] = min(@lowest[cell], lowest)
   @spans_missing_weather[cell] += u32(flagged)
 }
 

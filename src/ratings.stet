@@ -8,12 +8,20 @@ import ./seen { Seen }
 import ./span_table { SpanTable }
 
 // Numbers every span and hour, so that a run's rows have one position after another.
-data Layout { order: Order, span_count: Size, hour_count: Size }
+data Layout { order: Order, line_count: Size, span_count: Size, hour_count: Size }
 
 inline fn Layout.position(self, place: Place) -> Size {
   match @order {
     :by_hour => place.hour * @span_count + place.span
     :by_span => place.span * @hour_count + place.hour
+  }
+}
+
+// Lines' cells are in the same order.
+inline fn Layout.cell(self, line: Size, hour: Size) -> Size {
+  match @order {
+    :by_hour => hour * @line_count + line
+    :by_span => line * @hour_count + hour
   }
 }
 
@@ -32,10 +40,10 @@ fn Layout.run_at(self, first: Size, count: Size) -> Run {
 // Which ratings to keep. The spans' take far more memory than the lines'.
 pub type Detail = lines | spans
 
-pub type Ratings { layout: Layout, lines: LineTable, spans: SpanTable? }
+pub type Ratings { layout: Layout, lines: LineTable, spans: SpanTable?, last_line: Size = 0 }
 
 pub fn Ratings.of_line(self, line: Size, hour: Size) -> LineRating {
-  @lines.get(line * @layout.hour_count + hour)
+  @lines.get(@layout.cell(line, hour))
 }
 
 pub inline fn Ratings.of_span(self, span: Size, hour: Size) -> SpanRating {
@@ -46,21 +54,21 @@ pub inline fn Ratings.of_span(self, span: Size, hour: Size) -> SpanRating {
 fn Ratings.add(edit self, grid: Grid, run: Run, ratings: [SpanRating]) {
   if edit @spans is some(spans) { spans.store(@layout.position(run.first), ratings) }
 
+  var line = grid.line_of(run.first.span, guess: @last_line)
+  var position = run.first.span - grid.lines[line].first
+  if @layout.order is :by_span {
+    @lines.add_hours(@layout.cell(line, run.first.hour), u32(position), ratings)
+    @last_line = line
+    return
+  }
+
   // A run along the spans may cross several lines.
   var done: Size = 0
   while done < ratings.size {
-    span = run.first.span + done
-    line = Int(grid.line_of_span[span])
-    cell = line * @layout.hour_count + run.first.hour
-    position = span - grid.lines[line].first
-    if @layout.order is :by_span {
-      @lines.add_hours(cell, u32(position), ratings)
-      return
-    }
-
-    count = min(ratings.size - done, grid.lines[line].end - span)
-    @lines.add_spans(cell, position, ratings[done..done + count])
-    done += count
+    count = min(ratings.size - done, grid.lines[line].end - grid.lines[line].first - position)
+    @lines.add_spans(@layout.cell(line, run.first.hour), position, ratings[done..done + count])
+    @last_line = line
+    (done, line, position) = (done + count, line + 1, 0)
   }
 }
 
@@ -70,7 +78,12 @@ pub type Tally { ratings: Ratings, seen: Seen }
 pub fn Tally.new(setup: Setup, detail: Detail) -> Tally {
   (span_count, hour_count) = (setup.grid.span_count(), setup.hours.count)
   ratings = Ratings {
-    layout: Layout { order: setup.order, span_count, hour_count },
+    layout: Layout {
+      order: setup.order,
+      line_count: setup.grid.lines.size,
+      span_count,
+      hour_count,
+    },
     lines: LineTable.new(setup.grid.lines.size * hour_count),
     spans: if detail is :spans { SpanTable.new(span_count * hour_count) } else { none },
   }

@@ -173,7 +173,7 @@ inline fn Study.put_finding(
 const verdicts: Texts =
   Texts.of(2, is_overloaded => if is_overloaded == 1 { ",yes\n" } else { ",no\n" })
 
-simd fn Study.put_spans(
+fn Study.put_spans(
   self,
   edit out: [u8],
   start: Size,

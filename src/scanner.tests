@@ -1,6 +1,7 @@
 import random
 import ./grid { Grid }
 import ./hours { Hours }
+import ./row_starts
 import ./runs { Order }
 import ./samples { drake, weather_header }
 import ./weather_rows
@@ -101,15 +102,10 @@ test "other columns, and names with line breaks, are left to the general reader"
   expect not setup_for(Grid.read(samples.spans + "\"a\nb\",1,0,90,{drake}"), :by_hour).is_scannable
 }
 
-test "the vector search finds the rows that a plain one does" (sizes: List<u8>, repeats: u8) {
-  rows = sizes.map(size => "x".repeat(size % 80) + "\n").join("").repeat(repeats % 32)
-  piece = Piece { ..Piece.of(rows + "\n\n"), to: pieces.margin + rows.size }
-  var starts = [Size(0); block_rows + 65], from = piece.from, found = List<Int>()
-  while from < piece.to {
-    count = find_rows(piece, from, edit starts)
-    for start in starts[1..=count] { found.push(start - 1 - piece.from) }
-    from = starts[count]
-  }
-
-  expect found == rows.bytes.find_all_bytes("\n")
+test "a row that's longer than a block is left to the general reader" {
+  grid = Grid.read(samples.spans)
+  setup = setup_for(grid, :by_hour)
+  var scanner = Scanner.new(setup)
+  row = "North,1-2,2027-01-07T12:00:00Z,5,4,270,{"0".repeat(row_starts.block_bytes)}\n"
+  expect not is_scanned(edit scanner, sample + row, setup)
 }

@@ -1,9 +1,13 @@
 // Remembers which of many positions have had a row, at a bit for each.
 import masks
 
+// A bit is set until its position is marked. Memory that starts as zeros is only mapped when it's
+// first read, and mapping it again at the first write would interrupt every core.
 pub type Seen { size: Size, words: List<u64> }
 
-pub fn Seen.new(size: Size) -> Seen { Seen { size, words: List.filled(size.ceil_div(64), u64(0)) } }
+pub fn Seen.new(size: Size) -> Seen {
+  Seen { size, words: List.filled(size.ceil_div(64), u64.max_value()) }
+}
 
 // Marks `count` positions from `first`. If any was marked before, it stops, and returns the first.
 pub fn Seen.mark(edit self, first: Size, count: Size) -> Size? {
@@ -14,8 +18,8 @@ pub fn Seen.mark(edit self, first: Size, count: Size) -> Size? {
     bit_count = min(first + count - at, 64 - at % 64)
     bits = (u64.max_value() >> (64 - bit_count)) << (at % 64)
     edit word = @words[at / 64]
-    if word & bits != 0 { return at / 64 * 64 + masks.first_set_bit(word & bits) }
-    word |= bits
+    if bits & ~word != 0 { return at / 64 * 64 + masks.first_set_bit(bits & ~word) }
+    word &= ~bits
     at += bit_count
   }
 
@@ -26,7 +30,7 @@ pub fn Seen.mark(edit self, first: Size, count: Size) -> Size? {
 // several parts.
 pub fn Seen.each_gap(self, handle: fn(Size, Size)) {
   for i, word in @words {
-    var unmarked = ~word
+    var unmarked = word
     while unmarked != 0 {
       bit = masks.first_set_bit(unmarked)
       first = 64 * i + bit

@@ -18,7 +18,7 @@ pub fn Spellings.new(hour_count: Size) -> Spellings {
 }
 
 // Says which hour a slot has, and how long its text is. An empty slot's is 0.
-pub inline fn tag(hour: Int, size: Size) -> Int { hour * 64 + size }
+inline fn tag(hour: Int, size: Size) -> Int { hour * 64 + size }
 
 pub fn Spellings.learn(edit self, hour: Int, text: [u8]) {
   if text.size > slot_bytes { return }
@@ -29,13 +29,26 @@ pub fn Spellings.learn(edit self, hour: Int, text: [u8]) {
 }
 
 // The slots from one that has an hour's text, which is `size` long, to the last.
-pub data Known { size: Size, tags: [Int], texts: [u8] } where 0 < size <= slot_bytes
+pub data Known { size: Size, tags: [Int], texts: [u8] }
+  where 0 < size <= slot_bytes and tags.size > 0 and texts.size == (tags.size + 1) * slot_bytes
 
 pub inline fn Spellings.find(self, hour: Int) -> Known? {
   slot = hour.floor_mod(@tags.size)
   size = @tags[slot] - tag(hour, 0)
   if size <= 0 or size > slot_bytes { return none }
   Known { size, tags: @tags[slot..], texts: @texts[slot * slot_bytes..] }
+}
+
+// Returns how many slots in a row, up to `most`, have the hours from `first` in texts of this size.
+pub inline fn Known.count(self, first: Int, most: Size) -> Size {
+  require first.abs() < 1 << 32  // Times only run to the year 9999.
+
+  tags = @tags.first_items(most)
+  for i, found in tags {
+    if found != tag(first + i, @size) { return i }
+  }
+
+  tags.size
 }
 
 // Returns 64 bytes that end with the text in the slot that's `later` on.

@@ -108,7 +108,7 @@ pub inline fn Reading.complete(self, bearing: F64, worst: Weather) -> (Condition
 }
 
 // Rows are worked on a block at a time, so that they stay in the processor's nearest cache.
-pub const block_rows = 256
+pub const block_rows = 512
 
 // SIMD code goes on past the last row to the end of its vector, so a column has spare room.
 pub const spare_rows = 16
