@@ -1,5 +1,6 @@
 import system { FakeDisk }
 import ./rating { SpanRating }
+import ./runs { Place }
 import ./samples { weather_header }
 import ./weather { Missing, Value }
 
@@ -13,7 +14,10 @@ fn rate_in_pieces(file: [u8], piece_bytes: Size) -> ByHour {
   grid = Grid.read(samples.spans)
   hours = samples.two_hours()
   rated = rate(io.open("weather.csv"), grid, hours, samples.worst, :spans, piece_bytes)
-  List.filled_by(2, hour => List.filled_by(3, span => rated.of_span(span, hour)))
+  all = rated.excerpt(Place { span: 0, hour: 0 }, 3, 2)
+  List.filled_by(2, hour => {
+    List.filled_by(3, span => all.ratings[span * all.span_step + hour * all.hour_step])
+  })
 }
 
 // Tries pieces of one row, of a few rows and of the whole file.

@@ -8,7 +8,7 @@ import arrays
 import masks
 import math { pi }
 import cpu/simd512
-import ./rating { SpanRating }
+import ./rating { SpanRating, unrated }
 import ./weather { Bearing, Conditions, Missing, Readings, Weather, block_rows }
 import ./wire { Wire }
 
@@ -157,8 +157,6 @@ inline fn rate_lanes(
     ratings[k] = SpanRating.of(whole, Missing { bits: missing[k] })
   }
 }
-
-const unrated = SpanRating.of(0, Missing.of([]))
 
 // Adds the ratings of `count` rows from `first_row`, which are for one span after another.
 pub simd fn TermColumns.rate_spans(

@@ -89,7 +89,6 @@ fn main() -> u8 {
   }
 
   study.print(options.report) catch e {
-    if e.reason is :closed { return 141 }  // This is how `| head` ends any other tool.
     return io.report(3, "line-ratings: the report is incomplete: {e}")
   }
 

@@ -2,6 +2,7 @@
 //
 // Each function takes the position to write at, and returns the next. It may write up to `slack`
 // bytes past that, which the next call overwrites.
+import arrays
 
 pub const slack = 32
 
@@ -22,21 +23,32 @@ pub inline fn put_exact(edit out: [u8], at: Size, text: [u8]) -> Size {
   at + text.size
 }
 
-// Each number under 10,000 as four digits.
-const digits: List<u32> = List.filled_by(10_000, number => number.zero_pad(4).bytes.load_le32(0))
+// Numbers below this are looked up.
+pub const small = 10_000
 
-pub inline fn put_number(edit out: [u8], at: Size, number: Size) -> Size {
-  if number >= 10_000 { return put_exact(edit out, at, "{number}") }
-  zeros = Int(number < 10) + Int(number < 100) + Int(number < 1000)
-  out.store_le32(at, digits[number] >> (8 * zeros))
-  at + 4 - zeros
+// The digits of each small number, with how many there are in the top byte.
+const digits: [u64; small] = arrays.filled_by(number => {
+  "{number}".bytes.load_le64_padded() | u64("{number}".size) << 56
+})
+
+pub inline fn put_small(edit out: [u8], at: Size, number: Size) -> Size {
+  require number < small
+
+  out.store_le64(at, digits[number])
+  at + Int(digits[number] >> 56 & 7)
 }
 
-// Writes a number of thousandths, with three decimal places.
-pub inline fn put_thousandths(edit out: [u8], at: Size, number: u32) -> Size {
-  point = put_number(edit out, at, number / 1000)
-  out.store_le32(point, digits[Int(number % 1000)] & 0xffff_ff00 | '.')
-  point + 4
+pub inline fn put_number(edit out: [u8], at: Size, number: Size) -> Size {
+  if number < small { put_small(edit out, at, number) } else { put_exact(edit out, at, "{number}") }
+}
+
+const fractions: [u32; 1000] =
+  arrays.filled_by(number => ".{number.zero_pad(3)}".bytes.load_le32(0))
+
+// Writes a point and three decimal places.
+pub inline fn put_fraction(edit out: [u8], at: Size, thousandths: Size) -> Size {
+  out.store_le32(at, fractions[thousandths])
+  at + 4
 }
 
 // The most that `put_float` writes, as for -0.0000012345678901234567.
@@ -55,6 +67,28 @@ pub inline fn put_float(edit out: [u8], at: Size, number: F64) -> Size {
   point + 2 * Int(tenths % 10 != 0)
 }
 
+// Short texts, end to end, with the slack after them that `put` needs.
+pub data Texts { bytes: List<u8>, bounds: List<Size>, longest: Size }
+
+pub fn Texts.of(count: Size, text_of: fn(Int) -> Text) -> Texts {
+  var texts = Texts { bytes: [], bounds: [0], longest: 0 }
+  for i in 0..count {
+    text = text_of(i)
+    texts.bytes.extend(text)
+    texts.bounds.push(texts.bytes.size)
+    texts.longest = max(texts.longest, text.size)
+  }
+
+  texts.bytes.grow_by(slack, 0)
+  texts
+}
+
+pub inline fn Texts.put(self, edit out: [u8], at: Size, i: Size) -> Size {
+  put(edit out, at, @bytes, @bounds[i], @bounds[i + 1])
+}
+
+pub inline fn Texts.get(self, i: Size) -> [u8] { @bytes[@bounds[i]..@bounds[i + 1]] }
+
 fn printed(write: fn(edit [u8]) -> Size) -> Text {
   var out = [u8(0); 200]
   end = write(edit out)
@@ -64,8 +98,7 @@ fn printed(write: fn(edit [u8]) -> Size) -> Text {
 test "numbers are written as interpolation writes them" (number: u32, shift: u8, float: F64) {
   n = number >> Int(shift % 32)
   expect printed((edit out) => put_number(edit out, 1, n)) == "{n}"
-  expect printed((edit out) => put_thousandths(edit out, 1, n))
-    == "{n / 1000}.{(n % 1000).zero_pad(3)}"
+  expect printed((edit out) => put_fraction(edit out, 1, n % 1000)) == ".{(n % 1000).zero_pad(3)}"
 
   for x in [
     float,

@@ -13,6 +13,9 @@ pub inline fn SpanRating.of(milliamps: Milliamps, missing: Missing) -> SpanRatin
 pub inline fn SpanRating.milliamps(self) -> Milliamps { u32(u64(self) >> 32) }
 pub inline fn SpanRating.missing(self) -> Missing { Missing { bits: u32.wrap(u64(self)) } }
 
+// Fills a list until its ratings are known.
+pub const unrated = SpanRating.of(0, Missing.of([]))
+
 // `weakest` is a position among the line's spans.
 pub data LineRating { amps: u32, weakest: Size, spans_missing_weather: Size }
 

@@ -46,9 +46,24 @@ pub fn Ratings.of_line(self, line: Size, hour: Size) -> LineRating {
   @lines.get(@layout.cell(line, hour))
 }
 
-pub inline fn Ratings.of_span(self, span: Size, hour: Size) -> SpanRating {
+// Some spans' ratings for some hours. Each span or hour is its step further on in the list.
+pub data Excerpt { ratings: List<SpanRating>, span_step: Size, hour_step: Size }
+
+pub fn Ratings.excerpt(self, first: Place, span_count: Size, hour_count: Size) -> Excerpt {
   spans = @spans else panic("the spans' ratings were kept")
-  spans.get(@layout.position(Place { span, hour }))
+  position = @layout.position(first)
+  match @layout.order {
+    :by_hour => Excerpt {
+      ratings: spans.load(position, span_count, @layout.span_count, hour_count),
+      span_step: 1,
+      hour_step: span_count,
+    }
+    :by_span => Excerpt {
+      ratings: spans.load(position, hour_count, @layout.hour_count, span_count),
+      span_step: hour_count,
+      hour_step: 1,
+    }
+  }
 }
 
 fn Ratings.add(edit self, grid: Grid, run: Run, ratings: [SpanRating]) {

@@ -4,10 +4,10 @@ import io
 import ./grid { Grid, Line }
 import ./hours { Hours }
 import ./plan { Flow, Plan }
-import ./printer
+import ./printer { Texts }
 import ./rating { LineRating }
 import ./ratings { Detail, Ratings }
-import ./weather { Missing, Value }
+import ./span_rows
 
 pub data Study { grid: Grid, hours: Hours, ratings: Ratings, plan: Plan }
 
@@ -51,32 +51,6 @@ pub fn Study.summary(self) -> Summary {
   summary
 }
 
-// Short texts, end to end, with the slack after them that `printer.put` needs.
-data Texts { bytes: List<u8>, bounds: List<Size>, longest: Size }
-
-fn Texts.of(count: Size, text_of: fn(Int) -> Text) -> Texts {
-  var texts = Texts { bytes: [], bounds: [0], longest: 0 }
-  for i in 0..count {
-    text = text_of(i)
-    texts.bytes.extend(text)
-    texts.bounds.push(texts.bytes.size)
-    texts.longest = max(texts.longest, text.size)
-  }
-
-  texts.bytes.grow_by(printer.slack, 0)
-  texts
-}
-
-inline fn Texts.put(self, edit out: [u8], at: Size, i: Size) -> Size {
-  printer.put(edit out, at, @bytes, @bounds[i], @bounds[i + 1])
-}
-
-// How a span's row ends, for each Missing.
-const span_endings: Texts = Texts.of(16, bits => {
-  missing = Missing { bits: u32(bits) }
-  ",{Value.all.filter(value => missing.has(value)).map(value => value.column).join(" ")}\n"
-})
-
 // Some of a line's hours.
 data Section { line: Size, first_hour: Size, end_hour: Size }
 
@@ -102,38 +76,47 @@ fn Study.parts(self, report: Report, part_rows: Size) -> List<List<Section>> {
   parts
 }
 
+fn Study.hour_cells(self) -> Texts { Texts.of(@hours.count, hour => "{@hours.text(hour)},") }
+
 // The cores each format a part at a time, and the parts are printed in order.
-pub fn Study.print(self, report: Report, part_rows: Size = 4096) {
-  io.write_stdout(report.header)
-  hour_cells = Texts.of(@hours.count, hour => "{@hours.text(hour)},")
-  _ = cores.fold(
-    @parts(report, part_rows),
-    :in_order,
-    0,
-    part => @format(report, part, hour_cells),
-    (edit _, take text) => io.write_stdout(text),
-  )
+pub fn Study.print(self, report: Report) {
+  hour_cells = @hour_cells()
+  io.with_stdout(add => {
+    add(report.header)
+
+    // A core can't call `add`, but `with_stdout` also fails if this output is lost.
+    _ = cores.fold(
+      @parts(report, 4096),
+      :in_order,
+      0,
+      part => @format(report, part, hour_cells),
+      (edit _, take text) => Stdout.write(text),
+    )
+  })
 }
 
 fn Study.format(self, report: Report, part: [Section], hour_cells: Texts) -> List<u8> {
   var out = List<u8>(), at: Size = 0
   out.reserve(256 * 1024)
   for Section { line, first_hour, end_hour } in part {
-    Line { first, end, .. } = @grid.lines[line]
-    label_bytes = @grid.labels.bounds[end] - @grid.labels.bounds[first]
-    most_bytes = label_bytes
-      + printer.slack
-      + hour_cells.longest * (end - first)
-      + other_bytes * if report is :spans { end - first } else { 1 }
+    if report is :spans {
+      at = span_rows.put(
+        edit out,
+        at,
+        @grid,
+        @ratings,
+        @grid.lines[line],
+        first_hour,
+        end_hour,
+        hour_cells,
+      )
+      continue
+    }
+
     for hour in first_hour..end_hour {
-      out.grow_to(at + most_bytes, 0)
-      at = match report {
-        :spans => @put_spans(edit out, at, line, hour, hour_cells)
-        :lines => @put_finding(edit out, at, line, hour, hour_cells)
-        :overloads if @finding(line, hour).is_overloaded() => {
-          @put_finding(edit out, at, line, hour, hour_cells)
-        }
-        :overloads => at
+      finding = @finding(line, hour)
+      if report is :lines or finding.is_overloaded() {
+        at = @put_finding(edit out, at, line, hour, hour_cells, finding)
       }
     }
   }
@@ -142,27 +125,28 @@ fn Study.format(self, report: Report, part: [Section], hour_cells: Texts) -> Lis
   out
 }
 
-// The most that a row has besides its names and its hour.
-const other_bytes = 32 + max(printer.float_bytes, span_endings.longest)
+// The most that a line's row has besides its names and its hour.
+const other_bytes = "2000000,4294967295,,yes\n".size + printer.float_bytes
 
 inline fn Study.put_finding(
   self,
-  edit out: [u8],
+  edit out: List<u8>,
   start: Size,
   line: Size,
   hour: Size,
   hour_cells: Texts,
+  finding: Finding,
 ) -> Size {
-  finding = @finding(line, hour)
   Line { cell, first, .. } = @grid.lines[line]
   labels = @grid.labels
   weakest = first + finding.rating.weakest
-  label_at = labels.bounds[weakest]
+  (label_at, label_end) = (labels.bounds[weakest], labels.bounds[weakest + 1])
+  out.grow_to(start + label_end - label_at + hour_cells.longest + other_bytes + printer.slack, 0)
 
   var at = printer.put(edit out, start, labels.text, label_at, label_at + cell.size)
   at = hour_cells.put(edit out, at, hour)
   at = printer.put_number(edit out, at, finding.rating.amps)
-  at = printer.put(edit out, at, labels.text, label_at + cell.size - 1, labels.bounds[weakest + 1])
+  at = printer.put(edit out, at, labels.text, label_at + cell.size - 1, label_end)
   at = printer.put_number(edit out, at, finding.rating.spans_missing_weather)
   flow = finding.planned else return printer.put_exact(edit out, at, ",,\n")
   at = printer.put_exact(edit out, at, ",")
@@ -172,27 +156,3 @@ inline fn Study.put_finding(
 
 const verdicts: Texts =
   Texts.of(2, is_overloaded => if is_overloaded == 1 { ",yes\n" } else { ",no\n" })
-
-fn Study.put_spans(
-  self,
-  edit out: [u8],
-  start: Size,
-  line: Size,
-  hour: Size,
-  hour_cells: Texts,
-) -> Size {
-  Line { cell, first, end } = @grid.lines[line]
-  labels = @grid.labels
-  var at = start
-  for span in first..end {
-    rating = @ratings.of_span(span, hour)
-    name_at = labels.bounds[span] + cell.size
-    at = printer.put(edit out, at, labels.text, labels.bounds[span], name_at)
-    at = hour_cells.put(edit out, at, hour)
-    at = printer.put(edit out, at, labels.text, name_at, labels.bounds[span + 1])
-    at = printer.put_thousandths(edit out, at, rating.milliamps())
-    at = span_endings.put(edit out, at, Int(rating.missing().bits))
-  }
-
-  at
-}

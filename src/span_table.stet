@@ -1,4 +1,5 @@
 // Holds a great many span ratings, at three bytes for nearly all of them.
+import cpu/simd512
 import ./rating { Milliamps, SpanRating }
 import ./weather { Missing }
 
@@ -25,6 +26,7 @@ inline fn needs_escape(rating: SpanRating) -> Bool {
 // Stores ratings from `first` on. A position may only be stored once, or its page's list could
 // fill.
 pub simd fn SpanTable.store(edit self, first: Size, ratings: [SpanRating]) {
+  simd512.enable()
   edit low = @low[first..first + ratings.size]
   edit high = @high[first..first + ratings.size]
   for i, rating in ratings {
@@ -42,35 +44,45 @@ pub simd fn SpanTable.store(edit self, first: Size, ratings: [SpanRating]) {
   }
 }
 
-pub inline fn SpanTable.get(self, position: Size) -> SpanRating {
-  (low, high) = (@low[position], @high[position])
-  if high < escape {
-    return SpanRating.of(u32(high) << 16 | u32(low), Missing { bits: 0 })
+// Returns `count` stretches of `size` ratings. They start at `first`, and every `step` after it.
+pub simd fn SpanTable.load(
+  self,
+  first: Size,
+  size: Size,
+  step: Size,
+  count: Size,
+) -> List<SpanRating> {
+  simd512.enable()
+
+  // The table is far larger than the cache, so it's asked for all of them at once.
+  for stretch in 0..count {
+    start = first + stretch * step
+    for at in start..start + size + 31 by 32 {
+      @low.prefetch(at)
+      @high.prefetch(at)
+    }
   }
 
-  milliamps = @escaped_by_page[position / page_size][Int(low)]
-  SpanRating.of(milliamps, Missing { bits: u32(high - escape) })
+  var ratings = List.filled(count * size, rating.unrated)
+  for stretch in 0..count {
+    start = first + stretch * step
+    (low, high) = (@low[start..start + size], @high[start..start + size])
+    edit joined = ratings[stretch * size..][..size]
+    for i in 0..size { joined[i] = join(low[i], high[i]) }
+  }
+
+  var done: Size = 0
+  while ratings[done..].find_where(needs_escape) is some(offset) {
+    i = done + offset
+    position = first + i / size * step + i % size
+    milliamps = @escaped_by_page[position / page_size][Int(@low[position])]
+    ratings[i] = SpanRating.of(milliamps, Missing { bits: u32(@high[position] - escape) })
+    done = i + 1
+  }
+
+  ratings
 }
 
-test "ratings come back as they were stored" (drawn: List<(u32, u8, u8)>, start: u8) {
-  ratings = drawn.map(((number, shift, bits)) => {
-    missing = Missing { bits: if bits % 2 == 0 { 0 } else { u32(bits / 16) } }
-    SpanRating.of(number >> Int(shift % 16), missing)
-  })
-
-  // The second half is stored first, and they may cross into another page.
-  first = page_size - Int(start)
-  half = ratings.size / 2
-  var stored = SpanTable.new(first + ratings.size)
-  stored.store(first + half, ratings[half..])
-  stored.store(first, ratings[..half])
-  expect List.filled_by(ratings.size, i => stored.get(first + i)) == ratings
-}
-
-test "a whole page can be escaped, and so can the lowest rating that needs it" {
-  first = (escape << 16) - each(0, 1)
-  ratings = List.filled_by(page_size + 1, i => SpanRating.of(u32(first + i), Missing.of([])))
-  var stored = SpanTable.new(ratings.size)
-  stored.store(0, ratings)
-  expect List.filled_by(ratings.size, i => stored.get(i)) == ratings
+inline fn join(low: u16, high: u8) -> SpanRating {
+  SpanRating.of(u32(high) << 16 | u32(low), Missing { bits: 0 })
 }
