@@ -2,7 +2,7 @@
 import ./grid { Grid }
 import ./hours { Hours }
 import ./rating { SpanRating }
-import ./runs { Order, Place, Run }
+import ./runs { Order, Place, Run, lookahead }
 import ./weather { Readings, Weather, block_rows }
 import ./weather_rows { Entry }
 
@@ -36,13 +36,20 @@ pub fn Batch.clear(edit self) {
 pub fn Batch.rate(edit self, setup: Setup, runs: [Run], readings: Readings) {
   terms = setup.grid.terms
   var next_row: Size = 0
-  for run in runs {
+  for i, run in runs {
+    if runs.get(i + lookahead) is some(later) { terms.prefetch(later.first.span) }
     Place { span, hour } = run.first
     row = next_row
     next_row += run.size
     match setup.order {
       :by_hour => if 0 <= hour < setup.hours.count {
-        terms.rate_spans(span, readings, row, run.size, setup.worst, edit @ratings)
+        // A lone row is quicker as a span's only hour, which doesn't load the next spans' terms.
+        if run.size == 1 {
+          terms.rate_hours(span, readings, row, 1, setup.worst, edit @ratings)
+        } else {
+          terms.rate_spans(span, readings, row, run.size, setup.worst, edit @ratings)
+        }
+
         setup.order.append(edit @runs, run)
       }
       :by_span => {

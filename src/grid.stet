@@ -29,10 +29,8 @@ pub type Grid {
 
 pub fn Grid.span_count(self) -> Size { @line_of_span.size }
 
-// Returns a span's line. A right guess saves a read that would miss the cache.
-pub inline fn Grid.line_of(self, span: Size, guess: Size) -> Size {
-  if @lines[guess].first <= span < @lines[guess].end { guess } else { Int(@line_of_span[span]) }
-}
+// Frees what's only needed for rating spans, which is most of a Grid's memory.
+pub fn Grid.drop_terms(edit self) { @terms = TermColumns.new() }
 
 // Some spans that are next to each other in a Grid.
 type Stretch {
@@ -180,13 +178,15 @@ pub fn Grid.find_span(self, line: Str, name: Str) -> Size {
   fail Refusal { message: "line {line} has no span named {name}" }
 }
 
-// Returns what `find_span` does for names that have no quote or comma, but tries the span at
+// Returns what `find_span` does, but tries the span at
 // `previous` and the next one first. That saves a lookup on nearly every row of a file that goes
 // span by span, or hour by hour.
 pub inline fn Grid.find_span_after(self, previous: Size, line: Str, name: Str) -> Size {
   for guess in previous..min(previous + 2, @span_count()) {
     label = @labels.get(guess)
     if label.size == line.size + name.size + 2
+        and label[0] != '"'
+        and label[label.size - 2] != '"'
         and label[line.size] == ','
         and label[line.size + 1..label.size - 1] == name.bytes
         and label[..line.size] == line.bytes {

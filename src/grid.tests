@@ -27,6 +27,13 @@ test "a guess never changes which span is found" {
   expect grid.find_span_after(previous, "South", "2-3") fails Refusal { .. }
 }
 
+test "a guess doesn't take a label's quotes for part of a name" {
+  grid = Grid.read(spans_header + "\"a,b\",c,0,90,{drake}\nd,\"e,f\",0,90,{drake}")
+  (line, name) = each(("\"a,b\"", "c"), ("\"a", "b\",c"), ("d", "\"e,f\""), ("d,\"e", "f\""))
+  expect grid.find_span_after(0, line, name) fails Refusal { .. }
+  expect grid.find_span_after(0, "a,b", "c") == 0 and grid.find_span_after(0, "d", "e,f") == 1
+}
+
 test "a spreadsheet's marks, stray spaces and extra columns don't split a line" {
   file = "\u{feff}note, {spans_header}\"a,\nb\",North,1,0,100,{drake}\r\n"
     + ",,,,,,,,,,,,\r\n,North ,2, 0,100,{drake}"

@@ -76,6 +76,11 @@ pub fn TermColumns.extend(edit self, spans: [Terms]) {
   }
 }
 
+// Asks for a span's terms to be brought into the cache.
+pub inline fn TermColumns.prefetch(self, span: Size) {
+  for column in @columns { column.prefetch(span) }
+}
+
 // Gathers a span's terms from a function that reads each column.
 inline fn Terms.read(column: fn(Int) -> F64) -> Terms {
   Terms {

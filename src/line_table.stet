@@ -22,6 +22,11 @@ pub fn LineTable.new(cell_count: Size) -> LineTable {
   }
 }
 
+pub inline fn LineTable.prefetch(self, cell: Size) {
+  @lowest.prefetch(cell)
+  @spans_missing_weather.prefetch(cell)
+}
+
 // Adds some of a line's spans to one cell. The first of them is at `position` in the line.
 pub simd fn LineTable.add_spans(edit self, cell: Size, position: Size, ratings: [SpanRating]) {
   require position + ratings.size < 1 << 32

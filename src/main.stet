@@ -51,11 +51,12 @@ fn read_file<T: Owned>(file: cli.File, read: fn(io.File) -> T fails BadRow | io.
 fn read_study(options: Options) -> Study {
   hours = Hours.of(options.from, options.hours)
     else fail BadInput { message: "--hours runs past the year 9999" }
-  grid = read_file(options.spans, Grid.load)
+  var grid = read_file(options.spans, Grid.load)
   ratings = read_file(options.weather, file => {
     forecast.rate(file, grid, hours, options.worst(), options.report.detail)
   })
 
+  grid.drop_terms()
   plan = if options.flows is some(flows) {
     read_file(flows, file => Plan.load(file, grid, hours))
   } else {

@@ -3,7 +3,7 @@ import ./batch { Batch, Setup }
 import ./grid { Grid }
 import ./line_table { LineTable }
 import ./rating { LineRating, SpanRating }
-import ./runs { Order, Place, Run }
+import ./runs { Order, Place, Run, lookahead }
 import ./seen { Seen }
 import ./span_table { SpanTable }
 
@@ -40,7 +40,7 @@ fn Layout.run_at(self, first: Size, count: Size) -> Run {
 // Which ratings to keep. The spans' take far more memory than the lines'.
 pub type Detail = lines | spans
 
-pub type Ratings { layout: Layout, lines: LineTable, spans: SpanTable?, last_line: Size = 0 }
+pub type Ratings { layout: Layout, lines: LineTable, spans: SpanTable? }
 
 pub fn Ratings.of_line(self, line: Size, hour: Size) -> LineRating {
   @lines.get(@layout.cell(line, hour))
@@ -69,11 +69,10 @@ pub fn Ratings.excerpt(self, first: Place, span_count: Size, hour_count: Size) -
 fn Ratings.add(edit self, grid: Grid, run: Run, ratings: [SpanRating]) {
   if edit @spans is some(spans) { spans.store(@layout.position(run.first), ratings) }
 
-  var line = grid.line_of(run.first.span, guess: @last_line)
+  var line = Int(grid.line_of_span[run.first.span])
   var position = run.first.span - grid.lines[line].first
   if @layout.order is :by_span {
     @lines.add_hours(@layout.cell(line, run.first.hour), u32(position), ratings)
-    @last_line = line
     return
   }
 
@@ -82,7 +81,6 @@ fn Ratings.add(edit self, grid: Grid, run: Run, ratings: [SpanRating]) {
   while done < ratings.size {
     count = min(ratings.size - done, grid.lines[line].end - grid.lines[line].first - position)
     @lines.add_spans(@layout.cell(line, run.first.hour), position, ratings[done..done + count])
-    @last_line = line
     (done, line, position) = (done + count, line + 1, 0)
   }
 }
@@ -106,11 +104,17 @@ pub fn Tally.new(setup: Setup, detail: Detail) -> Tally {
   Tally { ratings, seen: Seen.new(span_count * hour_count) }
 }
 
+inline fn Tally.prefetch(self, grid: Grid, place: Place) {
+  @seen.prefetch(@ratings.layout.position(place))
+  @ratings.lines.prefetch(@ratings.layout.cell(grid.line_of_span[place.span], place.hour))
+}
+
 // If a span already has a rating for an hour, this stops, and returns which of the batch's ratings
 // is the first such. The Tally is then of no more use.
 pub fn Tally.add(edit self, grid: Grid, batch: Batch) -> Size? {
   var done: Size = 0
-  for run in batch.runs {
+  for i, run in batch.runs {
+    if batch.runs.get(i + lookahead) is some(later) { @prefetch(grid, later.first) }
     first = @ratings.layout.position(run.first)
     if @seen.mark(first, run.size) is some(repeated) { return done + repeated - first }
     @ratings.add(grid, run, batch.ratings[done..done + run.size])

@@ -10,6 +10,9 @@ pub data Place { span: Size, hour: Int }
 
 pub data Run { first: Place, size: Size }
 
+// In a shuffled file, each run misses the cache. So its memory is asked for this many runs early.
+pub const lookahead = 8
+
 // Returns the place that's `rows` further on in a run.
 pub inline fn Order.advance(self, place: Place, rows: Size) -> Place {
   match self {

@@ -9,6 +9,8 @@ pub fn Seen.new(size: Size) -> Seen {
   Seen { size, words: List.filled(size.ceil_div(64), u64.max_value()) }
 }
 
+pub inline fn Seen.prefetch(self, position: Size) { @words.prefetch(position / 64) }
+
 // Marks `count` positions from `first`. If any was marked before, it stops, and returns the first.
 pub fn Seen.mark(edit self, first: Size, count: Size) -> Size? {
   require first + count <= @size

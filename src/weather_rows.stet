@@ -40,9 +40,9 @@ pub fn read(file: [u8], grid: Grid, hours: Hours) -> List<Entry> {
 }
 
 pub fn read_any(file: [u8], grid: Grid, hours: Hours) -> List<Entry> {
-  var entries = List<Entry>()
+  var entries = List<Entry>(), span: Size = 0
   rows.each_record<WeatherRow>(file, (row, line_number) => {
-    span = grid.find_span(row.line, row.span)
+    span = grid.find_span_after(span, row.line, row.span)
     hour = hours.find(row.hour) else return
     reading = Reading {
       air: row.air_c else absent,
