@@ -109,7 +109,9 @@ pub fn rate(
   var source = Pieces.new(file.reader(), piece_bytes)
   sample = source.sample()
   setup = Setup.of(source.header, sample, grid, hours, worst)
-  quick = if source.cuts() is some(cuts) {
+
+  // Each core only holds one of these pieces, so they can be larger, and need fewer locks.
+  quick = if source.cuts(2 * piece_bytes) is some(cuts) {
     rate_in_any_order(file, cuts, setup, detail)
   } else {
     none

@@ -157,6 +157,7 @@ inline fn rate_lanes(
     panic("the ranges of a wire and its weather keep a current under 2 million amperes")
   }
 
+  // So this clamps nothing, but unlike `to_int` it can be done in lanes.
   for k in 0..lanes {
     whole = u32(milliamps[k].to_int_clamped(0, 2_000_000_000))
     ratings[k] = SpanRating.of(whole, Missing { bits: missing[k] })
@@ -180,16 +181,22 @@ pub simd fn TermColumns.rate_spans(
   ratings.grow_by(count + lanes, unrated)
   for at in 0..count by lanes {
     span = first_span + at
+
+    // One test of each column here leaves none among the lanes.
     for column in @columns {
       if span + lanes > column.size { panic("there's such a span") }
     }
+
+    // The columns are larger than a core's cache, and each hour goes through them all.
+    @prefetch(span + 4 * lanes)
+    @prefetch(span + 4 * lanes + lanes / 2)
 
     rate_lanes(
       readings,
       first_row + at,
       worst,
       edit ratings[before + at..before + at + lanes],
-      k => { Terms.read(term => @columns[term][span + k]) },
+      k => Terms.read(term => @columns[term][span + k]),
     )
   }
 

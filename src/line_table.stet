@@ -46,12 +46,12 @@ pub simd fn LineTable.add_spans(edit self, cell: Size, position: Size, ratings: 
       for k in 0..lanes {
         rating = ratings[at + k]
         lowest_in[k] = min(lowest_in[k], rank(rating, u64(position + at + k)))
-        flagged_in[k] +%= u64(rating.missing().is_any() & (at + k >= done))
+        flagged_in[k] += u64(rating.missing().is_any() & (at + k >= done))
       }
     }
 
     for k in 0..lanes {
-      (lowest, flagged) = (min(lowest, lowest_in[k]), flagged +% flagged_in[k])
+      (lowest, flagged) = (min(lowest, lowest_in[k]), flagged + flagged_in[k])
     }
   }
 
@@ -66,9 +66,7 @@ pub simd fn LineTable.add_hours(edit self, first_cell: Size, position: u32, rati
   edit flagged = @spans_missing_weather[first_cell..first_cell + ratings.size]
   for i, rating in ratings {
     lowest[i] = min(lowest[i], rank(rating, position))
-
-    // This can't wrap, since each span is added once and its position is a u32.
-    flagged[i] +%= u32(rating.missing().is_any())
+    flagged[i] += u32(rating.missing().is_any())
   }
 }
 

@@ -65,10 +65,10 @@ pub fn Pieces.next(edit self) -> (Piece, Int)? {
 }
 
 // Returns a way to read the rest in any order, or none if it's a pipe or has nothing left.
-pub fn Pieces.cuts(self) -> Cuts? {
+pub fn Pieces.cuts(self, piece_bytes: Size) -> Cuts? {
   (start, end) = (@file.position(), try @file.size())
   if start <= 0 or end <= start { return none }
-  Cuts { start, end, piece_bytes: max(@piece_bytes, 1) }
+  Cuts { start, end, piece_bytes: max(piece_bytes, 1) }
 }
 
 // Cuts the part of a file from `start` to `end` at line breaks, without reading what comes before.
@@ -115,7 +115,7 @@ pub inline fn fold<S: Owned, R: Copy + Owned>(
   reader = file.reader()
   if reader.size() is none { return none }
   source = Pieces.new(reader, piece_bytes) catch _ { return none }
-  cuts = try source.cuts()
+  cuts = try source.cuts(piece_bytes)
   header = source.header
   count = cuts.count()
   cores.fold(

@@ -6,7 +6,7 @@ with Fs, Disk, FileInfo, FileControl = FakeDisk.new()
 fn cut_up(rows: Str, piece_bytes: Size) -> List<List<u8>>? {
   io.save("file.csv", "\nheader\n" + rows)
   file = io.open("file.csv")
-  cuts = try Pieces.new(file.reader(), piece_bytes).cuts()
+  cuts = try Pieces.new(file.reader(), piece_bytes).cuts(piece_bytes)
   var piece = Piece.of(""), pieces = List<List<u8>>()
   for number in 0..cuts.count() {
     if not cuts.read(file, number, edit piece) { return none }
@@ -32,7 +32,7 @@ test "a line that's too long to cut is never cut short" {
 test "a file that has become shorter isn't read" {
   io.save("file.csv", "header\na\nb\n")
   file = io.open("file.csv")
-  cuts = Pieces.new(file.reader(), 100).cuts() else panic("it has rows")
+  cuts = Pieces.new(file.reader(), 100).cuts(100) else panic("it has rows")
   io.open_to_write("file.csv").resize(9)
   var piece = Piece.of("")
   expect not cuts.read(file, 0, edit piece)

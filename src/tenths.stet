@@ -38,7 +38,10 @@ type Shift = Int where 0 <= it < 64
 // anything lower, such as a line break. Returns 0 if they'd take the whole word or more.
 inline fn cell_bits(word: u64) -> Shift {
   stops = (word -% in_each_byte(',' + 1)) & ~word & in_each_byte(0x80)
-  (stops ^ (stops -% 1)).count_ones() & 63
+
+  // AVX2 can't count a lane's bits, so a product adds up 8 for each of those bytes, in its top 6.
+  counted = (stops ^ (stops -% 1)) & in_each_byte(8 << 2)
+  Int((counted *% in_each_byte(1)) >> 58)
 }
 
 // Drops `bits` from the start of a word, and fills its end from the next one.
