@@ -7,6 +7,8 @@ pub type Milliamps = u32
 pub type SpanRating = distinct u64
 
 pub inline fn SpanRating.of(milliamps: Milliamps, missing: Missing) -> SpanRating {
+  claim result.milliamps() == milliamps and result.missing() == missing
+
   SpanRating(u64(milliamps) << 32 | u64(missing.bits))
 }
 

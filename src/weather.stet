@@ -75,21 +75,21 @@ inline fn flag_if_absent(number: F64, value: Value) -> u32 {
 // Returns the weather at a span that runs along `bearing`, and which parts of it are from `worst`.
 pub inline fn Reading.complete(self, bearing: F64, worst: Weather) -> (Conditions, Missing) {
   // A value that's given is kept, and one that isn't is the worst case's.
-  tested claim result.0.air == if @air.is_nan() { worst.air } else { @air }
-  tested claim result.0.wind == if @wind.is_nan() { worst.wind } else { @wind }
-  tested claim result.0.sun == if @sun.is_nan() { worst.sun } else { @sun }
-  tested claim identical(
+  claim result.0.air == if @air.is_nan() { worst.air } else { @air }
+  claim result.0.wind == if @wind.is_nan() { worst.wind } else { @wind }
+  claim result.0.sun == if @sun.is_nan() { worst.sun } else { @sun }
+  claim identical(
     result.0.angle,
     if @direction.is_nan() { worst.angle } else { wind_angle(@direction, bearing) },
   )
 
   // Exactly the values that were replaced are flagged.
-  tested claim result.1.has(:air) == @air.is_nan() and result.1.has(:wind) == @wind.is_nan()
-  tested claim result.1.has(:direction) == @direction.is_nan()
-  tested claim result.1.has(:sun) == @sun.is_nan()
+  claim result.1.has(:air) == @air.is_nan() and result.1.has(:wind) == @wind.is_nan()
+  claim result.1.has(:direction) == @direction.is_nan()
+  claim result.1.has(:sun) == @sun.is_nan()
 
   // Weather that isn't flagged owes nothing to the worst case.
-  tested claim if not result.1.is_any() {
+  claim if not result.1.is_any() {
     not (@air.is_nan() or @wind.is_nan() or @direction.is_nan() or @sun.is_nan())
   }
 
