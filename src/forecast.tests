@@ -91,3 +91,39 @@ test "cores that finish in any order give the same ratings, and find the same re
     expect rate_in_pieces(repeated, 0) fails BadRow { line: 7, .. }
   })
 }
+
+// South has no rows, and North's first span lacks its first.
+const span_by_span = weather_header
+  + "North,1-2,2027-01-07T13:00:00Z,6,2,180,250\n"
+  + "North,1-2,2027-01-07T14:00:00Z,6,2,180,250\n"
+  + "North,1-2,2027-01-07T15:00:00Z,6,2,180,250\n"
+  + "North,2-3,2027-01-07T11:00:00Z,0,0,0,0\n"
+  + "North,2-3,2027-01-07T12:00:00Z,5,4,270,300\n"
+  + "North,2-3,2027-01-07T13:00:00Z,6,2,180,250\n"
+  + "North,2-3,2027-01-07T14:00:00Z,6,2,180,250\n"
+
+test "cores that read in any order agree with reading in order, and don't need it" {
+  text: Str = each(samples.forecast, span_by_span)
+  io.save("weather.csv", text)
+  (file, grid) = (io.open("weather.csv"), Grid.read(samples.spans))
+  setup = Setup.of(weather_header, text, grid, samples.two_hours(), samples.worst)
+  expect setup.order == if text == span_by_span { :by_span } else { :by_hour }
+
+  worst = batch.without_weather(grid, samples.worst)
+  in_order = rate_in_order(Pieces.new(file.reader(), 100), setup, :lines).finish(grid, worst)
+  cuts = Pieces.new(file.reader(), 0).cuts(each(20, 100)) else panic("it has rows")
+  simulate(only: [], () => {
+    tally = rate_in_any_order(file, cuts, setup, :lines) else panic("the file is valid")
+    expect tally.finish(grid, worst) == in_order
+  })
+}
+
+test "a file that goes span by span is rated in the right hours, and its repeated row is found" {
+  by_hour = rate_sample(span_by_span)
+  expect amps(by_hour[1]) == [1212, 1728, 473] and amps(by_hour[0])[1..] == [1369, 473]
+  expect by_hour[0][0].missing() == Missing.of(Value.all)
+
+  again = "North,1-2,2027-01-07T11:00:00Z,,,,\nNorth,1-2,2027-01-07T12:00:00Z,,,,\n"
+    + "North,1-2,2027-01-07T13:00:00Z,,,,\n"
+  expect rate_sample(span_by_span + again) fails BadRow { line: 11, .. }
+}

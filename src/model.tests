@@ -106,7 +106,13 @@ pub fn any_case(seed: u32) -> Case {
     }
   }
 
-  rng.shuffle(edit weather_rows)
+  // Sorted rows go span by span, and those that are left alone go along each line's spans.
+  match rng.below(3) {
+    0 => rng.shuffle(edit weather_rows)
+    1 => weather_rows.sort()
+    else => {}
+  }
+
   case.weather += weather_rows.join("")
   case
 }

@@ -25,6 +25,7 @@ BEGIN {
   print "line,span,hour,air_c,wind_m_s,wind_from_deg,sun_w_m2" > "weather.csv"
   print "line,hour,planned_a" > "flows.csv"
   print "line,hour,rating_a,weakest_span,spans_missing_weather,planned_a,overloaded" > "expected"
+  print "line,hour,span,rating_a,missing" > "expected_spans"
 
   for (line = 0; line < 400; line++) {
     for (span = 0; span < 50; span++) {
@@ -39,7 +40,9 @@ BEGIN {
       gaps = 0
       for (span = 0; span < 50; span++) {
         air = below(450) / 10 - 10; wind = below(120) / 10; direction = below(361); sun = below(1000)
+        missing = ""
         if (below(500) == 0) {
+          missing = "air_c wind_m_s wind_from_deg sun_w_m2"
           air = 40; wind = 0.6; direction = bearings[span]; sun = 1000
           gaps++
         } else {
@@ -48,6 +51,7 @@ BEGIN {
         }
 
         rating = milliamps(bearings[span], limits[span], air, wind, direction, sun)
+        printf "L%d,%s,S%d,%.3f,%s\n", line, start, span, rating / 1000, missing > "expected_spans"
         if (span == 0 || rating < lowest) { lowest = rating; weakest = span }
       }
 
@@ -60,16 +64,26 @@ BEGIN {
   }
 }'
 
-# Rates the weather in a file, and checks the exit code.
+# Rates the weather in a file, and checks the exit code. The report is of lines unless one is named.
 rate() {
   code=0
   "$PROGRAM" spans.csv "$1" --flows flows.csv --from 2027-01-07T00:00:00Z --hours 72 \
-    --worst-air 40 --worst-wind 0.6 --worst-sun 1000 > out 2> err || code=$?
+    --worst-air 40 --worst-wind 0.6 --worst-sun 1000 --report "${3:-lines}" \
+    > out 2> err || code=$?
   [ "$code" = "$2" ] || { echo "$1: expected exit code $2, but got $code: $(cat err)"; exit 1; }
 }
 
-rate weather.csv 1
-cmp expected out
+# The rows go line by line, and are also tried hour by hour, span by span, and with CR LF.
+sort_rows() { head -n 1 weather.csv; tail -n +2 weather.csv | LC_ALL=C sort -s -t , "$@"; }
+sort_rows -k 3,3 > by_hour.csv
+sort_rows -k 1.2,1n -k 2.2,2n > by_span.csv
+awk '{ printf "%s\r\n", $0 }' by_span.csv > crlf.csv
+for file in weather.csv by_hour.csv by_span.csv crlf.csv; do
+  rate $file 1
+  cmp expected out
+  rate $file 1 spans
+  cmp expected_spans out
+done
 
 # Quoted cells take the general reader, and a pipe arrives in short reads.
 mkfifo quoted
