@@ -4,7 +4,6 @@
 //     current² × resistance + sunshine = convection + radiation
 //
 // plain_heat.tests has the same formulas, written the obvious way.
-import arrays
 import masks
 import math { pi }
 import cpu/simd512
@@ -50,7 +49,7 @@ const term_count = 8
 pub type TermColumns { columns: [List<F64>; term_count] }
 
 pub fn TermColumns.new() -> TermColumns {
-  TermColumns { columns: arrays.filled_by(_ => List.filled(lanes, 0.0)) }
+  TermColumns { columns: [List.filled(lanes, 0.0); term_count] }
 }
 
 pub fn TermColumns.reserve(edit self, span_count: Size) {

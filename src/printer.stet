@@ -2,7 +2,6 @@
 //
 // Each function takes the position to write at, and returns the next. It may write up to `slack`
 // bytes past that, which the next call overwrites.
-import arrays
 
 pub const slack = 32
 
@@ -27,9 +26,14 @@ pub inline fn put_exact(edit out: [u8], at: Size, text: [u8]) -> Size {
 pub const small = 10_000
 
 // The digits of each small number, with how many there are in the top byte.
-const digits: [u64; small] = arrays.filled_by(number => {
-  "{number}".bytes.load_le64_padded() | u64("{number}".size) << 56
-})
+const digits: [u64; small] = {
+  var table = [u64(0); small]
+  for number, edit word in table {
+    word = "{number}".bytes.load_le64_padded() | u64("{number}".size) << 56
+  }
+
+  table
+}
 
 pub inline fn put_small(edit out: [u8], at: Size, number: Size) -> Size {
   require number < small
@@ -42,8 +46,11 @@ pub inline fn put_number(edit out: [u8], at: Size, number: Size) -> Size {
   if number < small { put_small(edit out, at, number) } else { put_exact(edit out, at, "{number}") }
 }
 
-const fractions: [u32; 1000] =
-  arrays.filled_by(number => ".{number.zero_pad(3)}".bytes.load_le32(0))
+const fractions: [u32; 1000] = {
+  var table = [u32(0); 1000]
+  for number, edit word in table { word = ".{number.zero_pad(3)}".bytes.load_le32(0) }
+  table
+}
 
 // Writes a point and three decimal places.
 pub inline fn put_fraction(edit out: [u8], at: Size, thousandths: Size) -> Size {
