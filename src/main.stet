@@ -90,6 +90,8 @@ fn main() -> u8 {
   }
 
   study.print(options.report) catch e {
+    // As after `| head`. A C program would be ended by SIGPIPE, which a shell reports as 141.
+    if e.reason is :closed { return 141 }
     return io.report(3, "line-ratings: the report is incomplete: {e}")
   }
 

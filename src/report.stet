@@ -81,18 +81,17 @@ fn Study.hour_cells(self) -> Texts { Texts.of(@hours.count, hour => "{@hours.tex
 // The cores each format a part at a time, and the parts are printed in order.
 pub fn Study.print(self, report: Report) {
   hour_cells = @hour_cells()
-  io.with_stdout(add => {
-    add(report.header)
+  io.write_stdout(report.header)
 
-    // A core can't call `add`, but `with_stdout` also fails if this output is lost.
-    _ = cores.fold(
-      @parts(report, 4096),
-      :in_order,
-      0,
-      part => @format(report, part, hour_cells),
-      (edit _, take text) => Stdout.write(text),
-    )
-  })
+  // The first write that fails has to end this. The runtime stops a program that goes on losing
+  // output, with an exit code of its own.
+  _ = cores.fold(
+    @parts(report, 4096),
+    :in_order,
+    0,
+    part => @format(report, part, hour_cells),
+    (edit _, take text) => io.write_stdout(text),
+  )
 }
 
 fn Study.format(self, report: Report, part: [Section], hour_cells: Texts) -> List<u8> {

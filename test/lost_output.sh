@@ -1,0 +1,46 @@
+#!/bin/sh
+# A report that can't be written exits with 3, however large it is, and even if a flow is too high.
+set -eu
+
+[ -w /dev/full ] || { echo "there's no /dev/full" > "$SKIP_FILE"; exit 0; }
+
+cat > spans.csv <<END
+line,span,bearing_deg,limit_c,diameter_mm,resistance_ohm_km,resistance_per_c,emissivity,absorptivity,still_cooling,wind_cooling,along_share
+North,1-2,0,100,28.14,0.07143,0.00393,0.8,0.8,0.254,1.75,0.388
+North,2-3,90,100,28.14,0.07143,0.00393,0.8,0.8,0.254,1.75,0.388
+South,1-2,45,75,28.14,0.07143,0.00393,0.8,0.8,0.254,1.75,0.388
+END
+echo "line,span,hour,air_c,wind_m_s,wind_from_deg,sun_w_m2" > weather.csv
+printf 'line,hour,planned_a\nNorth,2027-01-07T00:00:00Z,9000\n' > flows.csv
+
+# Prints a report for some hours, and saves the exit code.
+rate() {
+  code=0
+  "$PROGRAM" spans.csv weather.csv --flows flows.csv --from 2027-01-07T00:00:00Z --hours "$2" \
+    --worst-air 40 --worst-wind 0.6 --worst-sun 1000 --report "$1" 2> err || code=$?
+  echo "$code" > code
+}
+
+expect_code() {
+  [ "$(cat code)" = "$1" ] || { echo "$2: expected $1, but got $(cat code): $(cat err)"; exit 1; }
+}
+
+# The runtime stops a program that has lost 64 MB, and the long reports are over that.
+for run in "lines 2" "overloads 2" "spans 2" "lines 1000000" "spans 400000"; do
+  rate $run > /dev/full
+  expect_code 3 "$run, to a full disk"
+  echo 'line-ratings: the report is incomplete: "standard output": the disk is full' | cmp - err
+done
+
+# Output that's lost partway through counts too.
+(trap '' XFSZ; ulimit -f 2000; rate spans 400000 > part)
+expect_code 3 "a file that reaches its limit"
+[ -s part ]
+
+# A reader that has had enough isn't a failure to report, and a slow one loses nothing.
+rate spans 400000 | head -n 1 > first
+expect_code 141 "a reader that goes away"
+[ ! -s err ]
+rate spans 400000 | { sleep 3; wc -l > count; }
+expect_code 1 "a slow reader"
+[ $(cat count) = 1200001 ]
