@@ -2,7 +2,7 @@
 import ./grid { Grid }
 import ./hours { Hours }
 import ./rating { SpanRating }
-import ./runs { Order, Place, Run, lookahead }
+import ./runs { Order, Place, Run, lookahead, row_count }
 import ./weather { Readings, Weather, block_rows }
 import ./weather_rows { Entry }
 
@@ -34,9 +34,13 @@ pub fn Batch.clear(edit self) {
 
 // Rates the runs that a block's rows make, apart from the hours that aren't being rated.
 pub fn Batch.rate(edit self, setup: Setup, runs: [Run], readings: Readings) {
+  proved require readings.are_valid(0, row_count(runs))
+
   terms = setup.grid.terms
   var next_row: Size = 0
   for i, run in runs {
+    invariant next_row == row_count(runs[..i])
+
     if runs.get(i + lookahead) is some(later) { terms.prefetch(later.first.span) }
     Place { span, hour } = run.first
     row = next_row
@@ -75,8 +79,12 @@ pub fn Batch.rate(edit self, setup: Setup, runs: [Run], readings: Readings) {
 pub fn Batch.rate_entries(edit self, setup: Setup, entries: [Entry]) {
   var readings = Readings {}, block_runs = List<Run>()
   for block in entries.chunks(block_rows) {
+    invariant readings.are_valid(0, block_rows)
+
     block_runs.clear()
     for row, entry in block {
+      invariant readings.are_valid(0, block_rows) and row_count(block_runs) == row
+
       readings.set(row, entry.reading)
       first = Place { span: entry.span, hour: entry.hour }
       setup.order.append(edit block_runs, Run { first, size: 1 })

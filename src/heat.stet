@@ -4,11 +4,10 @@
 //     current² × resistance + sunshine = convection + radiation
 //
 // plain_heat.tests has the same formulas, written the obvious way.
-import masks
 import math { pi }
 import cpu/simd512
-import ./rating { SpanRating, unrated }
-import ./weather { Bearing, Conditions, Missing, Readings, Weather, block_rows }
+import ./rating { Milliamps, SpanRating, unrated }
+import ./weather { Bearing, Conditions, Reading, Readings, Weather, block_rows }
 import ./wire { Wire }
 
 const stefan_boltzmann = 5.670374419e-8
@@ -25,6 +24,23 @@ pub type Terms {
   radiating: F64,
   absorbing: F64,
   conductance: F64,
+}
+  claim are_terms([
+    @bearing,
+    @limit,
+    @still,
+    @along,
+    @across_gain,
+    @radiating,
+    @absorbing,
+    @conductance,
+  ])
+
+// The most that each term can be, given the ranges of a Wire.
+const most_terms = [360.0, 500.0, 100.0, 100.0, 100.0, 1e-7, 0.5, 1.3e6]
+
+spec fn are_terms(numbers: [F64; term_count]) -> Bool {
+  every term in 0..term_count { 0.0 <= numbers[term] <= most_terms[term] }
 }
 
 pub fn Terms.of(bearing: Bearing, wire: Wire) -> Terms {
@@ -47,6 +63,9 @@ const term_count = 8
 // Every span's Terms, with a column for each term, so that one load fills a vector. Each column
 // ends with a vector of zeros, for the lanes that are past the last span.
 pub type TermColumns { columns: [List<F64>; term_count] }
+  claim every term in 0..term_count {
+    every number in @columns[term] { 0.0 <= number <= most_terms[term] }
+  }
 
 pub fn TermColumns.new() -> TermColumns {
   TermColumns { columns: [List.filled(lanes, 0.0); term_count] }
@@ -80,17 +99,16 @@ pub inline fn TermColumns.prefetch(self, span: Size) {
   for column in @columns { column.prefetch(span) }
 }
 
-// Gathers a span's terms from a function that reads each column.
-inline fn Terms.read(column: fn(Int) -> F64) -> Terms {
+pub inline fn TermColumns.get(self, span: Size) -> Terms {
   Terms {
-    bearing: column(0),
-    limit: column(1),
-    still: column(2),
-    along: column(3),
-    across_gain: column(4),
-    radiating: column(5),
-    absorbing: column(6),
-    conductance: column(7),
+    bearing: @columns[0][span],
+    limit: @columns[1][span],
+    still: @columns[2][span],
+    along: @columns[3][span],
+    across_gain: @columns[4][span],
+    radiating: @columns[5][span],
+    absorbing: @columns[6][span],
+    conductance: @columns[7][span],
   }
 }
 
@@ -102,6 +120,8 @@ inline fn kelvin_4th(celsius: F64) -> F64 {
 // The sine of 0 to 90 degrees, since a call of `sin` would keep the loop from being vectorized.
 // This is Taylor's series as far as x^19, and the next term is under 3e-16.
 inline fn sine(degrees: F64) -> F64 {
+  claim if 0.0 <= degrees <= 90.0 { 0.0 <= result <= 1.6 }
+
   x = degrees * (pi / 180.0)
   square = x * x
   var sum = 1.0 - square * (1.0 / (18.0 * 19.0))
@@ -126,6 +146,9 @@ inline fn larger(a: F64, b: F64) -> F64 {
 // The lanes are F64 because cooling and sunshine can nearly cancel, and what's left of them in an
 // F32 could be wrong by a whole ampere.
 inline fn current(terms: Terms, weather: Conditions) -> F64 {
+  // So its milliamperes fit in an i32, which is what vectors convert to.
+  claim 0.0 <= result <= 2e6
+
   rise = larger(terms.limit - weather.air, 0.0)
   natural = terms.still * rise.sqrt().sqrt()
   forced = (terms.along + terms.across_gain * sine(weather.angle)) * weather.wind.sqrt()
@@ -134,8 +157,23 @@ inline fn current(terms: Terms, weather: Conditions) -> F64 {
   (larger(spare, 0.0) * terms.conductance).sqrt()
 }
 
-// Rates a vector of rows, which starts at `first_row`. A rating is rounded down to a milliampere,
-// so that everything after this is exact.
+// Rounds a current down to a milliampere, so that everything after this is exact.
+inline fn to_milliamps(amps: F64) -> Milliamps {
+  proved require 0.0 <= amps <= 2e6
+
+  claim F64(result) <= amps * 1000.0 < F64(result) + 1.0
+
+  // This clamps nothing, but unlike `to_int` it can be done in lanes.
+  u32((amps * 1000.0).to_int_clamped(0, 2_000_000_000))
+}
+
+// Rates one span for one hour.
+pub inline fn rate(terms: Terms, reading: Reading, worst: Weather) -> SpanRating {
+  (conditions, missing) = reading.complete(terms.bearing, worst)
+  SpanRating.of(to_milliamps(current(terms, conditions)), missing)
+}
+
+// Rates a vector of rows, which starts at `first_row`.
 inline fn rate_lanes(
   readings: Readings,
   first_row: Size,
@@ -144,22 +182,10 @@ inline fn rate_lanes(
   terms_in: fn(Int) -> Terms,
 ) {
   require first_row < block_rows, ratings.size == lanes
+  proved require readings.are_valid(first_row, 0)
 
-  var milliamps = [0.0; lanes], missing = [u32(0); lanes]
   for k in 0..lanes {
-    terms = terms_in(k)
-    (conditions, gaps) = readings.get(first_row + k).complete(terms.bearing, worst)
-    (milliamps[k], missing[k]) = (current(terms, conditions) * 1000.0, gaps.bits)
-  }
-
-  if masks.bitmask_x16(k => milliamps[k] <= 2e9) != 0xffff {
-    panic("the ranges of a wire and its weather keep a current under 2 million amperes")
-  }
-
-  // So this clamps nothing, but unlike `to_int` it can be done in lanes.
-  for k in 0..lanes {
-    whole = u32(milliamps[k].to_int_clamped(0, 2_000_000_000))
-    ratings[k] = SpanRating.of(whole, Missing { bits: missing[k] })
+    ratings[k] = rate(terms_in(k), readings.get(first_row + k), worst)
   }
 }
 
@@ -174,6 +200,7 @@ pub simd fn TermColumns.rate_spans(
   edit ratings: List<SpanRating>,
 ) {
   require first_row + count <= block_rows
+  proved require readings.are_valid(first_row, count)
 
   simd512.enable()
   before = ratings.size
@@ -195,7 +222,7 @@ pub simd fn TermColumns.rate_spans(
       first_row + at,
       worst,
       edit ratings[before + at..before + at + lanes],
-      k => Terms.read(term => @columns[term][span + k]),
+      k => @get(span + k),
     )
   }
 
@@ -213,11 +240,12 @@ pub simd fn TermColumns.rate_hours(
   edit ratings: List<SpanRating>,
 ) {
   require first_row + count <= block_rows
+  proved require readings.are_valid(first_row, count)
 
   simd512.enable()
   before = ratings.size
   ratings.grow_by(count + lanes, unrated)
-  terms = Terms.read(term => @columns[term][span])
+  terms = @get(span)
   for at in 0..count by lanes {
     rate_lanes(
       readings,

@@ -1,6 +1,5 @@
 import random
 import ./plain_heat as plain
-import ./weather { Reading }
 
 const tolerance = 1e-6  // watts a metre
 
@@ -21,7 +20,7 @@ const summer = Weather { air: 40.0, wind: 0.61, angle: 90.0, sun: 1000.0 }
 
 // A span that runs north meets the wind at the angle that it blows from.
 fn reading_of(weather: Weather) -> Reading {
-  Reading { air: weather.air, wind: weather.wind, direction: weather.angle, sun: weather.sun }
+  Reading.of(weather.air, weather.wind, weather.angle, weather.sun)
 }
 
 // Rates each case as a span of its own, after one that isn't rated.

@@ -21,8 +21,12 @@ pub inline fn Order.advance(self, place: Place, rows: Size) -> Place {
   }
 }
 
+pub spec fn row_count(runs: [Run]) -> Int { runs.sum(run => run.size) }
+
 // Adds a run to a list, as part of the last one if it carries on from there.
 pub fn Order.append(self, edit runs: List<Run>, run: Run) {
+  claim row_count(runs) == row_count(old runs) + run.size
+
   if edit runs.last() is some(last) and @advance(last.first, last.size) == run.first {
     last.size += run.size
   } else {

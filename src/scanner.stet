@@ -8,7 +8,7 @@ import ./batch { Batch, Setup }
 import ./keys { Rows }
 import ./pieces { Piece }
 import ./row_starts { RowStarts }
-import ./runs { Place, Run }
+import ./runs { Place, Run, row_count }
 import ./spellings { Spellings }
 import ./tenths { Tails, tail_bytes }
 import ./weather { Reading, Readings }
@@ -49,6 +49,8 @@ fn Scanner.follow(
   count: Size,
   first: Place,
 ) -> Run {
+  claim result.first == first and result.size <= max(count - row, 0)
+
   labels = setup.grid.labels
   if first.span >= labels.count() { return Run { first, size: 0 } }
   hour = @spellings.find(first.hour) else return Run { first, size: 0 }
@@ -93,9 +95,13 @@ fn Scanner.look_up(edit self, piece: Piece, setup: Setup, row: Size) -> Place? {
 
 // Finds the runs in a block's rows, and saves their tails.
 fn Scanner.read_keys(edit self, piece: Piece, setup: Setup, count: Size) -> Bool {
+  claim if result { row_count(@runs) == count }
+
   @runs.clear()
   var row: Size = 0
   while row < count {
+    invariant row == row_count(@runs) and row <= count
+
     var run = @follow(piece, setup, row, count, @expected)
 
     // Most likely one row is absent, or else a span's hours have ended.
@@ -151,6 +157,11 @@ pub fn Scanner.rate(edit self, piece: Piece, setup: Setup, edit batch: Batch) ->
     if count == 0 or not @read_keys(piece, setup, count) { return false }
     if not @tails.read(count, last_stop, edit @readings) {
       for row in 0..count {
+        invariant @readings.are_valid(count, 0)
+        invariant every other in 0..count {
+          if other < row or @tails.was_read(other) { @readings.is_valid(other) }
+        }
+
         if @tails.was_read(row) { continue }
         reading = read_values(@text_of(piece, row)) else return false
         @readings.set(row, reading)

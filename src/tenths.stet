@@ -4,7 +4,7 @@
 // cell that's empty, or has up to four digits and then perhaps one decimal place. The air's may
 // have a minus sign in place of a digit. Any other row is left for the caller to read.
 import cpu/simd512
-import ./weather { Column, Reading, Readings, absent, block_rows, spare_rows }
+import ./weather { Column, Reading, Readings, absent, block_rows, is_absent_or_within, spare_rows }
 
 const lanes = 16
 const capacity = block_rows + spare_rows
@@ -97,6 +97,28 @@ inline fn tenths_of(cell: u64) -> (u64, u64) {
   ((pairs *% (1000 << 32 | 10 << 16 | 1)) >> 48, faults)
 }
 
+spec fn is_within(number: F64, most: u64, is_negative: Bool) -> Bool {
+  size = if is_negative { -number } else { number }
+  is_absent_or_within(size, 0.0, F64(most))
+}
+
+// Returns a cell's value, and some bits if it isn't a number from 0 to `most`, or empty.
+inline fn value_of(cell: u64, most: u64, is_negative: Bool) -> (F64, u64) {
+  proved require most is 70 | 100 | 150 | 360 | 2500
+
+  claim if result.1 == 0 { is_within(result.0, most, is_negative) }
+  claim result.0.is_nan() == (cell == 0)
+
+  (tenths, faults) = tenths_of(cell)
+  excess = (10 * most -% tenths) & 1 << 63
+  prove if excess == 0 { tenths <= 10 * most }
+
+  // Division rounds correctly, so this is the float that `to_float` gives.
+  size = F64(Int(tenths)) / 10.0
+  prove if excess == 0 { 0.0 <= size <= F64(most) }
+  (if cell == 0 { absent } else if is_negative { -size } else { size }, faults | excess)
+}
+
 // Reads one value of every row. `stop` is the byte that should end its cell.
 inline fn convert(
   cells: Words,
@@ -104,20 +126,40 @@ inline fn convert(
   stop: u8,
   edit faults: Words,
   edit column: Column,
-  most_tenths: fn(Int) -> u64,
+  most: fn(Int) -> u64,
   is_negative: fn(Int) -> Bool,
 ) {
   require count <= block_rows
+  proved require every row in 0..capacity { most(row) is 70 | 100 | 150 | 360 | 2500 }
+
+  claim every row in 0..count {
+    if faults[row] == 0 {
+      (old faults)[row] == 0 and is_within(column[row], most(row), is_negative(row))
+    }
+  }
 
   for at in 0..count by lanes {
-    for k in 0..lanes {
-      cell = cells[at + k] ^ u64(stop) << 56
-      (tenths, cell_faults) = tenths_of(cell)
-      faults[at + k] |= cell_faults | (most_tenths(at + k) -% tenths) & 1 << 63
+    invariant every row in 0..min(at, capacity) {
+      if faults[row] == 0 { is_within(column[row], most(row), is_negative(row)) }
+    }
 
-      // Division rounds correctly, so this is the float that `to_float` gives.
-      size = F64(Int(tenths)) / 10.0
-      column[at + k] = if cell == 0 { absent } else if is_negative(at + k) { -size } else { size }
+    invariant every row in 0..capacity {
+      if faults[row] == 0 { (old faults)[row] == 0 }
+    }
+
+    for k in 0..lanes {
+      invariant every row in 0..at + k {
+        if faults[row] == 0 { is_within(column[row], most(row), is_negative(row)) }
+      }
+
+      invariant every row in 0..capacity {
+        if faults[row] == 0 { (old faults)[row] == 0 }
+      }
+
+      (value, cell_faults) =
+        value_of(cells[at + k] ^ u64(stop) << 56, most(at + k), is_negative(at + k))
+      column[at + k] = value
+      faults[at + k] |= cell_faults
     }
   }
 }
@@ -126,6 +168,17 @@ inline fn convert(
 // any was left unread, and then the caller has to set its Reading.
 pub simd fn Tails.read(edit self, count: Size, last_stop: u8, edit readings: Readings) -> Bool {
   require count <= block_rows
+
+  // No value that's out of its range is accepted.
+  claim every row in 0..count {
+    if @was_read(row) { readings.is_valid(row) }
+  }
+
+  claim if result {
+    every row in 0..count { @was_read(row) }
+  }
+
+  claim readings.are_valid(count, 0)
 
   simd512.enable()
   @split(count)
@@ -137,15 +190,15 @@ pub simd fn Tails.read(edit self, count: Size, last_stop: u8, edit readings: Rea
     ',',
     edit @faults,
     edit readings.air,
-    row => if signs[row] != 0 { 1000 } else { 700 },
+    row => if signs[row] != 0 { 100 } else { 70 },
     row => signs[row] != 0,
   )
-  convert(@cells[1], count, ',', edit @faults, edit readings.wind, _ => 1500, _ => false)
-  convert(@cells[2], count, ',', edit @faults, edit readings.direction, _ => 3600, _ => false)
-  convert(@cells[3], count, last_stop, edit @faults, edit readings.sun, _ => 25000, _ => false)
+  convert(@cells[1], count, ',', edit @faults, edit readings.wind, _ => 150, _ => false)
+  convert(@cells[2], count, ',', edit @faults, edit readings.direction, _ => 360, _ => false)
+  convert(@cells[3], count, last_stop, edit @faults, edit readings.sun, _ => 2500, _ => false)
 
   // The spare rows are rated too, so they mustn't be left out of range.
-  for row in count..count + spare_rows { readings.set(row, Reading {}) }
+  for row in count..count + spare_rows { readings.set(row, Reading.empty()) }
   @faults[..count].all(faults => faults == 0)
 }
 

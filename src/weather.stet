@@ -15,23 +15,66 @@ pub type WindAngle = F64 where 0.0 <= it <= 90.0, "must be from 0 to 90"
 // The weather that the operator gives for the worst case.
 pub data Weather { air: AirCelsius, wind: WindSpeed, angle: WindAngle, sun: Sunshine }
 
-// All that a heat balance needs to know about the weather. Like a Reading's, its values have plain
-// types so that they fit in SIMD lanes, and their ranges were checked as they were read.
-pub data Conditions { air: F64, wind: F64, angle: F64, sun: F64 }
+// All that a heat balance needs to know about the weather. Its ranges, like a Reading's, are claims
+// and not `where` conditions, so that nothing is tested in a SIMD lane.
+pub type Conditions {
+  pub readonly air: F64,
+  pub readonly wind: F64,
+  pub readonly angle: F64,
+  pub readonly sun: F64,
+}
+  claim -100.0 <= @air <= 70.0 and 0.0 <= @wind <= 150.0
+  claim 0.0 <= @angle <= 90.0 and 0.0 <= @sun <= 2500.0
 
 // Marks a value that the forecast doesn't give. A NaN in the file itself is refused.
 pub const absent = F64.nan()
 
+pub spec fn is_absent_or_within(number: F64, low: F64, high: F64) -> Bool {
+  number.is_nan() or low <= number <= high
+}
+
+spec fn is_reading(air: F64, wind: F64, direction: F64, sun: F64) -> Bool {
+  is_absent_or_within(air, -100.0, 70.0)
+    and is_absent_or_within(wind, 0.0, 150.0)
+    and is_absent_or_within(direction, 0.0, 360.0)
+    and is_absent_or_within(sun, 0.0, 2500.0)
+}
+
 // What the forecast gives, which may be nothing.
-pub data Reading {
-  air: F64 = absent,
-  wind: F64 = absent,
-  direction: F64 = absent,
-  sun: F64 = absent,
+pub type Reading {
+  pub readonly air: F64 = absent,
+  pub readonly wind: F64 = absent,
+  pub readonly direction: F64 = absent,
+  pub readonly sun: F64 = absent,
+}
+  claim is_reading(@air, @wind, @direction, @sun)
+
+pub inline fn Reading.empty() -> Reading { Reading {} }
+
+pub inline fn Reading.of(
+  air: AirCelsius?,
+  wind: WindSpeed?,
+  direction: Bearing?,
+  sun: Sunshine?,
+) -> Reading {
+  Reading {
+    air: air else absent,
+    wind: wind else absent,
+    direction: direction else absent,
+    sun: sun else absent,
+  }
 }
 
 // Reads a row's four cells. Returns none if any is neither empty nor a number in its range.
 pub inline fn Reading.parse(air: [u8], wind: [u8], direction: [u8], sun: [u8]) -> Reading? {
+  // Only an empty cell is taken for missing weather.
+  claim if result is some(reading) {
+    reading.air.is_nan() == air.is_empty()
+      and reading.wind.is_nan() == wind.is_empty()
+      and reading.direction.is_nan() == direction.is_empty()
+      and reading.sun.is_nan() == sun.is_empty()
+  }
+
   var reading = Reading {}
   if not air.is_empty() { reading.air = try AirCelsius.of(try air.to_float()) }
   if not wind.is_empty() { reading.wind = try WindSpeed.of(try wind.to_float()) }
@@ -61,8 +104,20 @@ pub fn Missing.has(self, value: Value) -> Bool { @bits & value.bit != 0 }
 
 pub inline fn Missing.is_any(self) -> Bool { @bits != 0 }
 
+// The fewest degrees between two bearings, if either may be turned end for end.
+spec fn least_angle(a: F64, b: F64) -> F64 {
+  after_half_turn = min((a + 180.0 - b).abs(), (b + 180.0 - a).abs())
+  after_full_turn = min((a + 360.0 - b).abs(), (b + 360.0 - a).abs())
+  min((a - b).abs(), min(after_half_turn, after_full_turn))
+}
+
 // A span has no front or back, so opposite winds meet it at the same angle.
 pub inline fn wind_angle(wind: F64, span: F64) -> F64 {
+  proved require 0.0 <= wind <= 360.0, 0.0 <= span <= 360.0
+
+  claim 0.0 <= result <= 90.0
+  claim (result - least_angle(wind, span)).abs() <= 1e-12
+
   apart = (wind - span).abs()
   within_half_turn = if apart > 180.0 { apart - 180.0 } else { apart }
   if within_half_turn > 90.0 { 180.0 - within_half_turn } else { within_half_turn }
@@ -74,19 +129,23 @@ inline fn flag_if_absent(number: F64, value: Value) -> u32 {
 
 // Returns the weather at a span that runs along `bearing`, and which parts of it are from `worst`.
 pub inline fn Reading.complete(self, bearing: F64, worst: Weather) -> (Conditions, Missing) {
+  proved require 0.0 <= bearing <= 360.0
+
   // A value that's given is kept, and one that isn't is the worst case's.
   claim result.0.air == if @air.is_nan() { worst.air } else { @air }
   claim result.0.wind == if @wind.is_nan() { worst.wind } else { @wind }
   claim result.0.sun == if @sun.is_nan() { worst.sun } else { @sun }
-  claim identical(
-    result.0.angle,
-    if @direction.is_nan() { worst.angle } else { wind_angle(@direction, bearing) },
-  )
+  claim if @direction.is_nan() {
+    result.0.angle == worst.angle
+  } else {
+    (result.0.angle - least_angle(@direction, bearing)).abs() <= 1e-12
+  }
 
   // Exactly the values that were replaced are flagged.
   claim result.1.has(:air) == @air.is_nan() and result.1.has(:wind) == @wind.is_nan()
   claim result.1.has(:direction) == @direction.is_nan()
   claim result.1.has(:sun) == @sun.is_nan()
+  claim result.1.bits < 16
 
   // Weather that isn't flagged owes nothing to the worst case.
   claim if not result.1.is_any() {
@@ -115,7 +174,8 @@ pub const spare_rows = 16
 
 pub type Column = [F64; block_rows + spare_rows]
 
-// A block of Readings, with a column for each value.
+// A block of Readings, with a column for each value. A row may be out of range while it's being
+// read, so whoever gets one has to prove that it isn't.
 pub data Readings {
   air: Column = [absent; block_rows + spare_rows],
   wind: Column = [absent; block_rows + spare_rows],
@@ -123,7 +183,19 @@ pub data Readings {
   sun: Column = [absent; block_rows + spare_rows],
 }
 
+pub spec fn Readings.is_valid(self, row: Int) -> Bool {
+  0 <= row < block_rows + spare_rows
+    and is_reading(@air[row], @wind[row], @direction[row], @sun[row])
+}
+
+// Whether `count` rows from `first` are in range, and so are the spare rows after them.
+pub spec fn Readings.are_valid(self, first: Int, count: Int) -> Bool {
+  every row in first..first + count + spare_rows { @is_valid(row) }
+}
+
 pub inline fn Readings.get(self, row: Int) -> Reading {
+  proved require @is_valid(row)
+
   Reading { air: @air[row], wind: @wind[row], direction: @direction[row], sun: @sun[row] }
 }
 

@@ -6,7 +6,7 @@ import ./hours { HourCache, Hours }
 import ./rows
 import ./runs { Order }
 import ./simple_csv
-import ./weather { AirCelsius, Bearing, Reading, Sunshine, WindSpeed, absent }
+import ./weather { AirCelsius, Bearing, Reading, Sunshine, WindSpeed }
 
 data WeatherRow {
   line: Text,
@@ -44,13 +44,7 @@ pub fn read_any(file: [u8], grid: Grid, hours: Hours) -> List<Entry> {
   rows.each_record<WeatherRow>(file, (row, line_number) => {
     span = grid.find_span_after(span, row.line, row.span)
     hour = hours.find(row.hour) else return
-    reading = Reading {
-      air: row.air_c else absent,
-      wind: row.wind_m_s else absent,
-      direction: row.wind_from_deg else absent,
-      sun: row.sun_w_m2 else absent,
-    }
-
+    reading = Reading.of(row.air_c, row.wind_m_s, row.wind_from_deg, row.sun_w_m2)
     entries.push(Entry { line_number, span, hour, reading })
   })
 

@@ -8,7 +8,12 @@ const rearranged = "\u{feff}sun_w_m2,\"note\", span,line,wind_from_deg,wind_m_s,
   + ",,2-3,North,0,150,-100,2027-01-07T12:00:00Z"
 
 // `==` would take two absent values to differ.
-fn is_same(a: [Entry], b: [Entry]) -> Bool { "{a}" == "{b}" }
+fn is_same(a: [Entry], b: [Entry]) -> Bool { a.map(text_of) == b.map(text_of) }
+
+fn text_of(entry: Entry) -> Text {
+  values = (entry.reading.air, entry.reading.wind, entry.reading.direction, entry.reading.sun)
+  "{(entry.line_number, entry.span, entry.hour, values)}"
+}
 
 // If the quick reader gives an answer, the general one has to give the same.
 fn check_agreement(file: [u8], grid: Grid) {

@@ -1,7 +1,7 @@
 // A span's wire: its properties, its temperature limit and its cooling coefficients.
 
-// These ranges are wider than any overhead wire needs. They keep every current under 2 million
-// amperes, so that it fits in `Milliamps`.
+// These ranges are wider than any overhead wire needs. heat.stet proves that they keep every
+// current under 2 million amperes, so that it fits in `Milliamps`.
 pub type Diameter = F64 where 1.0 <= it <= 500.0, "must be from 1 to 500"
 pub type Resistance = F64 where 0.001 <= it <= 1000.0, "must be from 0.001 to 1000"
 pub type RisePerDegree = F64 where 0.0 <= it <= 0.01, "must be from 0 to 0.01"
