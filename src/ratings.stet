@@ -128,16 +128,14 @@ pub fn Tally.add(edit self, grid: Grid, batch: Batch) -> Size? {
 pub fn Tally.finish(take self, grid: Grid, worst: [SpanRating]) -> Ratings {
   var ratings = take @ratings, filler = List<SpanRating>()
   layout = ratings.layout
-  @seen.each_gap((first, count) => {
-    var done: Size = 0
-    while done < count {
-      run = layout.run_at(first + done, count - done)
-      filler.clear()
-      for i in 0..run.size { filler.push(worst[layout.order.advance(run.first, i).span]) }
-      ratings.add(grid, run, filler)
-      done += run.size
-    }
-  })
+  var done: Size = 0
+  while @seen.next_gap(done) is some((first, count)) {
+    run = layout.run_at(first, count)
+    filler.clear()
+    for i in 0..run.size { filler.push(worst[layout.order.advance(run.first, i).span]) }
+    ratings.add(grid, run, filler)
+    done = first + run.size
+  }
 
   ratings
 }
