@@ -18,6 +18,17 @@ SpanRow is csv.Csv
 // A line's spans are those from `first` up to `end` in its Grid. Their labels begin with `cell`.
 pub data Line { cell: List<u8>, first: Size, end: Size } where first < end
 
+// Whether each span is in exactly one line's range, which is the line that `line_of_span` gives.
+pub spec fn is_grouping(lines: [Line], line_of_span: [u32]) -> Bool {
+  (every span, line in line_of_span {
+    line < lines.size and lines[Int(line)].first <= span < lines[Int(line)].end
+  })
+    and every line, spans in lines {
+      spans.end <= line_of_span.size
+        and every span in spans.first..spans.end { line_of_span[span] == line }
+    }
+}
+
 // Lines are in the order that the file first names them, and so are each line's spans.
 pub type Grid {
   pub readonly lines: List<Line> = [],
@@ -26,6 +37,14 @@ pub type Grid {
   pub readonly terms: TermColumns = TermColumns.new(),
   line_by_name: Map<Text, Size> = Map(),
 }
+  claim is_grouping(@lines, @line_of_span)
+  claim @lines.is_empty() or @lines[@lines.size - 1].end == @line_of_span.size
+
+  // No two names share a line.
+  claim every _, line in @line_by_name { line < @lines.size }
+  claim every name, line in @line_by_name {
+    every other, other_line in @line_by_name { name == other or line != other_line }
+  }
 
 pub fn Grid.span_count(self) -> Size { @line_of_span.size }
 
@@ -39,8 +58,18 @@ type Stretch {
   label_ends: List<Size> = [],
   terms: List<Terms> = [],
 }
+  claim @label_ends.size == @terms.size and each_name(@lines).size == @terms.size
+
+// The name of each span's line.
+spec fn each_name(lines: [(Text, Size)]) -> List<Text> {
+  (name, count) = lines.last() else return []
+  each_name(lines[..lines.size - 1]) + range_list(0, count).map(_ => name)
+}
 
 inline fn Stretch.push(edit self, line: Str, span: Str, terms: Terms) {
+  claim each_name(@lines) == each_name(old @lines) + [line]
+  claim identical(@terms, old @terms + [terms])
+
   if edit @lines.last() is some(last) and last.0 == line {
     last.1 += 1
   } else {
@@ -53,15 +82,29 @@ inline fn Stretch.push(edit self, line: Str, span: Str, terms: Terms) {
   @terms.push(terms)
 }
 
+// Whether this is an earlier Grid with a span added for each of some lines' names.
+spec fn Grid.has_added(self, before: Grid, names: [Text]) -> Bool {
+  first = before.line_of_span.size
+  @line_of_span.size == first + names.size
+    and before.line_of_span.is_prefix_of(@line_of_span)
+    and (every name, line in before.line_by_name { @line_by_name.get(name) == line })
+    and every i, name in names { @line_by_name.get(name) == Int(@line_of_span[first + i]) }
+}
+
 // Returns false if the stretch goes back to a line that's before the last one.
 fn Grid.append(edit self, stretch: Stretch) -> Bool {
-  for (name, count) in stretch.lines {
+  // Each span goes in the line that it names, and earlier spans stay in theirs.
+  claim if result { @has_added(old self, each_name(stretch.lines)) }
+
+  for i, (name, count) in stretch.lines {
+    invariant @has_added(old self, each_name(stretch.lines[..i]))
+
     line = @line_by_name.get_or_insert(name, @lines.size)
-    end = @span_count() + count
+    end = @line_of_span.size + count
     if line == @lines.size {
       var cell = List<u8>()
       labels.add_cell(edit cell, name)
-      @lines.push(Line { cell, first: @span_count(), end })
+      @lines.push(Line { cell, first: @line_of_span.size, end })
     }
 
     if line + 1 < @lines.size { return false }
