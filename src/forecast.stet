@@ -5,9 +5,10 @@ import ./batch { Batch, Setup }
 import ./grid { Grid }
 import ./hours { Hours }
 import ./pieces { Cuts, Piece, Pieces }
-import ./ratings { Detail, Ratings, Tally }
+import ./ratings { Ratings, Tally }
 import ./rows { BadRow }
 import ./scanner { Scanner }
+import ./tables { Detail }
 import ./weather { Weather }
 import ./weather_rows { Entry }
 
@@ -38,9 +39,9 @@ fn Worker.rate_cut(edit self, file: io.File, cuts: Cuts, number: Size, setup: Se
 type Progress { tally: Tally?, piece_count: Size, next_piece: Size = 0 }
 
 // Adds the core's last batch, and returns the number of the next piece for it to rate.
-fn Progress.swap(edit self, grid: Grid, batch: Batch) -> Size? {
+fn Progress.swap(edit self, batch: Batch) -> Size? {
   edit tally = @tally else return none
-  if tally.add(grid, batch) is not none { @tally = none }
+  if tally.add(batch) is not none { @tally = none }
   if @next_piece == @piece_count { return none }
   @next_piece += 1
   @next_piece - 1
@@ -56,7 +57,7 @@ fn rate_in_any_order(file: io.File, cuts: Cuts, setup: Setup, detail: Detail) ->
   with SharedProgress = Progress { tally: Tally.new(setup, detail), piece_count: cuts.count() } {
     cores.each(min(cores.count(), cuts.count()), _ => {
       var worker = Worker { scanner: Box.of(Scanner.new(setup)) }
-      while SharedProgress.swap(setup.grid, worker.batch) is some(number) {
+      while SharedProgress.swap(worker.batch) is some(number) {
         if not (worker.rate_cut(file, cuts, number, setup) catch _ { false }) {
           _ = SharedProgress.take_tally()
           return
@@ -71,7 +72,7 @@ fn rate_in_any_order(file: io.File, cuts: Cuts, setup: Setup, detail: Detail) ->
 data Rated { piece: Piece, lines_skipped: Int, batch: Batch }
 
 fn add_in_order(edit tally: Tally, rated: Rated, setup: Setup) {
-  repeated = tally.add(setup.grid, rated.batch) else return
+  repeated = tally.add(rated.batch) else return
   line = read_entries(rated.piece, setup)[repeated].line_number + rated.lines_skipped
   fail BadRow { line, message: "this span already has a row for this hour" }
 }
@@ -118,5 +119,5 @@ pub fn rate(
   }
 
   tally = quick else rate_in_order(source, setup, detail)
-  tally.finish(grid, batch.without_weather(grid, worst))
+  tally.finish(batch.without_weather(grid, worst))
 }

@@ -1,5 +1,5 @@
 import system { FakeDisk }
-import ./rating { SpanRating }
+import ./rating { LineRating, SpanRating }
 import ./runs { Place }
 import ./samples { weather_header }
 import ./weather { Missing, Value }
@@ -102,6 +102,11 @@ const span_by_span = weather_header
   + "North,2-3,2027-01-07T13:00:00Z,6,2,180,250\n"
   + "North,2-3,2027-01-07T14:00:00Z,6,2,180,250\n"
 
+fn contents(ratings: Ratings) -> (List<LineRating>, List<SpanRating>) {
+  lines = List.filled_by(4, cell => ratings.of_line(cell / 2, cell % 2))
+  (lines, ratings.excerpt(Place { span: 0, hour: 0 }, 3, 2).ratings)
+}
+
 test "cores that read in any order agree with reading in order, and don't need it" {
   text: Str = each(samples.forecast, span_by_span)
   io.save("weather.csv", text)
@@ -110,11 +115,11 @@ test "cores that read in any order agree with reading in order, and don't need i
   expect setup.order == if text == span_by_span { :by_span } else { :by_hour }
 
   worst = batch.without_weather(grid, samples.worst)
-  in_order = rate_in_order(Pieces.new(file.reader(), 100), setup, :lines).finish(grid, worst)
+  in_order = rate_in_order(Pieces.new(file.reader(), 100), setup, :spans).finish(worst)
   cuts = Pieces.new(file.reader(), 0).cuts(each(20, 100)) else panic("it has rows")
   simulate(only: [], () => {
-    tally = rate_in_any_order(file, cuts, setup, :lines) else panic("the file is valid")
-    expect tally.finish(grid, worst) == in_order
+    tally = rate_in_any_order(file, cuts, setup, :spans) else panic("the file is valid")
+    expect contents(tally.finish(worst)) == contents(in_order)
   })
 }
 

@@ -18,13 +18,16 @@ SpanRow is csv.Csv
 // A line's spans are those from `first` up to `end` in its Grid. Their labels begin with `cell`.
 pub data Line { cell: List<u8>, first: Size, end: Size } where first < end
 
-// Whether each span is in exactly one line's range, which is the line that `line_of_span` gives.
+// Whether the lines' ranges follow each other, and each span is in just the one that `line_of_span`
+// gives.
 pub spec fn is_grouping(lines: [Line], line_of_span: [u32]) -> Bool {
   (every span, line in line_of_span {
     line < lines.size and lines[Int(line)].first <= span < lines[Int(line)].end
   })
     and every line, spans in lines {
       spans.end <= line_of_span.size
+        and spans.end
+          == (if line + 1 < lines.size { lines[line + 1].first } else { line_of_span.size })
         and every span in spans.first..spans.end { line_of_span[span] == line }
     }
 }
@@ -38,7 +41,6 @@ pub type Grid {
   line_by_name: Map<Text, Size> = Map(),
 }
   claim is_grouping(@lines, @line_of_span)
-  claim @lines.is_empty() or @lines[@lines.size - 1].end == @line_of_span.size
 
   // No two names share a line.
   claim every _, line in @line_by_name { line < @lines.size }

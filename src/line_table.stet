@@ -1,6 +1,6 @@
 // Works out each line's rating for each hour, from span ratings that arrive in any order.
 import cpu/simd512
-import ./rating { LineRating, SpanRating }
+import ./rating { LineRating, SpanRating, filled_in, unrated }
 
 // A span's milliamperes above its position in its line, so that the lowest Rank is that of the
 // first span with the lowest rating.
@@ -64,13 +64,43 @@ spec fn is_rank_of_any(found: Rank, position: Size, ratings: [SpanRating]) -> Bo
   found == no_span or any i, span in ratings { found == rank(span, u64(position + i)) }
 }
 
-// Each list has a cell for every line and hour, which covers the spans that have been added to it.
-pub type LineTable { lowest: List<Rank>, spans_missing_weather: List<u32> }
+spec fn is_flagged(span: SpanRating?) -> Bool { span is some(rating) and rating.missing().is_any() }
 
-pub fn LineTable.new(cell_count: Size) -> LineTable {
+// Whether a Rank is the lowest of those spans that have a rating.
+spec fn is_lowest(found: Rank, spans: [SpanRating?]) -> Bool {
+  spans.size < 1 << 32
+    and (every i, span in spans {
+      if span is some(rating) { found <= rank(rating, u64(i)) }
+    })
+    and (found == no_span
+      or any i, span in spans { span is some(rating) and found == rank(rating, u64(i)) })
+}
+
+// Each list has a cell for every line and hour.
+pub type LineTable {
+  lowest: List<Rank>,
+  spans_missing_weather: List<u32>,
+
+  // The rating of each of a cell's spans, or none if it hasn't been added.
+  pub readonly added: ProofOnly<List<List<SpanRating?>>>,
+}
+  claim @lowest.size == @added.size and @spans_missing_weather.size == @added.size
+  claim every cell, spans in @added { is_lowest(@lowest[cell], spans) }
+  claim every cell, spans in @added { @spans_missing_weather[cell] == spans.count(is_flagged) }
+
+// `blank` has a none for each span of each cell.
+pub fn LineTable.new(cell_count: Size, blank: ProofOnly<List<List<SpanRating?>>>) -> LineTable {
+  proved require blank.size == cell_count
+  proved require every spans in blank {
+    spans.size < 1 << 32 and every span in spans { span is none }
+  }
+
+  claim result.added == blank
+
   LineTable {
     lowest: List.filled(cell_count, no_span),
     spans_missing_weather: List.filled(cell_count, u32(0)),
+    added: blank,
   }
 }
 
@@ -92,6 +122,10 @@ pub inline fn LineTable.prefetch(self, cell: Size) {
 // Adds some of a line's spans to one cell. The first of them is at `position` in the line.
 pub simd fn LineTable.add_spans(edit self, cell: Size, position: Size, ratings: [SpanRating]) {
   require position + ratings.size < 1 << 32
+  proved require cell < @added.size and position + ratings.size <= @added[cell].size
+  proved require every i in position..position + ratings.size { @added[cell][i] is none }
+
+  claim @added == (old @added).with_item_at(cell, filled_in((old @added)[cell], position, ratings))
 
   // The cell has the lowest of what it had and these spans, and counts each that's flagged.
   claim @lowest[cell] <= (old @lowest)[cell]
@@ -105,10 +139,49 @@ pub simd fn LineTable.add_spans(edit self, cell: Size, position: Size, ratings: 
   simd512.enable()
   @lowest[cell] = min(@lowest[cell], lowest_rank(position, ratings))
   @spans_missing_weather[cell] += u32(ratings.count(span => span.missing().is_any()))
+  proof filling_adds_flags(@added[cell], position, ratings)
+  proof filling_keeps_lowest(old @lowest[cell], @lowest[cell], @added[cell], position, ratings)
+  @added = proof_only(@added.with_item_at(cell, filled_in(@added[cell], position, ratings)))
+}
+
+proof fn filling_adds_flags(spans: [SpanRating?], first: Int, ratings: [SpanRating]) {
+  require 0 <= first, first + ratings.size <= spans.size
+  require every i in first..first + ratings.size { spans[i] is none }
+  claim filled_in(spans, first, ratings).count(is_flagged)
+    == spans.count(is_flagged) + ratings.count(span => span.missing().is_any())
+}
+
+proof fn filling_keeps_lowest(
+  before: Rank,
+  after: Rank,
+  spans: [SpanRating?],
+  first: Int,
+  ratings: [SpanRating],
+) {
+  require 0 <= first, first + ratings.size <= spans.size, is_lowest(before, spans)
+  require every i in first..first + ratings.size { spans[i] is none }
+  require after <= before, every i, span in ratings { after <= rank(span, u64(first + i)) }
+  require after == before or any i, span in ratings { after == rank(span, u64(first + i)) }
+  claim is_lowest(after, filled_in(spans, first, ratings))
 }
 
 // Adds the span at `position` in its line to each cell from `first_cell` on.
 pub simd fn LineTable.add_hours(edit self, first_cell: Size, position: u32, ratings: [SpanRating]) {
+  proved require first_cell + ratings.size <= @added.size
+  proved require every cell in first_cell..first_cell + ratings.size {
+    position < @added[cell].size and @added[cell][Int(position)] is none
+  }
+
+  claim @added.size == (old @added).size
+  claim every cell, spans in old @added {
+    @added[cell]
+      == if first_cell <= cell < first_cell + ratings.size {
+        spans.with_item_at(Int(position), ratings[cell - first_cell])
+      } else {
+        spans
+      }
+  }
+
   // Each cell has the lower of what it had and this span, and counts the span if it's flagged.
   claim every i, span in ratings {
     @lowest[first_cell + i] == min((old @lowest)[first_cell + i], rank(span, position))
@@ -128,10 +201,25 @@ pub simd fn LineTable.add_hours(edit self, first_cell: Size, position: u32, rati
     lowest[i] = min(lowest[i], rank(rating, position))
     flagged[i] += u32(rating.missing().is_any())
   }
+
+  @added = proof_only(
+    range_list(0, @added.size).map(cell => {
+      if first_cell <= cell < first_cell + ratings.size {
+        @added[cell].with_item_at(Int(position), ratings[cell - first_cell])
+      } else {
+        @added[cell]
+      }
+    })
+  )
 }
 
 // Returns a line's rating for an hour, once all of its spans have been added.
 pub fn LineTable.get(self, cell: Size) -> LineRating {
+  proved require cell < @added.size and @added[cell].size > 0
+  proved require every span in @added[cell] { span is not none }
+
+  claim result.is_rating_of(@added[cell].map(span => span else unrated))
+
   // It names the span that has the cell's Rank, and rounds that span's rating down.
   claim every span: SpanRating, position: u32 {
     if @lowest[cell] == rank(span, position) {

@@ -8,6 +8,13 @@ fn any_rating(edit rng: random.Rng) -> SpanRating {
   SpanRating.of(u32(milliamps), Missing { bits: u32(max(rng.below(40) - 24, 0)) })
 }
 
+fn blank(cell_count: Size, span_count: Size) -> LineTable {
+  LineTable.new(
+    cell_count,
+    proof_only(range_list(0, cell_count).map(_ => rating.blanks(span_count))),
+  )
+}
+
 test "spans that are added in any order and grouping give the plain rating" (seed: u32) {
   var rng = random.new(seed)
   (span_count, hour_count) = (1 + rng.below(70), 1 + rng.below(40))
@@ -21,7 +28,7 @@ test "spans that are added in any order and grouping give the plain rating" (see
   }
 
   rng.shuffle(edit groups)
-  var lines = LineTable.new(1 + hour_count)
+  var lines = blank(1 + hour_count, span_count)
   for (first, end) in groups {
     if rng.below(2) == 0 {
       for hour, row in by_hour { lines.add_spans(1 + hour, first, row[first..end]) }
@@ -31,5 +38,5 @@ test "spans that are added in any order and grouping give the plain rating" (see
   }
 
   for hour, row in by_hour { expect lines.get(1 + hour) == rating.of_line(row) }
-  expect lines.get(0) == LineTable.new(1).get(0)
+  expect lines.get(0) == blank(1, span_count).get(0)
 }

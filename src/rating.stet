@@ -18,11 +18,38 @@ pub inline fn SpanRating.missing(self) -> Missing { Missing { bits: u32.wrap(u64
 // Fills a list until its ratings are known.
 pub const unrated = SpanRating.of(0, Missing.of([]))
 
+pub spec fn blanks(count: Int) -> List<SpanRating?> { range_list(0, count).map(_ => none) }
+
+// Some slots for ratings, after those from `first` on have been given `ratings`.
+pub spec fn filled_in(
+  slots: [SpanRating?],
+  first: Int,
+  ratings: [SpanRating],
+) -> List<SpanRating?> {
+  require 0 <= first, first + ratings.size <= slots.size
+
+  claim result.size == slots.size
+  claim every i, slot in result {
+    slot == if first <= i < first + ratings.size { some(ratings[i - first]) } else { slots[i] }
+  }
+
+  slots[..first] + ratings.map(rating => some(rating)) + slots[first + ratings.size..]
+}
+
 // `weakest` is a position among the line's spans.
 pub data LineRating { amps: u32, weakest: Size, spans_missing_weather: Size }
 
+// The rule for a line's rating in an hour, given its spans' ratings for that hour.
+pub spec fn LineRating.is_rating_of(self, spans: [SpanRating]) -> Bool {
+  @weakest < spans.size
+    and @amps == spans[@weakest].milliamps() / 1000
+    and (every span in spans { spans[@weakest].milliamps() <= span.milliamps() })
+    and (every i in 0..@weakest { spans[@weakest].milliamps() < spans[i].milliamps() })
+    and @spans_missing_weather == spans.count(span => span.missing().is_any())
+}
+
 // Rates a line for one hour, from its spans' ratings for that hour. This is the plain version,
-// which line_table.stet is tested against.
+// and the lemma below shows that a rating which keeps the rule is the one that it gives.
 pub fn of_line(spans: [SpanRating]) -> LineRating {
   require spans.size > 0
 
@@ -53,6 +80,11 @@ pub fn of_line(spans: [SpanRating]) -> LineRating {
   }
 }
 
+pub proof fn rule_gives_plain_rating(line: LineRating, spans: [SpanRating]) {
+  require spans.size > 0
+  claim line.is_rating_of(spans) == (line == of_line(spans))
+}
+
 // A negative flow goes the other way along the line, and heats it just as much.
 pub fn LineRating.is_exceeded_by(self, planned_amps: F64) -> Bool {
   claim result == (planned_amps > F64(@amps) or planned_amps < -F64(@amps))
@@ -61,9 +93,13 @@ pub fn LineRating.is_exceeded_by(self, planned_amps: F64) -> Bool {
 }
 
 // A flow that isn't reported is within the rating of every span.
-pub proof fn accepted_flow_fits_every_span(spans: [SpanRating], planned_amps: F64) {
-  require spans.size > 0, planned_amps.is_finite()
-  claim if not of_line(spans).is_exceeded_by(planned_amps) {
+pub proof fn accepted_flow_fits_every_span(
+  line: LineRating,
+  spans: [SpanRating],
+  planned_amps: F64,
+) {
+  require line.is_rating_of(spans), planned_amps.is_finite()
+  claim if not line.is_exceeded_by(planned_amps) {
     every span in spans { planned_amps.abs() <= F64(span.milliamps() / 1000) }
   }
 }

@@ -1,123 +1,182 @@
 // The ratings of every line, and perhaps of every span, for every hour.
 import ./batch { Batch, Setup }
-import ./grid { Grid }
-import ./line_table { LineTable }
-import ./rating { LineRating, SpanRating }
-import ./runs { Order, Place, Run, lookahead }
+import ./grid { Line }
+import ./layout { Layout }
+import ./rating { LineRating, SpanRating, unrated }
+import ./runs { Place, Run, lookahead }
 import ./seen { Seen }
-import ./span_table { SpanTable }
+import ./tables { Detail, Tables, slot }
 
-// Numbers every span and hour, so that a run's rows have one position after another.
-data Layout { order: Order, line_count: Size, span_count: Size, hour_count: Size }
+// A rating for every span and hour.
+pub type Ratings { tables: Tables }
+  claim every added in @tables.added { added is not none }
 
-inline fn Layout.position(self, place: Place) -> Size {
-  match @order {
-    :by_hour => place.hour * @span_count + place.span
-    :by_span => place.span * @hour_count + place.hour
-  }
+pub spec fn Ratings.of_span(self, span: Int, hour: Int) -> SpanRating {
+  slot(@tables.added, @tables.layout, span, hour) else unrated
 }
 
-// Lines' cells are in the same order.
-inline fn Layout.cell(self, line: Size, hour: Size) -> Size {
-  match @order {
-    :by_hour => hour * @line_count + line
-    :by_span => line * @hour_count + hour
-  }
+// The ratings of a line's spans in an hour.
+pub spec fn Ratings.of_spans(self, line: Line, hour: Int) -> List<SpanRating> {
+  range_list(line.first, line.end).map(span => @of_span(span, hour))
 }
 
-// Returns as much of `count` positions from `first` as one run can cover.
-fn Layout.run_at(self, first: Size, count: Size) -> Run {
-  longest = if @order is :by_hour { @span_count } else { @hour_count }
-  (major, minor) = (first / longest, first % longest)
-  place = match @order {
-    :by_hour => Place { span: minor, hour: major }
-    :by_span => Place { span: major, hour: minor }
-  }
-
-  Run { first: place, size: min(count, longest - minor) }
-}
-
-// Which ratings to keep. The spans' take far more memory than the lines'.
-pub type Detail = lines | spans
-
-pub type Ratings { layout: Layout, lines: LineTable, spans: SpanTable? }
+pub fn Ratings.lines(self) -> [Line] { @tables.grid_lines }
+pub fn Ratings.hour_count(self) -> Size { @tables.layout.hour_count }
 
 pub fn Ratings.of_line(self, line: Size, hour: Size) -> LineRating {
-  @lines.get(@layout.cell(line, hour))
+  require line < @lines().size, hour < @hour_count()
+
+  // It's the lowest of exactly this line's spans in this hour, and counts each that's flagged once.
+  claim result.is_rating_of(@of_spans(@lines()[line], hour))
+
+  proof @tables.layout.numbers_fit(@tables.layout.span_count)
+  cell = @tables.layout.cell(line, hour)
+  prove @tables.lines.added[cell].map(span => span else unrated) == @of_spans(@lines()[line], hour)
+  @tables.lines.get(cell)
 }
 
 // Some spans' ratings for some hours. Each span or hour is its step further on in the list.
 pub data Excerpt { ratings: List<SpanRating>, span_step: Size, hour_step: Size }
 
 pub fn Ratings.excerpt(self, first: Place, span_count: Size, hour_count: Size) -> Excerpt {
-  spans = @spans else panic("the spans' ratings were kept")
-  position = @layout.position(first)
-  match @layout.order {
+  spans = @tables.spans else panic("the spans' ratings were kept")
+  layout = @tables.layout
+  position = layout.position(first)
+  match layout.order {
     :by_hour => Excerpt {
-      ratings: spans.load(position, span_count, @layout.span_count, hour_count),
+      ratings: spans.load(position, span_count, layout.span_count, hour_count),
       span_step: 1,
       hour_step: span_count,
     }
     :by_span => Excerpt {
-      ratings: spans.load(position, hour_count, @layout.hour_count, span_count),
+      ratings: spans.load(position, hour_count, layout.hour_count, span_count),
       span_step: hour_count,
       hour_step: 1,
     }
   }
 }
 
-fn Ratings.add(edit self, grid: Grid, run: Run, ratings: [SpanRating]) {
-  if edit @spans is some(spans) { spans.store(@layout.position(run.first), ratings) }
+// Ratings that are still being collected.
+pub type Tally { tables: Tables, seen: Seen }
+  claim @seen.size == @tables.added.size
+  claim every position, added in @tables.added { @seen.has(position) == (added is not none) }
 
-  var line = Int(grid.line_of_span[run.first.span])
-  var position = run.first.span - grid.lines[line].first
-  if @layout.order is :by_span {
-    @lines.add_hours(@layout.cell(line, run.first.hour), u32(position), ratings)
-    return
-  }
-
-  // A run along the spans may cross several lines.
-  var done: Size = 0
-  while done < ratings.size {
-    count = min(ratings.size - done, grid.lines[line].end - grid.lines[line].first - position)
-    @lines.add_spans(@layout.cell(line, run.first.hour), position, ratings[done..done + count])
-    (done, line, position) = (done + count, line + 1, 0)
-  }
+// The rating that has been added for a span and an hour, if any.
+pub spec fn Tally.of_span(self, span: Int, hour: Int) -> SpanRating? {
+  if @is_rated(span, hour) { slot(@tables.added, @tables.layout, span, hour) } else { none }
 }
 
-// Ratings that are still being collected.
-pub type Tally { ratings: Ratings, seen: Seen }
+pub spec fn Tally.is_rated(self, span: Int, hour: Int) -> Bool {
+  0 <= span < @tables.layout.span_count and 0 <= hour < @tables.layout.hour_count
+}
 
 pub fn Tally.new(setup: Setup, detail: Detail) -> Tally {
-  (span_count, hour_count) = (setup.grid.span_count(), setup.hours.count)
-  ratings = Ratings {
-    layout: Layout {
-      order: setup.order,
-      line_count: setup.grid.lines.size,
-      span_count,
-      hour_count,
-    },
-    lines: LineTable.new(setup.grid.lines.size * hour_count),
-    spans: if detail is :spans { SpanTable.new(span_count * hour_count) } else { none },
+  claim result.tables.grid_lines == setup.grid.lines
+  claim result.tables.layout.order == setup.order
+    and result.tables.layout.hour_count == setup.hours.count
+  claim every span: Int, hour: Int { result.of_span(span, hour) is none }
+
+  layout = Layout {
+    order: setup.order,
+    line_count: setup.grid.lines.size,
+    span_count: setup.grid.span_count(),
+    hour_count: setup.hours.count,
   }
 
-  Tally { ratings, seen: Seen.new(span_count * hour_count) }
+  Tally {
+    tables: Tables.new(setup.grid, layout, detail),
+    seen: Seen.new(layout.span_count * layout.hour_count),
+  }
 }
 
-inline fn Tally.prefetch(self, grid: Grid, place: Place) {
-  @seen.prefetch(@ratings.layout.position(place))
-  @ratings.lines.prefetch(@ratings.layout.cell(grid.line_of_span[place.span], place.hour))
+inline fn Tally.prefetch(self, place: Place) {
+  @seen.prefetch(@tables.layout.position(place))
+  @tables.lines.prefetch(@tables.layout.cell(@tables.line_of_span[place.span], place.hour))
+}
+
+// Whether this is an earlier Tally with a rating added at each of some places, which had none.
+spec fn Tally.has_added(self, before: Tally, places: [(Int, Int)], ratings: [SpanRating]) -> Bool {
+  @tables.is_like(before.tables)
+    and places.size <= ratings.size
+    and (every i, (span, hour) in places {
+      before.of_span(span, hour) is none
+        and @of_span(span, hour) == ratings[i]
+        and every earlier in 0..i { places[earlier] != places[i] }
+    })
+    and every span in 0..@tables.layout.span_count {
+      every hour in 0..@tables.layout.hour_count {
+        @of_span(span, hour) == before.of_span(span, hour) or places.has((span, hour))
+      }
+    }
+}
+
+// Returns the first of the run's rows whose span already has a rating for its hour, or else adds
+// them all.
+inline fn Tally.add_run(edit self, run: Run, ratings: [SpanRating]) -> Size? {
+  require @tables.layout.covers(run)
+  proved require ratings.size == run.size
+
+  spec order = old @tables.layout.order
+  claim @tables.is_like(old @tables)
+  claim every row in 0..(result else run.size) {
+    (span, hour) = order.place_in(run, row)
+    @is_rated(span, hour) and (old self).of_span(span, hour) is none
+  }
+
+  claim if result is some(row) {
+    (span, hour) = order.place_in(run, row)
+    row < run.size and (old self).of_span(span, hour) is not none
+  } else {
+    every span in 0..@tables.layout.span_count {
+      every hour in 0..@tables.layout.hour_count {
+        row = span - run.first.span + hour - run.first.hour
+        @of_span(span, hour)
+          == if 0 <= row < run.size and order.place_in(run, row) == (span, hour) {
+            some(ratings[row])
+          } else {
+            (old self).of_span(span, hour)
+          }
+      }
+    }
+  }
+
+  proof @tables.layout.numbers_run(
+    @tables.layout.span_count, run.first.span, run.first.hour, run.size,
+  )
+  proof @tables.layout.numbers_fit(@tables.layout.span_count)
+  first = @tables.layout.position(run.first)
+  if @seen.find_marked(first, run.size) is some(repeated) { return repeated - first }
+  @seen.mark(first, run.size)
+  @tables.add(run, ratings)
+  none
 }
 
 // If a span already has a rating for an hour, this stops, and returns which of the batch's ratings
 // is the first such. The Tally is then of no more use.
-pub fn Tally.add(edit self, grid: Grid, batch: Batch) -> Size? {
+pub fn Tally.add(edit self, batch: Batch) -> Size? {
+  spec order = old @tables.layout.order
+  spec places = order.places(batch.runs)
+
+  // Each rating goes to its own span and hour, and no other changes.
+  claim if result is none { @has_added(old self, places, batch.ratings) }
+
+  // It only stops at a span and hour that has had a rating, in this batch or an earlier one.
+  claim if result is some(i) {
+    i < places.size
+      and ((old self).of_span(places[i].0, places[i].1) is not none or places[..i].has(places[i]))
+  }
+
   var done: Size = 0
   for i, run in batch.runs {
-    if batch.runs.get(i + lookahead) is some(later) { @prefetch(grid, later.first) }
-    first = @ratings.layout.position(run.first)
-    if @seen.mark(first, run.size) is some(repeated) { return done + repeated - first }
-    @ratings.add(grid, run, batch.ratings[done..done + run.size])
+    invariant done == order.places(batch.runs[..i]).size
+    invariant @has_added(old self, order.places(batch.runs[..i]), batch.ratings)
+
+    proof order.places_grow(batch.runs, i + 1)
+    prove order.places(batch.runs[..i + 1])
+      == order.places(batch.runs[..i])
+        + range_list(0, run.size).map(row => order.place_in(run, row))
+    if batch.runs.get(i + lookahead) is some(later) { @prefetch(later.first) }
+    if @add_run(run, batch.ratings[done..done + run.size]) is some(row) { return done + row }
     done += run.size
   }
 
@@ -125,17 +184,42 @@ pub fn Tally.add(edit self, grid: Grid, batch: Batch) -> Size? {
 }
 
 // Gives each span its rating in `worst` for every hour that it has none for.
-pub fn Tally.finish(take self, grid: Grid, worst: [SpanRating]) -> Ratings {
-  var ratings = take @ratings, filler = List<SpanRating>()
-  layout = ratings.layout
+pub fn Tally.finish(take self, worst: [SpanRating]) -> Ratings {
+  require worst.size == @tables.layout.span_count
+
+  claim result.tables.is_like(old @tables)
+  claim every span in 0..worst.size {
+    every hour in 0..result.hour_count() {
+      result.of_span(span, hour) == ((old self).of_span(span, hour) else worst[span])
+    }
+  }
+
+  Tally { tables: taken, seen } = take self
+  var tables = taken, filler = List<SpanRating>()
+  layout = tables.layout
+  proof layout.numbers_fit(layout.span_count)
   var done: Size = 0
-  while @seen.next_gap(done) is some((first, count)) {
+  while seen.next_gap(done) is some((first, count)) {
+    invariant tables.is_like(old @tables) and done <= seen.size
+    invariant every position, added in tables.added {
+      (added is not none) == (position < done or seen.has(position))
+    }
+
+    invariant every span in 0..worst.size {
+      every hour in 0..layout.hour_count {
+        if slot(tables.added, layout, span, hour) is some(added) {
+          added == ((old self).of_span(span, hour) else worst[span])
+        }
+      }
+    }
+
     run = layout.run_at(first, count)
+    proof layout.numbers_run(layout.span_count, run.first.span, run.first.hour, run.size)
     filler.clear()
     for i in 0..run.size { filler.push(worst[layout.order.advance(run.first, i).span]) }
-    ratings.add(grid, run, filler)
+    tables.add(run, filler)
     done = first + run.size
   }
 
-  ratings
+  Ratings { tables }
 }

@@ -6,8 +6,9 @@ import ./hours { Hours }
 import ./plan { Flow, Plan }
 import ./printer { Texts }
 import ./rating { LineRating }
-import ./ratings { Detail, Ratings }
+import ./ratings { Ratings }
 import ./span_rows
+import ./tables { Detail }
 
 pub data Study { grid: Grid, hours: Hours, ratings: Ratings, plan: Plan }
 

@@ -23,6 +23,25 @@ pub inline fn Order.advance(self, place: Place, rows: Size) -> Place {
 
 pub spec fn row_count(runs: [Run]) -> Int { runs.sum(run => run.size) }
 
+// The span and the hour of one of a run's rows.
+pub spec fn Order.place_in(self, run: Run, row: Int) -> (Int, Int) {
+  Place { span, hour } = run.first
+  if self is :by_hour { (span + row, hour) } else { (span, hour + row) }
+}
+
+// The span and the hour of each row of some runs.
+pub spec fn Order.places(self, runs: [Run]) -> List<(Int, Int)> {
+  claim result.size == row_count(runs)
+
+  last = runs.last() else return []
+  @places(runs[..runs.size - 1]) + range_list(0, last.size).map(row => @place_in(last, row))
+}
+
+pub proof fn Order.places_grow(self, runs: [Run], count: Int) {
+  require 0 <= count <= runs.size
+  claim @places(runs[..count]).is_prefix_of(@places(runs))
+}
+
 // Adds a run to a list, as part of the last one if it carries on from there.
 pub fn Order.append(self, edit runs: List<Run>, run: Run) {
   claim row_count(runs) == row_count(old runs) + run.size

@@ -35,37 +35,46 @@ inline fn without(word: u64, bits: u64) -> u64 {
   word & ~bits
 }
 
-// Marks `count` positions from `first`. If any was marked before, it stops, and returns the first.
-pub fn Seen.mark(edit self, first: Size, count: Size) -> Size? {
+// Returns the first of `count` positions from `first` that's marked.
+pub inline fn Seen.find_marked(self, first: Size, count: Size) -> Size? {
+  require first + count <= @size
+
+  claim every position in first..(result else first + count) { not @has(position) }
+  claim if result is some(marked) { first <= marked < first + count and @has(marked) }
+
+  var at = first
+  while at < first + count {
+    invariant first <= at <= first + count and every position in first..at { not @has(position) }
+
+    bit_count = min(first + count - at, 64 - at % 64)
+    marked = without(bits_from(at % 64, bit_count), @words[at / 64])
+    if marked != 0 { return at / 64 * 64 + masks.first_set_bit(marked) }
+    at += bit_count
+  }
+
+  none
+}
+
+// Marks `count` positions from `first`.
+pub inline fn Seen.mark(edit self, first: Size, count: Size) {
   require first + count <= @size
 
   claim @size == old @size
-  claim every position in first..(result else first + count) { not (old self).has(position) }
-  claim if result is some(repeated) {
-    first <= repeated < first + count and (old self).has(repeated)
-  } else {
-    every position in 0..@size {
-      @has(position) == ((old self).has(position) or first <= position < first + count)
-    }
+  claim every position in 0..@size {
+    @has(position) == ((old self).has(position) or first <= position < first + count)
   }
 
   var at = first
   while at < first + count {
     invariant first <= at <= first + count and @size == old @size and @words.size == old @words.size
-    invariant every position in first..at { not (old self).has(position) }
     invariant every position in 0..@size {
       @has(position) == ((old self).has(position) or first <= position < at)
     }
 
     bit_count = min(first + count - at, 64 - at % 64)
-    bits = bits_from(at % 64, bit_count)
-    repeats = without(bits, @words[at / 64])
-    if repeats != 0 { return at / 64 * 64 + masks.first_set_bit(repeats) }
-    @words[at / 64] = without(@words[at / 64], bits)
+    @words[at / 64] = without(@words[at / 64], bits_from(at % 64, bit_count))
     at += bit_count
   }
-
-  none
 }
 
 // Returns the first position from `from` on that isn't marked, and how many in a row aren't. A long
@@ -105,10 +114,9 @@ test "it agrees with a list of Bools" (spare: u8, stretches: List<(u8, u8)>) {
   for (start, count) in stretches {
     first = Int(start)
     repeated = plain[first..first + count].find(true).map(offset => first + offset)
-    var tried = copy seen
-    expect tried.mark(first, count) == repeated
+    expect seen.find_marked(first, count) == repeated
     if repeated is none {
-      seen = tried
+      seen.mark(first, count)
       plain[first..first + count].fill(true)
     }
   }
