@@ -83,6 +83,16 @@ pub proof fn Layout.numbers_fit(self, count: Int) {
   }
 }
 
+pub proof fn Layout.numbers_step(self, span: Int, hour: Int, spans: Int, hours: Int) {
+  claim every i in 0..spans {
+    every j in 0..hours {
+      @span_index(span + i, hour + j)
+        == @span_index(span, hour)
+          + if @order is :by_hour { j * @span_count + i } else { i * @hour_count + j }
+    }
+  }
+}
+
 // The line that a cell is for.
 pub spec fn Layout.line_at(self, cell: Int) -> Int {
   if @order is :by_hour { cell % max(@line_count, 1) } else { cell / max(@hour_count, 1) }

@@ -39,8 +39,21 @@ pub fn Ratings.of_line(self, line: Size, hour: Size) -> LineRating {
 pub data Excerpt { ratings: List<SpanRating>, span_step: Size, hour_step: Size }
 
 pub fn Ratings.excerpt(self, first: Place, span_count: Size, hour_count: Size) -> Excerpt {
+  require first.span + span_count <= @tables.layout.span_count
+  require 0 <= first.hour <= @hour_count() - hour_count
+
+  // These are the ratings that the lines' were taken from.
+  claim every span in 0..span_count {
+    every hour in 0..hour_count {
+      result.ratings.get(span * result.span_step + hour * result.hour_step)
+        == @of_span(first.span + span, first.hour + hour)
+    }
+  }
+
   spans = @tables.spans else panic("the spans' ratings were kept")
   layout = @tables.layout
+  proof layout.numbers_fit(layout.span_count)
+  proof layout.numbers_step(first.span, first.hour, span_count, hour_count)
   position = layout.position(first)
   match layout.order {
     :by_hour => Excerpt {
