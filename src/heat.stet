@@ -63,11 +63,16 @@ const term_count = 8
 // Every span's Terms, with a column for each term, so that one load fills a vector. Each column
 // ends with a vector of zeros, for the lanes that are past the last span.
 pub type TermColumns { columns: [List<F64>; term_count] }
+  claim every term in 0..term_count { @columns[term].size == @columns[0].size >= lanes }
   claim every term in 0..term_count {
     every number in @columns[term] { 0.0 <= number <= most_terms[term] }
   }
 
+pub spec fn TermColumns.span_count(self) -> Int { @columns[0].size - lanes }
+
 pub fn TermColumns.new() -> TermColumns {
+  claim result.span_count() == 0
+
   TermColumns { columns: [List.filled(lanes, 0.0); term_count] }
 }
 
@@ -76,6 +81,11 @@ pub fn TermColumns.reserve(edit self, span_count: Size) {
 }
 
 pub fn TermColumns.extend(edit self, spans: [Terms]) {
+  // Each span's terms come back as they were given.
+  claim @span_count() == (old self).span_count() + spans.size
+  claim every span in 0..(old self).span_count() { identical(@get(span), (old self).get(span)) }
+  claim every i, terms in spans { identical(@get((old self).span_count() + i), terms) }
+
   first = @columns[0].size - lanes
   for edit column in @columns { column.grow_by(spans.size, 0.0) }
   for i, terms in spans {
@@ -169,8 +179,25 @@ inline fn to_milliamps(amps: F64) -> Milliamps {
 
 // Rates one span for one hour.
 pub inline fn rate(terms: Terms, reading: Reading, worst: Weather) -> SpanRating {
+  claim result.missing() == reading.complete(terms.bearing, worst).1
+
   (conditions, missing) = reading.complete(terms.bearing, worst)
   SpanRating.of(to_milliamps(current(terms, conditions)), missing)
+}
+
+// Whether a rating is that of a span, in the weather of one of a block's rows.
+pub spec fn TermColumns.is_rating(
+  self,
+  rating: SpanRating,
+  span: Int,
+  readings: Readings,
+  row: Int,
+  worst: Weather,
+) -> Bool {
+  opaque
+  0 <= span < @columns[0].size
+    and readings.is_valid(row)
+    and rating == rate(@get(span), readings.get(row), worst)
 }
 
 // Rates a vector of rows, which starts at `first_row`.
@@ -183,6 +210,10 @@ inline fn rate_lanes(
 ) {
   require first_row < block_rows, ratings.size == lanes
   proved require readings.are_valid(first_row, 0)
+
+  claim every k in 0..lanes {
+    ratings[k] == rate(terms_in(k), readings.get(first_row + k), worst)
+  }
 
   for k in 0..lanes {
     ratings[k] = rate(terms_in(k), readings.get(first_row + k), worst)
@@ -202,10 +233,20 @@ pub simd fn TermColumns.rate_spans(
   require first_row + count <= block_rows
   proved require readings.are_valid(first_row, count)
 
+  claim ratings.size == (old ratings).size + count and (old ratings).is_prefix_of(ratings)
+  claim every i in 0..count {
+    @is_rating(ratings[(old ratings).size + i], first_span + i, readings, first_row + i, worst)
+  }
+
   simd512.enable()
   before = ratings.size
   ratings.grow_by(count + lanes, unrated)
   for at in 0..count by lanes {
+    invariant ratings.size == before + count + lanes and (old ratings).is_prefix_of(ratings)
+    invariant every i in 0..min(at, count) {
+      @is_rating(ratings[before + i], first_span + i, readings, first_row + i, worst)
+    }
+
     span = first_span + at
 
     // One test of each column here leaves none among the lanes.
@@ -242,11 +283,21 @@ pub simd fn TermColumns.rate_hours(
   require first_row + count <= block_rows
   proved require readings.are_valid(first_row, count)
 
+  claim ratings.size == (old ratings).size + count and (old ratings).is_prefix_of(ratings)
+  claim every i in 0..count {
+    @is_rating(ratings[(old ratings).size + i], span, readings, first_row + i, worst)
+  }
+
   simd512.enable()
   before = ratings.size
   ratings.grow_by(count + lanes, unrated)
   terms = @get(span)
   for at in 0..count by lanes {
+    invariant ratings.size == before + count + lanes and (old ratings).is_prefix_of(ratings)
+    invariant every i in 0..min(at, count) {
+      @is_rating(ratings[before + i], span, readings, first_row + i, worst)
+    }
+
     rate_lanes(
       readings,
       first_row + at,

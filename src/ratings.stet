@@ -184,7 +184,7 @@ pub fn Tally.add(edit self, batch: Batch) -> Size? {
     invariant done == order.places(batch.runs[..i]).size
     invariant @has_added(old self, order.places(batch.runs[..i]), batch.ratings)
 
-    proof order.places_grow(batch.runs, i + 1)
+    proof order.places_of_run(batch.runs, i)
     prove order.places(batch.runs[..i + 1])
       == order.places(batch.runs[..i])
         + range_list(0, run.size).map(row => order.place_in(run, row))

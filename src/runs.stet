@@ -37,7 +37,21 @@ pub spec fn Order.places(self, runs: [Run]) -> List<(Int, Int)> {
   @places(runs[..runs.size - 1]) + range_list(0, last.size).map(row => @place_in(last, row))
 }
 
-pub proof fn Order.places_grow(self, runs: [Run], count: Int) {
+// A run's rows come straight after those of the runs before it.
+pub proof fn Order.places_of_run(self, runs: [Run], i: Int) {
+  require 0 <= i < runs.size
+
+  spec first = row_count(runs[..i])
+  claim @places(runs[..i + 1]).is_prefix_of(@places(runs))
+  claim row_count(runs[..i + 1]) == first + runs[i].size <= row_count(runs)
+  claim every row in first..first + runs[i].size {
+    @places(runs)[row] == @place_in(runs[i], row - first)
+  }
+
+  @places_grow(runs, i + 1)
+}
+
+proof fn Order.places_grow(self, runs: [Run], count: Int) {
   require 0 <= count <= runs.size
   claim @places(runs[..count]).is_prefix_of(@places(runs))
 }
@@ -45,6 +59,7 @@ pub proof fn Order.places_grow(self, runs: [Run], count: Int) {
 // Adds a run to a list, as part of the last one if it carries on from there.
 pub fn Order.append(self, edit runs: List<Run>, run: Run) {
   claim row_count(runs) == row_count(old runs) + run.size
+  claim @places(runs) == @places(old runs) + range_list(0, run.size).map(row => @place_in(run, row))
 
   if edit runs.last() is some(last) and @advance(last.first, last.size) == run.first {
     last.size += run.size
