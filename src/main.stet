@@ -68,6 +68,11 @@ fn read_study(options: Options) -> Study {
 
 // These go to standard error, so that they're seen whichever report was asked for.
 fn print_warnings(summary: Summary, plan: Plan) {
+  claim if summary.overloaded > 0 {
+    last Log.line(text) returned _
+      and text == "line-ratings: flows that are too high: {summary.overloaded} of {summary.planned}"
+  }
+
   if summary.missing_weather > 0 {
     Log.line(
       "line-ratings: ratings with missing weather: {summary.missing_weather} of {summary.ratings}"
@@ -84,6 +89,19 @@ fn print_warnings(summary: Summary, plan: Plan) {
 }
 
 fn main() -> u8 {
+  // Input that's refused prints no ratings.
+  claim never uses Stdout except [cli.read, cli.report, Study.print]
+  claim if read_study failed _ { result == 2 and Study.print never called }
+
+  // A report that's incomplete never passes for one that's whole.
+  claim if Study.print failed _ { result is 3 | 141 }
+
+  // The exit code and the count on standard error go by the overloads of the Study that's printed.
+  claim every Study.print(study, _) returned _ { result == Int(study.overloads().size > 0) }
+  claim after Study.print(study, _) returned _ {
+    any print_warnings(summary, _) returned _ { summary.overloaded == study.overloads().size }
+  }
+
   options = cli.read<Options>("line-ratings") catch e { return cli.report(e) }
   study = read_study(options) catch e {
     return io.report(2, "line-ratings: {system.unquoted_line(e.message)}")

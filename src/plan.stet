@@ -21,6 +21,14 @@ pub type Plan {
   cells: List<F64>,
   pub readonly skipped_count: Size = 0,  // the flows that are for hours that aren't being rated
 }
+  claim every cell in @cells { cell.is_nan() or cell.is_finite() }
+
+// The flow for a line and an hour, if there's one.
+pub spec fn Plan.planned(self, line: Int, hour: Int) -> F64? {
+  if not (0 <= hour < @hour_count) { return none }
+  cell = try @cells.get(line * @hour_count + hour)
+  if cell.is_nan() { none } else { cell }
+}
 
 pub fn Plan.empty() -> Plan { Plan { hour_count: 0, cells: [] } }
 
@@ -32,6 +40,20 @@ data Entry { line: Size, hour: Size?, flow: Flow }
 
 // Returns false if the line already has a flow for the hour.
 inline fn Plan.add(edit self, entry: Entry) -> Bool {
+  require (entry.hour else -1) < @hour_count
+
+  // A flow is kept for its own line and hour, and never replaces another.
+  claim @hour_count == old @hour_count
+  claim result
+    == not (entry.hour is some(hour) and (old self).planned(entry.line, hour) is not none)
+  claim every line: Size, hour: Size {
+    is_added = result and line == entry.line and entry.hour == hour
+    identical(
+      @planned(line, hour),
+      if is_added { some(F64(entry.flow)) } else { (old self).planned(line, hour) },
+    )
+  }
+
   if entry.hour is some(hour) {
     edit cell = @cells[entry.line * @hour_count + hour]
     if not cell.is_nan() { return false }
@@ -92,5 +114,13 @@ pub fn Plan.load(file: io.File, grid: Grid, hours: Hours) -> Plan {
 }
 
 pub inline fn Plan.flow(self, line: Size, hour: Size) -> Flow? {
+  require @cells.is_empty() or hour < @hour_count
+
+  claim if result is some(flow) {
+    @planned(line, hour) is some(planned) and identical(planned, F64(flow))
+  } else {
+    @planned(line, hour) is none
+  }
+
   if @cells.is_empty() { none } else { Flow.of(@cells[line * @hour_count + hour]) }
 }

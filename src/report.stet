@@ -11,6 +11,35 @@ import ./span_rows
 import ./tables { Detail }
 
 pub data Study { grid: Grid, hours: Hours, ratings: Ratings, plan: Plan }
+  where ratings.lines() == grid.lines and ratings.hour_count() == hours.count
+
+// Whether a line's planned flow for an hour, in either direction, is more than any of its spans'
+// ratings in whole amperes.
+pub spec fn Study.is_too_high(self, line: Int, hour: Int) -> Bool {
+  opaque
+  @grid.lines.get(line) is some(spans)
+    and @plan.planned(line, hour) is some(flow)
+    and any span in @ratings.of_spans(spans, hour) { flow.abs() > F64(span.milliamps() / 1000) }
+}
+
+spec fn hours_of(line: Int, first_hour: Int, end_hour: Int) -> List<(Int, Int)> {
+  range_list(first_hour, end_hour).map(hour => (line, hour))
+}
+
+// Each hour of each of the first lines, in the order that they're reported.
+spec fn Study.hours_of_lines(self, line_count: Int) -> List<(Int, Int)> {
+  if line_count <= 0 { return [] }
+  @hours_of_lines(line_count - 1) + hours_of(line_count - 1, 0, @hours.count)
+}
+
+spec fn Study.overloads_in(self, line_hours: [(Int, Int)]) -> List<(Int, Int)> {
+  line_hours.filter(((line, hour)) => @is_too_high(line, hour))
+}
+
+// Every line and hour whose flow is too high.
+pub spec fn Study.overloads(self) -> List<(Int, Int)> {
+  @overloads_in(@hours_of_lines(@grid.lines.size))
+}
 
 pub table Report | detail: Detail | header: Str {
   lines          | :lines         | line_header
@@ -26,6 +55,10 @@ data Finding { rating: LineRating, planned: Flow? }
 fn Finding.is_overloaded(self) -> Bool { @planned is some(flow) and @rating.is_exceeded_by(flow) }
 
 inline fn Study.finding(self, line: Size, hour: Size) -> Finding {
+  claim line < @grid.lines.size
+    and result.rating.is_rating_of(@ratings.of_spans(@grid.lines[line], hour))
+  claim result.is_overloaded() == @is_too_high(line, hour)
+
   Finding { rating: @ratings.of_line(line, hour), planned: @plan.flow(line, hour) }
 }
 
@@ -38,9 +71,17 @@ pub data Summary {
 }
 
 pub fn Study.summary(self) -> Summary {
+  claim result.overloaded == @overloads().size
+
   var summary = Summary {}
   for line in 0..@grid.lines.size {
+    invariant summary.overloaded == @overloads_in(@hours_of_lines(line)).size
+
     for hour in 0..@hours.count {
+      invariant summary.overloaded
+        == @overloads_in(@hours_of_lines(line)).size + @overloads_in(hours_of(line, 0, hour)).size
+
+      prove hours_of(line, 0, hour + 1) == hours_of(line, 0, hour) + [(line, hour)]
       finding = @finding(line, hour)
       summary.ratings += 1
       summary.missing_weather += Int(finding.rating.spans_missing_weather > 0)
