@@ -5,8 +5,17 @@
 
 pub const slack = 32
 
+// Whether `text` has been written from `at` up to `end`, and what's before it is as it was.
+pub spec fn has_put(out: [u8], before: [u8], at: Int, end: Int, text: [u8]) -> Bool {
+  out.size == before.size and 0 <= at <= end <= out.size and out[..end] == before[..at] + text
+}
+
 // Writes `source[from..to]`. The source needs `slack` bytes after it.
 pub inline fn put(edit out: [u8], at: Size, source: [u8], from: Size, to: Size) -> Size {
+  require from <= to
+
+  claim has_put(out, old out, at, result, source[from..to])
+
   size = to - from
   if size <= slack {
     out[at..at + slack].copy_from(source[from..from + slack])
@@ -18,6 +27,8 @@ pub inline fn put(edit out: [u8], at: Size, source: [u8], from: Size, to: Size) 
 }
 
 pub inline fn put_exact(edit out: [u8], at: Size, text: [u8]) -> Size {
+  claim has_put(out, old out, at, result, text)
+
   out[at..at + text.size].copy_from(text)
   at + text.size
 }
@@ -25,24 +36,57 @@ pub inline fn put_exact(edit out: [u8], at: Size, text: [u8]) -> Size {
 // Numbers below this are looked up.
 pub const small = 10_000
 
-// The digits of each small number, with how many there are in the top byte.
-const digits: [u64; small] = {
-  var table = [u64(0); small]
-  for number, edit word in table {
-    word = "{number}".bytes.load_le64_padded() | u64("{number}".size) << 56
+// Whether a word has a text in its low bytes, and the text's size in its top byte.
+spec fn holds_text(word: u64, text: [u8]) -> Bool {
+  word >> 56 & 7 == text.size and every k, byte in text { u8.wrap(word >> (8 * k)) == byte }
+}
+
+fn packed(text: [u8]) -> u64 {
+  require text.size < 8
+
+  claim holds_text(result, text)
+
+  text.load_le64_padded() | u64(text.size) << 56
+}
+
+// The digits of each small number.
+type Digits { words: [u64; small] }
+  claim every number, word in @words { holds_text(word, signed_decimal(number)) }
+
+fn Digits.new() -> Digits {
+  var words = [u64(0); small]
+  for number in 0..small {
+    invariant every done in 0..number { holds_text(words[done], signed_decimal(done)) }
+
+    words[number] = packed("{number}")
   }
 
-  table
+  Digits { words }
+}
+
+const digits: Digits = Digits.new()
+
+inline fn put_word(edit out: [u8], at: Size, word: u64, text: ProofOnly<List<u8>>) -> Size {
+  proved require holds_text(word, text)
+
+  claim has_put(out, old out, at, result, text)
+
+  out.store_le64(at, word)
+  prove every k in 0..8 { out[at + k] == u8.wrap(word >> (8 * k)) }
+  at + Int(word >> 56 & 7)
 }
 
 pub inline fn put_small(edit out: [u8], at: Size, number: Size) -> Size {
   require number < small
 
-  out.store_le64(at, digits[number])
-  at + Int(digits[number] >> 56 & 7)
+  claim has_put(out, old out, at, result, signed_decimal(number))
+
+  put_word(edit out, at, digits.words[number], proof_only(signed_decimal(number)))
 }
 
 pub inline fn put_number(edit out: [u8], at: Size, number: Size) -> Size {
+  claim has_put(out, old out, at, result, signed_decimal(number))
+
   if number < small { put_small(edit out, at, number) } else { put_exact(edit out, at, "{number}") }
 }
 
@@ -63,6 +107,8 @@ pub const float_bytes = 32
 
 // Writes what "{number}" does.
 pub inline fn put_float(edit out: [u8], at: Size, number: F64) -> Size {
+  claim at <= result <= out.size and has_put(out, old out, at, result, out[at..result])
+
   tenths = (number.abs() * 10.0 + 0.5).to_int(1, 1_000_000_000) else 0
   if tenths == 0 or F64(tenths) / 10.0 != number.abs() {
     return put_exact(edit out, at, "{number}")
@@ -91,6 +137,8 @@ pub fn Texts.of(count: Size, text_of: fn(Int) -> Text) -> Texts {
 }
 
 pub inline fn Texts.put(self, edit out: [u8], at: Size, i: Size) -> Size {
+  claim has_put(out, old out, at, result, @get(i))
+
   put(edit out, at, @bytes, @bounds[i], @bounds[i + 1])
 }
 
