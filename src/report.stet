@@ -54,10 +54,15 @@ data Finding { rating: LineRating, planned: Flow? }
 
 fn Finding.is_overloaded(self) -> Bool { @planned is some(flow) and @rating.is_exceeded_by(flow) }
 
+spec fn Study.has_found(self, finding: Finding, line: Int, hour: Int) -> Bool {
+  @grid.lines.get(line) is some(spans)
+    and finding.rating.is_rating_of(@ratings.of_spans(spans, hour))
+    and (finding.planned is none) == (@plan.planned(line, hour) is none)
+    and finding.is_overloaded() == @is_too_high(line, hour)
+}
+
 inline fn Study.finding(self, line: Size, hour: Size) -> Finding {
-  claim line < @grid.lines.size
-    and result.rating.is_rating_of(@ratings.of_spans(@grid.lines[line], hour))
-  claim result.is_overloaded() == @is_too_high(line, hour)
+  claim @has_found(result, line, hour)
 
   Finding { rating: @ratings.of_line(line, hour), planned: @plan.flow(line, hour) }
 }
@@ -96,19 +101,34 @@ pub fn Study.summary(self) -> Summary {
 // Some of a line's hours.
 data Section { line: Size, first_hour: Size, end_hour: Size }
 
+spec fn hours_in(part: [Section]) -> List<(Int, Int)> {
+  part.flat_map(section => hours_of(section.line, section.first_hour, section.end_hour))
+}
+
 // Divides a report into parts of about `part_rows` rows, or more if one line's hour has more.
 fn Study.parts(self, report: Report, part_rows: Size) -> List<List<Section>> {
+  require part_rows > 0
+
+  // They have each line's hours once, and in order.
+  claim result.flat_map(hours_in) == @hours_of_lines(@grid.lines.size)
+
   var parts = List<List<Section>>(), room = 0
   for line, spans in @grid.lines {
+    invariant parts.flat_map(hours_in) == @hours_of_lines(line)
+
     rows_per_hour = if report is :spans { spans.end - spans.first } else { 1 }
     var hour: Size = 0
     while hour < @hours.count {
+      invariant hour <= @hours.count
+      invariant parts.flat_map(hours_in) == @hours_of_lines(line) + hours_of(line, 0, hour)
+
       if room <= 0 {
         parts.push([])
         room = part_rows
       }
 
       end_hour = min(hour + room.ceil_div(rows_per_hour), @hours.count)
+      prove hours_of(line, 0, end_hour) == hours_of(line, 0, hour) + hours_of(line, hour, end_hour)
       parts[parts.size - 1].push(Section { line, first_hour: hour, end_hour })
       room -= (end_hour - hour) * rows_per_hour
       hour = end_hour
@@ -132,14 +152,76 @@ pub fn Study.print(self, report: Report) {
     :in_order,
     0,
     part => @format(report, part, hour_cells),
-    (edit _, take text) => io.write_stdout(text),
+    (edit _, take page) => io.write_stdout(page.text),
   )
 }
 
-fn Study.format(self, report: Report, part: [Section], hour_cells: Texts) -> List<u8> {
+// One row of a report of lines or of overloads.
+spec data Row { line: Int, hour: Int, rating: LineRating, text: List<u8> }
+
+// Whether a row's text has its line's rating for its hour, and says yes just if its flow is too
+// high.
+spec fn Study.is_right(self, row: Row, hour_cells: Texts) -> Bool {
+  opaque
+  line = @grid.lines.get(row.line) else return false
+  start = @rating_cells(line, row.hour, row.rating, hour_cells)
+  verdict = if @is_too_high(row.line, row.hour) { ",yes\n" } else { ",no\n" }
+  row.rating.is_rating_of(@ratings.of_spans(line, row.hour))
+    and if @plan.planned(row.line, row.hour) is none {
+      row.text == start + ",,\n".bytes
+    } else {
+      row.text.starts_with(start + ",".bytes) and row.text.ends_with(verdict)
+    }
+}
+
+// A row's first five cells. Its names are the two halves of the weakest span's label.
+spec fn Study.rating_cells(
+  self,
+  line: Line,
+  hour: Int,
+  rating: LineRating,
+  hour_cells: Texts,
+) -> [u8] {
+  labels = @grid.labels
+  weakest = line.first + rating.weakest
+  (from, to) = (labels.bounds.get(weakest) else 0, labels.bounds.get(weakest + 1) else 0)
+  (hour_from, hour_to) =
+    (hour_cells.bounds.get(hour) else 0, hour_cells.bounds.get(hour + 1) else 0)
+  (labels.text.slice(from, from + line.cell.size) else [])
+    + (hour_cells.bytes.slice(hour_from, hour_to) else [])
+    + signed_decimal(rating.amps)
+    + (labels.text.slice(from + line.cell.size - 1, to) else [])
+    + signed_decimal(rating.spans_missing_weather)
+}
+
+// Whether a text is just the rows that a report should have for some lines' hours.
+spec fn Study.lists(
+  self,
+  report: Report,
+  text: [u8],
+  rows: [Row],
+  line_hours: [(Int, Int)],
+  hour_cells: Texts,
+) -> Bool {
+  text == rows.flat_map(row => row.text)
+    and rows.map(row => (row.line, row.hour))
+      == (if report is :overloads { @overloads_in(line_hours) } else { line_hours })
+    and every row in rows { @is_right(row, hour_cells) }
+}
+
+// A part of a report. Only a report of lines or of overloads has `rows`.
+data Page { text: List<u8>, rows: ProofOnly<List<Row>> }
+
+fn Study.format(self, report: Report, part: [Section], hour_cells: Texts) -> Page {
+  claim report is :spans or @lists(report, result.text, result.rows, hours_in(part), hour_cells)
+
   var out = List<u8>(), at: Size = 0
+  spec var rows = List<Row>()
   out.reserve(256 * 1024)
-  for Section { line, first_hour, end_hour } in part {
+  for i, Section { line, first_hour, end_hour } in part {
+    invariant report is :spans
+      or (at <= out.size and @lists(report, out[..at], rows, hours_in(part[..i]), hour_cells))
+
     if report is :spans {
       at = span_rows.put(
         edit out,
@@ -155,15 +237,28 @@ fn Study.format(self, report: Report, part: [Section], hour_cells: Texts) -> Lis
     }
 
     for hour in first_hour..end_hour {
+      invariant at <= out.size
+        and @lists(
+          report,
+          out[..at],
+          rows,
+          hours_in(part[..i]) + hours_of(line, first_hour, hour),
+          hour_cells,
+        )
+
+      prove hours_of(line, first_hour, hour + 1)
+        == hours_of(line, first_hour, hour) + [(line, hour)]
       finding = @finding(line, hour)
       if report is :lines or finding.is_overloaded() {
-        at = @put_finding(edit out, at, line, hour, hour_cells, finding)
+        start = at
+        at = @put_finding(edit out, start, line, hour, hour_cells, finding)
+        spec rows = rows + [Row { line, hour, rating: finding.rating, text: out[start..at] }]
       }
     }
   }
 
   out.truncate(at)
-  out
+  Page { text: out, rows: proof_only(rows) }
 }
 
 // The most that a line's row has besides its names and its hour.
@@ -178,6 +273,11 @@ inline fn Study.put_finding(
   hour_cells: Texts,
   finding: Finding,
 ) -> Size {
+  proved require start <= out.size and @has_found(finding, line, hour)
+
+  claim start <= result <= out.size and out[..start] == (old out)[..start]
+  claim @is_right(Row { line, hour, rating: finding.rating, text: out[start..result] }, hour_cells)
+
   Line { cell, first, .. } = @grid.lines[line]
   labels = @grid.labels
   weakest = first + finding.rating.weakest
@@ -189,8 +289,23 @@ inline fn Study.put_finding(
   at = printer.put_number(edit out, at, finding.rating.amps)
   at = printer.put(edit out, at, labels.text, label_at + cell.size - 1, label_end)
   at = printer.put_number(edit out, at, finding.rating.spans_missing_weather)
-  flow = finding.planned else return printer.put_exact(edit out, at, ",,\n")
-  at = printer.put_exact(edit out, at, ",")
+  prove out[..at]
+    == (old out)[..start] + @rating_cells(@grid.lines[line], hour, finding.rating, hour_cells)
+  put_flow(edit out, at, finding)
+}
+
+inline fn put_flow(edit out: [u8], start: Size, finding: Finding) -> Size {
+  claim start <= result <= out.size
+    and printer.has_put(out, old out, start, result, out[start..result])
+  claim if finding.planned is none {
+    out[start..result] == ",,\n".bytes
+  } else {
+    out[start..result].starts_with(",")
+      and out[start..result].ends_with(if finding.is_overloaded() { ",yes\n" } else { ",no\n" })
+  }
+
+  flow = finding.planned else return printer.put_exact(edit out, start, ",,\n")
+  var at = printer.put_exact(edit out, start, ",")
   at = printer.put_float(edit out, at, flow)
   verdicts.put(edit out, at, Int(finding.is_overloaded()))
 }

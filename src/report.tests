@@ -95,7 +95,7 @@ test "reports are written as the plain way writes them, in parts of any size" (s
   study = Study { grid, hours, ratings, plan }
   for report in Report.all {
     parts = study.parts(report, 1 + rng.below(40))
-    written = parts.flat_map(part => study.format(report, part, study.hour_cells()))
+    written = parts.flat_map(part => study.format(report, part, study.hour_cells()).text)
     expect written.utf8_lossy() == plain_rows(study, report, names)
   }
 }
