@@ -129,8 +129,18 @@ test "the whole report matches a plain model's" (seed: u32) with scenarios {
     write_file("spans.csv", case.spans)
     write_file("weather.csv", case.weather)
     write_file("flows.csv", case.flows)
-    result = run_command("spans.csv weather.csv --flows flows.csv {model.options}")
-    expect result.stdout == case.report
-    expect result.exit_code == if case.is_overloaded { 1 } else { 0 }
+    rate = "spans.csv weather.csv --flows flows.csv {model.options}"
+    expected = CommandResult {
+      exit_code: Int(case.is_overloaded),
+      stdout: case.report,
+      stderr: case.warnings,
+    }
+
+    expect run_command(rate) == expected
+    expect run_command("{rate} --report overloads")
+      == CommandResult { ..expected, stdout: case.overloads }
+
+    // The report of spans shows no flows, but they're still checked.
+    expect CommandResult { ..run_command("{rate} --report spans"), stdout: case.report } == expected
   })
 }

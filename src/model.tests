@@ -10,7 +10,17 @@ const hour_count = 3
 pub const options = "--from 2027-01-07T00:00:00Z --hours {hour_count} "
   + "--worst-air 38 --worst-wind 0.5 --worst-angle 20 --worst-sun 900"
 
-pub data Case { spans: Text, weather: Text, flows: Text, report: Text, is_overloaded: Bool }
+pub data Case {
+  spans: Text,
+  weather: Text,
+  flows: Text,
+  report: Text,
+  overloads: Text,
+  warnings: Text = "",
+  is_overloaded: Bool = false,
+}
+
+const header = "line,hour,rating_a,weakest_span,spans_missing_weather,planned_a,overloaded\n"
 
 data Span { name: Text, bearing: F64, wire: Wire }
 
@@ -71,9 +81,11 @@ pub fn any_case(seed: u32) -> Case {
     spans: samples.spans_header,
     weather: samples.weather_header,
     flows: "line,hour,planned_a\n",
-    report: "line,hour,rating_a,weakest_span,spans_missing_weather,planned_a,overloaded\n",
-    is_overloaded: false,
+    report: header,
+    overloads: header,
   }
+
+  var rated = 0, flagged = 0, planned = 0, too_high = 0
 
   for line in ["West", "East", "\"Hill, upper\""].first_items(1 + rng.below(3)) {
     var spans = List<Span>()
@@ -93,17 +105,31 @@ pub fn any_case(seed: u32) -> Case {
       lowest = milliamps.sorted()[0]
       weakest = milliamps.find(lowest) else panic("it's one of them")
       rating = lowest / 1000
-      case.report += "{line},{start},{rating},{spans[weakest].name},{gap_count},"
+      row = "{line},{start},{rating},{spans[weakest].name},{gap_count},"
+      (rated, flagged) = (rated + 1, flagged + Int(gap_count > 0))
       if rng.below(4) == 0 {
-        case.report += ",\n"
+        case.report += "{row},\n"
         continue
       }
 
       flow = (rating - 1 + rng.below(3)) * (1 - 2 * rng.below(2))
       case.flows += "{line},{start},{flow}\n"
-      case.report += "{flow},{if flow.abs() > rating { "yes" } else { "no" }}\n"
-      if flow.abs() > rating { case.is_overloaded = true }
+      case.report += "{row}{flow},{if flow.abs() > rating { "yes" } else { "no" }}\n"
+      planned += 1
+      if flow.abs() > rating {
+        case.overloads += "{row}{flow},yes\n"
+        too_high += 1
+      }
     }
+  }
+
+  if flagged > 0 {
+    case.warnings += "line-ratings: ratings with missing weather: {flagged} of {rated}\n"
+  }
+
+  if too_high > 0 {
+    case.warnings += "line-ratings: flows that are too high: {too_high} of {planned}\n"
+    case.is_overloaded = true
   }
 
   // Sorted rows go span by span, and those that are left alone go along each line's spans.

@@ -142,6 +142,8 @@ fn Study.hour_cells(self) -> Texts { Texts.of(@hours.count, hour => "{@hours.tex
 
 // The cores each format a part at a time, and the parts are printed in order.
 pub fn Study.print(self, report: Report) {
+  claim if succeeds { io.write_stdout never failed }
+
   hour_cells = @hour_cells()
   io.write_stdout(report.header)
 

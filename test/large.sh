@@ -85,6 +85,14 @@ for file in weather.csv by_hour.csv by_span.csv crlf.csv; do
   cmp expected_spans out
 done
 
+# The overloads and the counts on standard error agree with the whole report's rows.
+rate weather.csv 1 overloads
+awk 'NR == 1 || /,yes$/' expected | cmp - out
+awk -F , 'NR > 1 { flagged += $5 > 0; high += $7 == "yes" } END {
+  printf "line-ratings: ratings with missing weather: %d of %d\n", flagged, NR - 1
+  printf "line-ratings: flows that are too high: %d of %d\n", high, NR - 1
+}' expected | cmp - err
+
 # Quoted cells take the general reader, and a pipe arrives in short reads.
 mkfifo quoted
 sed 's/^[^,]*/"&"/' weather.csv > quoted &
