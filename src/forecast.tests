@@ -78,6 +78,16 @@ test "it doesn't matter where a file is cut, even inside quotes" {
   }
 }
 
+test "a row that reaches far into the next piece is still rated" {
+  long = samples.forecast.replace(",8,,315,", ",8,,{"0".repeat(3000)}315,")
+  expect rate_sample(long) == rate_in_pieces(samples.forecast, 10_000)
+}
+
+test "a row that's cut short isn't taken for missing weather" {
+  row = "South,1-2,2027-01-07T13:00:00Z{each("", ",5", ",5,4", ",5,4,0")}\n"
+  expect rate_sample(samples.forecast + row) fails BadRow { line: 7, .. }
+}
+
 test "a file with no header, or a quote that's never closed, is refused" {
   expect rate_sample(each("", "\n", "line,span\n")) fails BadRow { .. }
   expect rate_sample(samples.forecast + "\"" + samples.forecast) fails BadRow { line: 7, .. }

@@ -66,6 +66,7 @@ test "a mistake in a flow is refused with its line" with scenarios {
     ("West,2027-01-07T12:00:00Z,1", "there's no line named West"),
     ("North,2027-01-07T12:00:00Z,1", "this line already has a flow for this hour"),
     ("South,2027-01-07T12:00:00Z,NaN", "planned_a: must be a finite number"),
+    ("South,2027-01-07T12:00:00Z,1e999", "planned_a: must be a number"),
     ("South,2027-01-07T12:00:00Z,", "planned_a: is empty, but must be a number"),
   )
 
@@ -105,6 +106,22 @@ test "bad input is refused, and no ratings are printed" with scenarios {
 
     write_file("weather.csv", samples.forecast + "South,1-2,2027-01-07T13:00:00Z,-999,4,0,0")
     expect run_command(command) == refusal("weather.csv:7: air_c: must be from -100 to 70")
+  })
+}
+
+test "a column that's given twice is refused, even with spaces around its name" with scenarios {
+  (name, contents, column) = each(
+    ("spans.csv", samples.spans, "limit_c"),
+    ("weather.csv", samples.forecast, "air_c"),
+    ("flows.csv", samples.flows, "planned_a"),
+  )
+  space = each("", " ")
+
+  with_samples(() => {
+    rows = contents.replace("\n", ",60\n").cut('\n').1 else panic("it has rows")
+    write_file(name, "{contents.cut('\n').0},{space}{column}\n{rows}")
+    expect run_command("{command} --flows flows.csv")
+      == refusal("{name}:1: two columns have the same name")
   })
 }
 

@@ -100,6 +100,17 @@ rate quoted 1
 wait
 cmp expected out
 
+# The spans and the flows may come from pipes too.
+for file in spans flows; do
+  mv $file.csv $file
+  mkfifo $file.csv
+  cat $file > $file.csv &
+done
+rate weather.csv 1
+wait
+cmp expected out
+for file in spans flows; do mv $file $file.csv; done
+
 # The first row again, far from the first piece, is refused with its own line number.
 repeated=$(sed -n 2p weather.csv)
 echo "$repeated" >> weather.csv
