@@ -123,7 +123,6 @@ proof fn rated_rows_grow(
   decreases to - from
 
   if to > from {
-    prove places[..to][..to - 1] == places[..to - 1]
     if to == first + count and count > 0 {
       rated_rows_grow(places, hour_count, from, to - 1, first, count - 1)
     } else {
@@ -183,8 +182,6 @@ inline fn Batch.rate_run(edit self, setup: Setup, run: Run, readings: Readings, 
 pub fn Batch.rate_entries(edit self, setup: Setup, entries: [Entry]) {
   var readings = Readings {}, block_runs = List<Run>()
   for block in entries.chunks(block_rows) {
-    invariant readings.are_valid(0, block_rows)
-
     block_runs.clear()
     for row, entry in block {
       invariant readings.are_valid(0, block_rows) and row_count(block_runs) == row

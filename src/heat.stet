@@ -243,9 +243,6 @@ pub simd fn TermColumns.rate_spans(
   ratings.grow_by(count + lanes, unrated)
   for at in 0..count by lanes {
     invariant ratings.size == before + count + lanes and (old ratings).is_prefix_of(ratings)
-    invariant every i in 0..min(at, count) {
-      @is_rating(ratings[before + i], first_span + i, readings, first_row + i, worst)
-    }
 
     span = first_span + at
 
@@ -293,11 +290,6 @@ pub simd fn TermColumns.rate_hours(
   ratings.grow_by(count + lanes, unrated)
   terms = @get(span)
   for at in 0..count by lanes {
-    invariant ratings.size == before + count + lanes and (old ratings).is_prefix_of(ratings)
-    invariant every i in 0..min(at, count) {
-      @is_rating(ratings[before + i], span, readings, first_row + i, worst)
-    }
-
     rate_lanes(
       readings,
       first_row + at,

@@ -42,8 +42,10 @@ inline fn lowest_rank(position: Size, ratings: [SpanRating]) -> Rank {
   // The last vector overlaps the one before it, which does a minimum no harm.
   var lowest_in = [no_span; lanes], done: Size = 0
   while done < ratings.size {
-    // Each lane has a real span's Rank, and some lane has one as low as each span's so far.
+    // Each lane has a real span's Rank.
     invariant every k in 0..lanes { is_rank_of_any(lowest_in[k], position, ratings) }
+
+    // Some lane has a Rank that's as low as each span's so far.
     invariant every i in 0..min(done, ratings.size) {
       any k in 0..lanes { lowest_in[k] <= rank(ratings[i], u64(position + i)) }
     }

@@ -55,11 +55,7 @@ type Digits { words: [u64; small] }
 
 fn Digits.new() -> Digits {
   var words = [u64(0); small]
-  for number in 0..small {
-    invariant every done in 0..number { holds_text(words[done], signed_decimal(done)) }
-
-    words[number] = packed("{number}")
-  }
+  for number in 0..small { words[number] = packed("{number}") }
 
   Digits { words }
 }
@@ -72,7 +68,6 @@ inline fn put_word(edit out: [u8], at: Size, word: u64, text: ProofOnly<List<u8>
   claim has_put(out, old out, at, result, text)
 
   out.store_le64(at, word)
-  prove every k in 0..8 { out[at + k] == u8.wrap(word >> (8 * k)) }
   at + Int(word >> 56 & 7)
 }
 

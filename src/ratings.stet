@@ -52,7 +52,6 @@ pub fn Ratings.excerpt(self, first: Place, span_count: Size, hour_count: Size) -
 
   spans = @tables.spans else panic("the spans' ratings were kept")
   layout = @tables.layout
-  proof layout.numbers_fit(layout.span_count)
   proof layout.numbers_step(first.span, first.hour, span_count, hour_count)
   position = layout.position(first)
   match layout.order {
@@ -156,7 +155,6 @@ inline fn Tally.add_run(edit self, run: Run, ratings: [SpanRating]) -> Size? {
   proof @tables.layout.numbers_run(
     @tables.layout.span_count, run.first.span, run.first.hour, run.size,
   )
-  proof @tables.layout.numbers_fit(@tables.layout.span_count)
   first = @tables.layout.position(run.first)
   if @seen.find_marked(first, run.size) is some(repeated) { return repeated - first }
   @seen.mark(first, run.size)
@@ -213,7 +211,6 @@ pub fn Tally.finish(take self, worst: [SpanRating]) -> Ratings {
   proof layout.numbers_fit(layout.span_count)
   var done: Size = 0
   while seen.next_gap(done) is some((first, count)) {
-    invariant tables.is_like(old @tables) and done <= seen.size
     invariant every position, added in tables.added {
       (added is not none) == (position < done or seen.has(position))
     }

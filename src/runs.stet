@@ -47,13 +47,6 @@ pub proof fn Order.places_of_run(self, runs: [Run], i: Int) {
   claim every row in first..first + runs[i].size {
     @places(runs)[row] == @place_in(runs[i], row - first)
   }
-
-  @places_grow(runs, i + 1)
-}
-
-proof fn Order.places_grow(self, runs: [Run], count: Int) {
-  require 0 <= count <= runs.size
-  claim @places(runs[..count]).is_prefix_of(@places(runs))
 }
 
 // Adds a run to a list, as part of the last one if it carries on from there.

@@ -100,6 +100,7 @@ fn Scanner.read_keys(edit self, piece: Piece, setup: Setup, count: Size) -> Bool
   @runs.clear()
   var row: Size = 0
   while row < count {
+    // Each row so far is in exactly one run.
     invariant row == row_count(@runs) and row <= count
 
     var run = @follow(piece, setup, row, count, @expected)
@@ -157,7 +158,6 @@ pub fn Scanner.rate(edit self, piece: Piece, setup: Setup, edit batch: Batch) ->
     if count == 0 or not @read_keys(piece, setup, count) { return false }
     if not @tails.read(count, last_stop, edit @readings) {
       for row in 0..count {
-        invariant @readings.are_valid(count, 0)
         invariant every other in 0..count {
           if other < row or @tails.was_read(other) { @readings.is_valid(other) }
         }

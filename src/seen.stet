@@ -67,9 +67,6 @@ pub inline fn Seen.mark(edit self, first: Size, count: Size) {
   var at = first
   while at < first + count {
     invariant first <= at <= first + count and @size == old @size and @words.size == old @words.size
-    invariant every position in 0..@size {
-      @has(position) == ((old self).has(position) or first <= position < at)
-    }
 
     bit_count = min(first + count - at, 64 - at % 64)
     @words[at / 64] = without(@words[at / 64], bits_from(at % 64, bit_count))

@@ -72,7 +72,6 @@ pub simd fn SpanTable.store(edit self, first: Size, ratings: [SpanRating]) {
   var done: Size = 0
   while ratings[done..].find_where(needs_escape) is some(offset) {
     invariant done <= ratings.size and @escaped_by_page.size == (old @escaped_by_page).size
-    invariant every page, had in old @escaped_by_page { had.is_prefix_of(@escaped_by_page[page]) }
     invariant every j in 0..ratings.size {
       if j < done or not needs_escape(ratings[j]) {
         (high[j] < escape or low[j] < @escaped_by_page[(first + j) / page_size].size)
@@ -117,19 +116,7 @@ pub simd fn SpanTable.load(
 
   var ratings = List.filled(count * size, rating.unrated)
   for stretch in 0..count {
-    invariant ratings.size == count * size
-    invariant every i in 0..stretch * size {
-      position = source(first, size, step, i)
-      0 <= position < @low.size and ratings[i] == join(@low[position], @high[position])
-    }
-
     start = first + stretch * step
-    prove every i in stretch * size..stretch * size + size {
-      source(first, size, step, i) == start + i - stretch * size
-    } by {
-      source_in_stretch(first, size, step, stretch, i - stretch * size)
-    }
-
     (low, high) = (@low[start..start + size], @high[start..start + size])
     edit joined = ratings[stretch * size..][..size]
     for i in 0..size { joined[i] = join(low[i], high[i]) }
@@ -137,7 +124,6 @@ pub simd fn SpanTable.load(
 
   var done: Size = 0
   while ratings[done..].find_where(needs_escape) is some(offset) {
-    invariant done <= ratings.size and ratings.size == count * size
     invariant every i in 0..ratings.size {
       position = source(first, size, step, i)
       0 <= position < @low.size
@@ -165,11 +151,6 @@ pub simd fn SpanTable.load(
 // Where `load` gets its result's item from.
 spec fn source(first: Int, size: Int, step: Int, item: Int) -> Int {
   if size == 0 { first } else { first + item / size * step + item % size }
-}
-
-proof fn source_in_stretch(first: Int, size: Int, step: Int, stretch: Int, i: Int) {
-  require 0 <= stretch, 0 <= i < size
-  claim source(first, size, step, stretch * size + i) == first + stretch * step + i
 }
 
 inline fn join(low: u16, high: u8) -> SpanRating {

@@ -152,18 +152,15 @@ inline fn add_spans(
   var line = Int(line_of_span[span])
   var position = span - lines[line].first, done: Size = 0
   while done < ratings.size {
-    invariant done <= ratings.size and table.added.size == (old table).added.size
+    // Each line's cell has the rows so far that are its own, and no others.
+    invariant has_own_spans(table.added, layout, lines, filled_in(added, first, ratings[..done]))
     invariant if done < ratings.size {
       line == line_of_span[span + done] and position == span + done - lines[line].first
     }
 
-    invariant has_own_spans(table.added, layout, lines, filled_in(added, first, ratings[..done]))
-
     count = min(ratings.size - done, lines[line].end - lines[line].first - position)
     spec so_far = filled_in(added, first, ratings[..done])
     spec part = ratings[done..done + count]
-    prove layout.span_index(lines[line].first + position, hour) == first + done
-    prove filled_in(so_far, first + done, part) == filled_in(added, first, ratings[..done + count])
     proof adding_spans_keeps_own(
       table.added, layout, lines, line_of_span, so_far, line, hour, position, part,
     )
@@ -209,6 +206,5 @@ inline fn add_hours(
     }
   } by {
     own_spans_after_hours(added, layout, spans, other_hour, span, hour, ratings)
-    prove (other == line) == (spans.first <= span < spans.end)
   }
 }

@@ -115,7 +115,6 @@ inline fn value_of(cell: u64, most: u64, is_negative: Bool) -> (F64, u64) {
 
   // Division rounds correctly, so this is the float that `to_float` gives.
   size = F64(Int(tenths)) / 10.0
-  prove if excess == 0 { 0.0 <= size <= F64(most) }
   (if cell == 0 { absent } else if is_negative { -size } else { size }, faults | excess)
 }
 
@@ -148,10 +147,6 @@ inline fn convert(
     }
 
     for k in 0..lanes {
-      invariant every row in 0..at + k {
-        if faults[row] == 0 { is_within(column[row], most(row), is_negative(row)) }
-      }
-
       invariant every row in 0..capacity {
         if faults[row] == 0 { (old faults)[row] == 0 }
       }

@@ -25,9 +25,6 @@ proof fn own_spans_after_hours(
       } else {
         before
       }
-
-  layout.numbers_fit(layout.span_count)
-  layout.numbers_run(layout.span_count, span, first_hour, ratings.size)
 }
 
 proof fn own_spans_after_spans(
@@ -56,9 +53,6 @@ proof fn own_spans_after_spans(
   claim if hour != run_hour or line.end <= first_span or first_span + ratings.size <= line.first {
     own_spans(filled_in(added, first, ratings), layout, line, hour) == before
   }
-
-  layout.numbers_fit(layout.span_count)
-  layout.numbers_run(layout.span_count, first_span, run_hour, ratings.size)
 }
 
 proof fn adding_spans_keeps_own(
@@ -89,7 +83,6 @@ proof fn adding_spans_keeps_own(
       filled_in(added, first, ratings),
     )
 
-  layout.numbers_run(layout.span_count, span, hour, ratings.size)
   layout.numbers_run(layout.line_count, line, hour, 1)
   spec after = cells.with_item_at(cell, filled_in(cells[cell], position, ratings))
   prove every other, spans in lines {
