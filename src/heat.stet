@@ -179,7 +179,11 @@ inline fn to_milliamps(amps: F64) -> Milliamps {
 
 // Rates one span for one hour.
 pub inline fn rate(terms: Terms, reading: Reading, worst: Weather) -> SpanRating {
-  claim result.missing() == reading.complete(terms.bearing, worst).1
+  spec completed = reading.complete(terms.bearing, worst)
+  claim result.missing() == completed.1
+  claim F64(result.milliamps())
+    <= current(terms, completed.0) * 1000.0
+    < F64(result.milliamps()) + 1.0
 
   (conditions, missing) = reading.complete(terms.bearing, worst)
   SpanRating.of(to_milliamps(current(terms, conditions)), missing)

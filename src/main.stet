@@ -95,6 +95,7 @@ fn main() -> u8 {
 
   // A report that's incomplete never passes for one that's whole.
   claim if Study.print failed _ { result is 3 | 141 }
+  claim if result is 0 | 1 { Study.print returned _ or cli.report called }
 
   // The exit code and the count on standard error go by the overloads of the Study that's printed.
   claim every Study.print(study, _) returned _ { result == Int(study.overloads().size > 0) }
