@@ -14,6 +14,7 @@ SPEC.md is a short brief. These are the choices that its owner might make otherw
 4. Missing weather is replaced by the operator's worst-case values, and is always flagged.
 5. Every hour whose planned flow is above the line's rating is reported, in either direction of flow, and no other hour is.
 6. Input that's wrong or ambiguous is refused with its file and line, and no ratings are printed.
+7. The exit code and the count on standard error go by the same overloads as the report, and a report that's incomplete never exits with 0 or 1.
 
 ## Other rules
 - Spans are compared to the milliampere. If several tie, the first in the spans file is named.
@@ -23,6 +24,7 @@ SPEC.md is a short brief. These are the choices that its owner might make otherw
 - Weather and flows for hours that aren't being rated are skipped, but their names and numbers still have to be valid. Skipped flows are counted on standard error.
 - An hour has to be a whole number of hours from `--from`.
 - An unknown line or span is refused, and so is a second row for the same span, or the same line's flow, in an hour that's being rated.
+- A header that has a column twice is refused.
 - Only an empty cell means missing weather. `NaN`, `NA` and `-999` are refused.
 - Missing weather doesn't change the exit code. A weather file with only a header rates everything in the worst case.
 - Names are matched exactly, apart from spaces around them, and are printed as they were given.
