@@ -132,6 +132,27 @@ test "the worst case has to be given, and is checked" with scenarios {
   })
 }
 
+test "an option that's given twice is refused, so no file of flows goes unchecked" with scenarios {
+  (option, value) = each(
+    ("--flows", "none.csv"),
+    ("--report", "spans"),
+    ("--from", "2027-01-08T12:00:00Z"),
+    ("--hours", "1"),
+    ("--worst-air", "-5"),
+    ("--worst-wind", "9"),
+    ("--worst-angle", "90"),
+    ("--worst-sun", "0"),
+  )
+
+  with_samples(() => {
+    write_file("none.csv", "line,hour,planned_a\n")
+    once = "{command} --flows flows.csv --report lines --worst-angle 0"
+    expect run_command(once).exit_code == 1
+    expect run_command("{once} {option} {value}")
+      == refusal("{option} was given twice (see --help)")
+  })
+}
+
 test "a reader that goes away ends the tool with 141" with scenarios {
   with_samples(() => {
     process = start_command(command)
