@@ -24,7 +24,7 @@ SPEC.md is a short brief. These are the choices that its owner might make otherw
 - Weather and flows for hours that aren't being rated are skipped, but their names and numbers still have to be valid. Skipped flows are counted on standard error.
 - An hour has to be a whole number of hours from `--from`.
 - An unknown line or span is refused, and so is a second row for the same span, or the same line's flow, in an hour that's being rated.
-- A header that has a column twice is refused.
+- A header that has a column twice is refused, and so is an option that's given twice. A run checks one file of flows.
 - Only an empty cell means missing weather. `NaN`, `NA` and `-999` are refused.
 - Missing weather doesn't change the exit code. A weather file with only a header rates everything in the worst case.
 - Names are matched exactly, apart from spaces around them, and are printed as they were given.

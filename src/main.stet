@@ -103,7 +103,7 @@ fn main() -> u8 {
     any print_warnings(summary, _) returned _ { summary.overloaded == study.overloads().size }
   }
 
-  options = cli.read<Options>("line-ratings") catch e { return cli.report(e) }
+  options = cli.read<Options>("line-ratings", reject_repeats: true) catch e { return cli.report(e) }
   study = read_study(options) catch e {
     return io.report(2, "line-ratings: {system.unquoted_line(e.message)}")
   }
