@@ -37,3 +37,12 @@ test "a file that has become shorter isn't read" {
   var piece = Piece.of("")
   expect not cuts.read(file, 0, edit piece)
 }
+
+// This runs out of time if each blank line is looked at again for every later one.
+test "a header is found after a great many blank lines" {
+  start = "\u{feff}" + "\n".repeat(300_000) + "header\n"
+  io.save("file.csv", start + "row\n")
+  var source = Pieces.new(io.open("file.csv").reader(), 100)
+  expect source.header == start.bytes
+  expect source.next() is some((piece, 0)) and piece.rows() == "row\n"
+}
