@@ -27,10 +27,12 @@ pub type Pieces {
 
 // Each piece takes `piece_bytes` of the file, and then the rest of the row that it stopped in.
 pub fn Pieces.new(take file: io.Reader, piece_bytes: Size) -> Pieces {
-  var header = List<u8>()
+  var header = List<u8>(), row_start: Size = 0
   while finish_row(edit file, edit header, false) {
     // Blank lines and a byte-order mark may come before it.
-    if not (header.strip_prefix("\u{feff}") else header[..]).trim().is_empty() { break }
+    row = header[row_start..]
+    if not (row.strip_prefix("\u{feff}") else row).trim().is_empty() { break }
+    row_start = header.size
   }
 
   Pieces { file, piece_bytes, header }

@@ -42,7 +42,8 @@ test "a file that has become shorter isn't read" {
 test "a header is found after a great many blank lines" {
   start = "\u{feff}" + "\n".repeat(300_000) + "header\n"
   io.save("file.csv", start + "row\n")
-  var source = Pieces.new(io.open("file.csv").reader(), 100)
+  file = io.open("file.csv")
+  var source = Pieces.new(file.reader(), 100)
   expect source.header == start.bytes
   expect source.next() is some((piece, 0)) and piece.rows() == "row\n"
 }
