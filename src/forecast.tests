@@ -83,6 +83,13 @@ test "a row that reaches far into the next piece is still rated" {
   expect rate_sample(long) == rate_in_pieces(samples.forecast, 10_000)
 }
 
+// The scanner has rated a block of the piece by the time it leaves it to the general reader.
+test "an unusual row late in a piece doesn't get the earlier rows rated twice" {
+  unrated = "South,1-2,2027-01-07T14:00:00Z,0,9,0,0\n".repeat(2 * weather.block_rows)
+  file = samples.forecast + unrated + " " + unrated
+  expect rate_in_pieces(file, file.size) == rate_in_pieces(samples.forecast, 10_000)
+}
+
 test "a row that's cut short isn't taken for missing weather" {
   row = "South,1-2,2027-01-07T13:00:00Z{each("", ",5", ",5,4", ",5,4,0")}\n"
   expect rate_sample(samples.forecast + row) fails BadRow { line: 7, .. }

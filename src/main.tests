@@ -61,6 +61,13 @@ test "flows for hours that aren't rated are counted in a warning" with scenarios
   })
 }
 
+test "a day is rated unless --hours says otherwise" with scenarios {
+  with_samples(() => {
+    expect run_command(command.replace("--hours 2", ""))
+      == run_command(command.replace("--hours 2", "--hours 24"))
+  })
+}
+
 test "a mistake in a flow is refused with its line" with scenarios {
   (row, message) = each(
     ("West,2027-01-07T12:00:00Z,1", "there's no line named West"),

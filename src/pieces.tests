@@ -38,6 +38,27 @@ test "a file that has become shorter isn't read" {
   expect not cuts.read(file, 0, edit piece)
 }
 
+// The order of the spans file decides that of the report, and which span is named in a tie.
+test "pieces are added in the file's order, whichever core finishes first" {
+  rows = "a\nb\nc\nd\ne\n"
+  io.save("file.csv", "header\n" + rows)
+  file = io.open("file.csv")
+  simulate(only: [], () => {
+    joined = fold(
+      file,
+      2,
+      List<u8>(),
+      (_, text) => text.list(),
+      (edit so_far, text, _) => {
+        so_far.extend(text)
+        true
+      },
+    )
+
+    expect joined == rows.bytes.list()
+  })
+}
+
 // This runs out of time if each blank line is looked at again for every later one.
 test "a header is found after a great many blank lines" {
   start = "\u{feff}" + "\n".repeat(300_000) + "header\n"
