@@ -2,6 +2,10 @@
 
 ## Open questions
 SPEC.md is a short brief. These are the choices that its owner might make otherwise.
+- **Should a file have to end with a line break?** CSV doesn't need one, so it's accepted without. But then a file that's cut off in its last number passes: a flow of 1300 A that's cut to 13 isn't too high, and the run exits with 0. Refusing such files would catch that, and also refuse some that are whole. It wouldn't catch a cut between rows, after which weather is flagged as missing, but flows just go unchecked.
+- **Should flows that weren't checked change the exit code?** They don't. With the wrong day in `--from`, every flow is skipped and counted on standard error, and the run exits with 0.
+- **Should `--hours` or a row's length have a limit?** Neither has, since any limit would refuse some valid run. A huge `--hours` runs out of memory. So can a large weather file with a stray quote, which makes the rest of it one row. Either then exits with 102 and prints no ratings, but doesn't say what was wrong.
+- **Is a microsecond fine enough for hours?** Finer digits are dropped, so 12:00:00.0000001Z is taken for 12:00. That can't move a row to another hour. The alternative is to refuse it.
 - **Which formulas?** It asks for simple ones with supplied coefficients. These have the shape of IEEE 738's steady state, with the air's properties folded into coefficients that each span supplies. They aren't that standard.
 - **Is one worst case enough?** The operator gives one set of worst-case values for a run. A grid with several climates takes a run for each.
 - **What if part of a span's weather is missing?** Only the missing values are replaced. Those that the forecast gives are kept, even where they're worse than the worst case.
@@ -22,9 +26,9 @@ SPEC.md is a short brief. These are the choices that its owner might make otherw
 - A flow is compared with the rounded rating, so 900.1 A is too high for a line that's rated at 900 A.
 - A line with no planned flow for an hour has empty `planned_a` and `overloaded` cells.
 - Weather and flows for hours that aren't being rated are skipped, but their names and numbers still have to be valid. Skipped flows are counted on standard error.
-- An hour has to be a whole number of hours from `--from`.
+- An hour has to be a whole number of hours from `--from`, to the microsecond.
 - An unknown line or span is refused, and so is a second row for the same span, or the same line's flow, in an hour that's being rated.
 - A header that has a column twice is refused, and so is an option that's given twice. A run checks one file of flows.
-- Only an empty cell means missing weather. `NaN`, `NA` and `-999` are refused.
+- Only a cell that's empty, or has just spaces and tabs, means missing weather. `NaN`, `NA` and `-999` are refused.
 - Missing weather doesn't change the exit code. A weather file with only a header rates everything in the worst case.
 - Names are matched exactly, apart from spaces around them, and are printed as they were given.
