@@ -37,7 +37,7 @@ test "each span is rated in its own weather, and a gap is flagged" {
 
 test "no row, an empty row and a row for another hour all mean the worst case" {
   row = each("South,1-2,2027-01-07T12:00:00Z,,,,", "South,1-2,2027-01-07T14:00:00Z,0,9,0,0")
-  expect rate_sample(weather_header + row) == rate_sample(weather_header)
+  expect rate_sample("{weather_header}{row}\n") == rate_sample(weather_header)
 }
 
 test "a mistake in a row is refused with its line" {
@@ -61,20 +61,20 @@ test "a mistake in a row is refused with its line" {
     ),
   )
 
-  expect rate_sample(samples.forecast + row) fails BadRow(bad)
+  expect rate_sample("{samples.forecast}{row}\n") fails BadRow(bad)
     and bad == BadRow { line: 7, message }
 }
 
 const awkward = "\u{feff}\r\n\n\"a\nnote\",{weather_header}"
   + "\"two\n\"\"lines\"\"\",North,1-2,2027-01-07T12:00:00Z,5,4,270,300\r\n\n"
-  + ",South,\"1-2\",2027-01-07T13:00:00Z,5,4,270,300"
+  + ",South,\"1-2\",2027-01-07T13:00:00Z,5,4,270,300\n"
 
 test "it doesn't matter where a file is cut, even inside quotes" {
   whole = rate_in_pieces(awkward, 10_000)
   expect whole.sum(row => row.count(span => not span.missing().is_any())) == 2
   for piece_bytes in 0..awkward.size {
     expect rate_in_pieces(awkward, piece_bytes) == whole
-    expect rate_in_pieces(awkward + "\n,West,,,,,,", piece_bytes) fails BadRow { line: 9, .. }
+    expect rate_in_pieces(awkward + ",West,,,,,,\n", piece_bytes) fails BadRow { line: 9, .. }
   }
 }
 

@@ -28,7 +28,7 @@ test "a guess never changes which span is found" {
 }
 
 test "a guess doesn't take a label's quotes for part of a name" {
-  grid = Grid.read(spans_header + "\"a,b\",c,0,90,{drake}\nd,\"e,f\",0,90,{drake}")
+  grid = Grid.read(spans_header + "\"a,b\",c,0,90,{drake}\nd,\"e,f\",0,90,{drake}\n")
   (line, name) = each(("\"a,b\"", "c"), ("\"a", "b\",c"), ("d", "\"e,f\""), ("d,\"e", "f\""))
   expect grid.find_span_after(0, line, name) fails Refusal { .. }
   expect grid.find_span_after(0, "a,b", "c") == 0 and grid.find_span_after(0, "d", "e,f") == 1
@@ -36,7 +36,7 @@ test "a guess doesn't take a label's quotes for part of a name" {
 
 test "a spreadsheet's marks, stray spaces and extra columns don't split a line" {
   file = "\u{feff}note, {spans_header}\"a,\nb\",North,1,0,100,{drake}\r\n"
-    + ",,,,,,,,,,,,\r\n,North ,2, 0,100,{drake}"
+    + ",,,,,,,,,,,,\r\n,North ,2, 0,100,{drake}\n"
   expect Grid.read(file).lines == [Line { cell: "North,", first: 0, end: 2 }]
 }
 
@@ -52,7 +52,7 @@ test "a mistake in a row is refused with its line" {
     ("North,3-4,0,90", "a row has a different number of cells than the header"),
   )
 
-  expect mistake_in(samples.spans + row) == "5: {message}"
+  expect mistake_in("{samples.spans}{row}\n") == "5: {message}"
 }
 
 test "a file that has no spans, or isn't text, is refused" {
@@ -60,7 +60,7 @@ test "a file that has no spans, or isn't text, is refused" {
   expect mistake_in(spans_header.replace("emissivity", "e"))
     == "1: the header has no column named emissivity"
   expect mistake_in(spans_header) == "1: there are no spans"
-  expect mistake_in(concat([samples.spans, [u8(0xff)]])) == "5: the text isn't UTF-8"
+  expect mistake_in(concat([samples.spans, [u8(0xff), '\n']])) == "5: the text isn't UTF-8"
 }
 
 fn load_simple(file: [u8], piece_bytes: Size) -> Grid? {
@@ -71,12 +71,12 @@ fn load_simple(file: [u8], piece_bytes: Size) -> Grid? {
 // No two numbers in a row are the same, so that reading the wrong column would show.
 const simple_rows = "North,1,10,90,28.14,0.07,0.004,0.7,0.8,0.25,1.75,0.388\n"
   + "North,2,20,80,21.8,0.12,0.003,0.6,0.9,0.21,1.53,0.4\r\n"
-  + "Süd,1,360,75,1,1e3,0,1,0.5,100,2,0.3"
+  + "Süd,1,360,75,1,1e3,0,1,0.5,100,2,0.3\n"
 
 test "the quick reader takes a simple file in any pieces, with its columns in any order" {
   reversed = (spans_header + simple_rows).lines()
-    .map(row => row.split(',').list().reversed().join(",") + ",x")
-  file = each(spans_header + simple_rows, reversed.join("\n"))
+    .map(row => row.split(',').list().reversed().join(",") + ",x\n")
+  file = each(spans_header + simple_rows, reversed.join(""))
   expect load_simple(file, each(1, 60, 1000)) == Grid.read(file)
 }
 

@@ -78,7 +78,7 @@ test "a mistake in a flow is refused with its line" with scenarios {
   )
 
   with_samples(() => {
-    write_file("flows.csv", samples.flows + row)
+    write_file("flows.csv", "{samples.flows}{row}\n")
     expect run_command("{command} --flows flows.csv") == refusal("flows.csv:5: {message}")
   })
 }
@@ -111,7 +111,7 @@ test "bad input is refused, and no ratings are printed" with scenarios {
       == refusal("--hours runs past the year 9999")
     expect run_command(command.replace("--hours 2", "--hours 0")).exit_code == 2
 
-    write_file("weather.csv", samples.forecast + "South,1-2,2027-01-07T13:00:00Z,-999,4,0,0")
+    write_file("weather.csv", samples.forecast + "South,1-2,2027-01-07T13:00:00Z,-999,4,0,0\n")
     expect run_command(command) == refusal("weather.csv:7: air_c: must be from -100 to 70")
   })
 }

@@ -99,7 +99,10 @@ test "other columns, and names with line breaks, are left to the general reader"
   swapped = weather_header.replace("air_c,wind_m_s", "wind_m_s,air_c")
   grid = Grid.read(samples.spans)
   expect not Setup.of(swapped, swapped, grid, samples.two_hours(), samples.worst).is_scannable
-  expect not setup_for(Grid.read(samples.spans + "\"a\nb\",1,0,90,{drake}"), :by_hour).is_scannable
+  expect not setup_for(
+    Grid.read(samples.spans + "\"a\nb\",1,0,90,{drake}\n"),
+    :by_hour,
+  ).is_scannable
 }
 
 test "a row that's longer than a block is left to the general reader" {

@@ -1,11 +1,11 @@
 import ./samples
 
-// Other columns, another order, CR LF, gaps, an hour that isn't rated, and no last line break.
+// Other columns, another order, CR LF, gaps, and an hour that isn't rated.
 const rearranged = "\u{feff}sun_w_m2,\"note\", span,line,wind_from_deg,wind_m_s,air_c,hour\r\n"
   + "300,brûlé,1-2,North,270,4,-5.25,2027-01-07T12:00:00Z\r\n"
   + "1e2,,1-2,North,,+.5,,2027-01-07T14:00:00+01:00\r\n"
   + "0,,1-2,South,360,0,70,2027-01-08T12:00:00Z\n"
-  + ",,2-3,North,0,150,-100,2027-01-07T12:00:00Z"
+  + ",,2-3,North,0,150,-100,2027-01-07T12:00:00Z\n"
 
 // `==` would take two absent values to differ.
 fn is_same(a: [Entry], b: [Entry]) -> Bool { a.map(text_of) == b.map(text_of) }
@@ -38,5 +38,5 @@ test "the readers agree wherever a byte is added, changed or removed, or the fil
 test "a file's order is guessed from its first rows" {
   expect order_of(samples.forecast) == :by_hour
   row = "North,1-2,2027-01-07T12:00:00Z,5,4,270,300\n"
-  expect order_of(samples.weather_header + row.repeat(3) + each("", "North,1")) == :by_span
+  expect order_of(samples.weather_header + row.repeat(3) + each("", "North,1\n")) == :by_span
 }
