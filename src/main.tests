@@ -6,6 +6,8 @@ import ./samples
 const worst = "--worst-air 40 --worst-wind 0.6 --worst-sun 1000"
 const command = "spans.csv weather.csv --from 2027-01-07T12:00:00Z --hours 2 {worst}"
 const weather_warning = "line-ratings: ratings with missing weather: 2 of 4\n"
+const report_header = "line,hour,rating_a,weakest_span,spans_missing_weather,planned_a,overloaded\n"
+const flows_header = "line,hour,planned_a\n"
 
 fn with_samples(scene: fn()) {
   scenarios.run(main, autostart: false, () => {
@@ -37,18 +39,17 @@ test "each line is rated for each hour, and its weakest span moves with the wind
 
 test "flows that are too high are marked, can be listed alone, and exit with 1" with scenarios {
   with_samples(() => {
-    header = "line,hour,rating_a,weakest_span,spans_missing_weather,planned_a,overloaded\n"
     at_rating = "North,2027-01-07T12:00:00Z,1369,2-3,0,1369,no\n"
     reversed = "North,2027-01-07T13:00:00Z,1212,1-2,0,-1212.5,yes\n"
     unplanned = "South,2027-01-07T12:00:00Z,1159,1-2,1,,\n"
     flagged = "South,2027-01-07T13:00:00Z,473,1-2,1,600,yes\n"
     stderr = weather_warning + "line-ratings: flows that are too high: 2 of 3\n"
 
-    stdout = header + at_rating + reversed + unplanned + flagged
+    stdout = report_header + at_rating + reversed + unplanned + flagged
     expect run_command("{command} --flows flows.csv")
       == CommandResult { exit_code: 1, stdout, stderr }
     expect run_command("{command} --flows flows.csv --report overloads")
-      == CommandResult { exit_code: 1, stdout: header + reversed + flagged, stderr }
+      == CommandResult { exit_code: 1, stdout: report_header + reversed + flagged, stderr }
     expect run_command("{command} --report overloads").stderr.contains("needs --flows")
   })
 }
@@ -152,7 +153,7 @@ test "an option that's given twice is refused, so no file of flows goes unchecke
   )
 
   with_samples(() => {
-    write_file("none.csv", "line,hour,planned_a\n")
+    write_file("none.csv", flows_header)
     once = "{command} --flows flows.csv --report lines --worst-angle 0"
     expect run_command(once).exit_code == 1
     expect run_command("{once} {option} {value}")
@@ -187,5 +188,71 @@ test "the whole report matches a plain model's" (seed: u32) with scenarios {
 
     // The report of spans shows no flows, but they're still checked.
     expect CommandResult { ..run_command("{rate} --report spans"), stdout: case.report } == expected
+  })
+}
+
+const ridge_spans =
+  samples.spans_header + "Ridge,1-2,0,75,{samples.drake}\nRidge,2-3,90,75,{samples.drake}\n"
+
+const ridge_weather = samples.weather_header
+  + "Ridge,1-2,2027-07-01T12:00:00Z,30,2,90,900\n"
+  + "Ridge,2-3,2027-07-01T12:00:00Z,30,2,90,900\n"
+  + "Ridge,1-2,2027-07-01T13:00:00Z,32,1,90,950\n"
+  + "Ridge,2-3,2027-07-01T13:00:00Z,32,1,90,950\n"
+
+// The second flow is too high.
+const ridge_flows =
+  flows_header + "Ridge,2027-07-01T12:00:00Z,600\nRidge,2027-07-01T13:00:00Z,750\n"
+
+const rate_ridge = "spans.csv weather.csv --from 2027-07-01T12:00:00Z --hours 2 "
+  + "--worst-air 35 --worst-wind 0.6 --worst-sun 1000"
+
+fn with_ridge(scene: fn()) {
+  scenarios.run(main, autostart: false, () => {
+    write_file("spans.csv", ridge_spans)
+    write_file("weather.csv", ridge_weather)
+    write_file("flows.csv", ridge_flows)
+    scene()
+  })
+}
+
+fn cut_off(name: Str, line: Int) -> CommandResult {
+  refusal("{name}:{line}: there's no line break at the end, so the file may be cut off")
+}
+
+test "a file that's cut off in its last number is refused" with scenarios {
+  (name, contents, lost_bytes, line, options) = each(
+    ("flows.csv", ridge_flows, 2, 3, "--flows flows.csv"),
+    ("weather.csv", ridge_weather, 3, 5, "--flows flows.csv"),
+    ("spans.csv", ridge_spans, 1, 3, "--report spans"),
+  )
+
+  with_ridge(() => {
+    write_file(name, contents[..contents.size - lost_bytes])
+    expect run_command("{rate_ridge} {options}") == cut_off(name, line)
+  })
+}
+
+test "a file may end with CR LF and a blank line" with scenarios {
+  with_ridge(() => {
+    write_file("spans.csv", ridge_spans.replace("\n", "\r\n") + "\r\n")
+    write_file("weather.csv", ridge_weather.replace("\n", "\r\n") + "\r\n")
+    write_file("flows.csv", ridge_flows.replace("\n", "\r\n") + "\r\n")
+    stdout = report_header
+      + "Ridge,2027-07-01T12:00:00Z,743,2-3,0,600,no\n"
+      + "Ridge,2027-07-01T13:00:00Z,606,2-3,0,750,yes\n"
+    stderr = "line-ratings: flows that are too high: 1 of 2\n"
+    expect run_command("{rate_ridge} --flows flows.csv")
+      == CommandResult { exit_code: 1, stdout, stderr }
+  })
+}
+
+test "a weather file may have just a header" with scenarios {
+  with_ridge(() => {
+    write_file("weather.csv", samples.weather_header)
+    stdout = report_header + "Ridge,2027-07-01T12:00:00Z,544,1-2,2,,\n"
+    stderr = "line-ratings: ratings with missing weather: 1 of 1\n"
+    expect run_command(rate_ridge.replace("--hours 2", "--hours 1"))
+      == CommandResult { stdout, stderr }
   })
 }
