@@ -78,6 +78,17 @@ test "it doesn't matter where a file is cut, even inside quotes" {
   }
 }
 
+test "a file that's cut off is refused with its last line, wherever its pieces end" {
+  whole: Str = each(samples.forecast, awkward + "  \n")
+  file = whole[..whole.size - each(1, 2)]
+  last_line = file.split('\n').count()
+  for piece_bytes in 0..=file.size {
+    expect rate_in_pieces(file, piece_bytes) fails BadRow(bad)
+      and bad.line == last_line
+      and bad.message.contains("cut off")
+  }
+}
+
 test "a row that reaches far into the next piece is still rated" {
   long = samples.forecast.replace(",8,,315,", ",8,,{"0".repeat(3000)}315,")
   expect rate_sample(long) == rate_in_pieces(samples.forecast, 10_000)

@@ -233,6 +233,39 @@ test "a file that's cut off in its last number is refused" with scenarios {
   })
 }
 
+// Ways to write the same rows, which between them go through all of the readers.
+type Style = plain | crlf | quoted | noted | padded
+
+fn Style.write(self, file: Str) -> Text {
+  match self {
+    :plain => file
+    :crlf => file.replace("\n", "\r\n")
+    :quoted => file.replace("Ridge", "\"Ridge\"").replace("\n", ",\"a\nnote\"\n")
+    :noted => file.replace("\n", ",brûlé\n")
+    :padded => "\u{feff}\n\n" + file.replace("\n", " \n\n")
+  }
+}
+
+test "a file that's cut off anywhere but just after a line break gives no rating" with scenarios {
+  (name, contents) =
+    each(("spans.csv", ridge_spans), ("weather.csv", ridge_weather), ("flows.csv", ridge_flows))
+  whole = each(Style.all).write(contents).into_bytes()
+
+  // The last rows of the weather and the flows are for an hour that isn't rated.
+  rate = "{rate_ridge.replace("--hours 2", "--hours 1")} --flows flows.csv"
+  with_ridge(() => {
+    write_file(name, whole)
+    expect run_command(rate).exit_code == 0
+
+    for size in reverse 0..whole.size {
+      kept = whole[..size]
+      if kept.ends_with("\n") { continue }
+      write_file(name, kept)
+      expect run_command(rate) == cut_off(name, kept.split('\n').count())
+    }
+  })
+}
+
 test "a file may end with CR LF and a blank line" with scenarios {
   with_ridge(() => {
     write_file("spans.csv", ridge_spans.replace("\n", "\r\n") + "\r\n")

@@ -111,6 +111,21 @@ wait
 cmp expected out
 for file in spans flows; do mv $file $file.csv; done
 
+# Each file is refused if its last two bytes are lost, whether or not it comes from a pipe.
+for file in spans weather flows; do
+  mv $file.csv whole
+  head -c $(($(wc -c < whole) - 2)) whole > cut
+  for source in file pipe; do
+    if [ $source = file ]; then cp cut $file.csv; else mkfifo $file.csv; cat cut > $file.csv & fi
+    rate weather.csv 2
+    wait
+    grep -qF "$file.csv:$(($(wc -l < whole))): there's no line break at the end" err
+    [ ! -s out ]
+    rm $file.csv
+  done
+  mv whole $file.csv
+done
+
 # The first row again, far from the first piece, is refused with its own line number.
 repeated=$(sed -n 2p weather.csv)
 echo "$repeated" >> weather.csv
