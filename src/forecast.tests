@@ -151,6 +151,15 @@ test "cores that read in any order agree with reading in order, and don't need i
   })
 }
 
+// A wrong guess changes no rating, but makes a run several times slower.
+test "a file's order is found from its sample, even if that stops in the middle of a row" {
+  rows = span_by_span.trim_prefix(weather_header).repeat(each(1, 100))
+  io.save("weather.csv", weather_header + rows)
+  file = io.open("weather.csv")
+  var source = Pieces.new(file.reader(), 100)
+  expect weather_rows.order_of(source.sample()) == :by_span
+}
+
 test "a file that goes span by span is rated in the right hours, and its repeated row is found" {
   by_hour = rate_sample(span_by_span)
   expect amps(by_hour[1]) == [1212, 1728, 473] and amps(by_hour[0])[1..] == [1369, 473]

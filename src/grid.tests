@@ -56,7 +56,8 @@ test "a mistake in a row is refused with its line" {
 }
 
 test "a file that has no spans, or isn't text, is refused" {
-  expect mistake_in("") == "1: the header has no column named line"
+  expect mistake_in("") == "1: there's no line break at the end, so the file may be cut off"
+  expect mistake_in("\n") == "1: the header has no column named line"
   expect mistake_in(spans_header.replace("emissivity", "e"))
     == "1: the header has no column named emissivity"
   expect mistake_in(spans_header) == "1: there are no spans"

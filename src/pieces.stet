@@ -38,11 +38,12 @@ pub fn Pieces.new(take file: io.Reader, piece_bytes: Size) -> Pieces {
   Pieces { file, piece_bytes, header }
 }
 
-// Returns the header and the first few kilobytes after it, which are left to be read again.
+// Returns the header and a few kilobytes of whole lines after it, which are left to be read again.
 pub fn Pieces.sample(edit self) -> List<u8> {
   _ = @file.fill(4096)
-  (whole_lines, _) = @file.buffered().first_items(4096).cut_last('\n')
-  concat([@header, whole_lines])
+  start = @file.buffered().first_items(4096)
+  last_break = start.find_last('\n') else return @header
+  concat([@header, start[..last_break + 1]])
 }
 
 // Returns a piece, and how many lines are between it and the header. There's always a first piece,
@@ -142,17 +143,19 @@ fn line_after(text: [u8], at: Size) -> Size {
   min(at + text[at..].find_or_end('\n') + 1, text.size)
 }
 
-// Reads up to the next line break that isn't inside quotes. Returns false if the file ends first.
+// Reads up to the next line break that isn't inside quotes. Returns false if the file ends first,
+// and then adds no line break that the file lacks, so that a reader can tell if it was cut off.
 fn finish_row(edit file: io.Reader, edit bytes: List<u8>, starts_in_quotes: Bool) -> Bool {
   var in_quotes = starts_in_quotes
-  while file.read_until('\n') is some(line) {
+  loop {
+    start = file.position()
+    line = file.read_until('\n') else return false
     bytes.extend(line)
+    if file.position() - start == line.size { return false }
     bytes.push('\n')
     in_quotes = in_quotes != has_odd_quotes(line)
     if not in_quotes { return true }
   }
-
-  false
 }
 
 fn has_odd_quotes(bytes: [u8]) -> Bool { count_of(bytes, '"') % 2 == 1 }

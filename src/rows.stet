@@ -7,8 +7,10 @@ pub data Refusal { message: Text }
 // A mistake in a file. `line` counts from 1.
 pub data BadRow { line: Int, message: Text }
 
-// Reads the header, and checks that it has a column for each of T's fields.
+// Reads the header, and checks that it has a column for each of T's fields. The file has to end
+// with a line break, since nothing else tells a whole last number from one that's cut off.
 pub fn open<T: Csv>(file: [u8]) -> csv.Reader {
+  if not file.ends_with("\n") { fail cut_off(file) }
   text = file.utf8() else fail not_utf8(file)
   var reader = csv.named_reader(text, ',') catch e { fail not_csv(e) }
   reader.rename_columns(name => name.trim()) catch e { fail not_csv(e) }
@@ -40,6 +42,11 @@ pub fn each_record<T: Csv + Owned>(file: [u8], handle: fn(T, Int) fails Refusal)
 
     handle(record, reader.line) catch e { fail BadRow { line: reader.line, message: e.message } }
   }
+}
+
+fn cut_off(file: [u8]) -> BadRow {
+  message = "there's no line break at the end, so the file may be cut off"
+  BadRow { line: file.count(byte => byte == '\n') + 1, message }
 }
 
 fn not_csv(error: csv.ParseError) -> BadRow {

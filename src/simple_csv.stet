@@ -2,8 +2,8 @@
 import masks
 
 // Passes each row's cells to `handle`, as they are. Stops and returns false if `handle` does, or if
-// the text isn't such CSV with `column_count` cells in each row. There has to be more than one
-// column.
+// the text isn't such CSV with `column_count` cells and a line break in each row. There has to be
+// more than one column.
 pub inline fn each_row(bytes: [u8], column_count: Size, handle: fn([Str]) -> Bool) -> Bool {
   text = bytes.utf8() else return false
   var cells = Cells { text, ends: cell_ends(text) }, row = List<Str>.filled(column_count, "")
@@ -17,7 +17,8 @@ pub inline fn each_row(bytes: [u8], column_count: Size, handle: fn([Str]) -> Boo
 // A place in CSV text. The next cell runs from `start` to `ends[next]`.
 type Cells { text: Str, ends: List<Size>, next: Size = 0, start: Size = 0 }
 
-// Fills `row`, or returns false if the next row has a quote or another number of cells.
+// Fills `row`, or returns false if the next row has a quote, another number of cells or no line
+// break.
 inline fn Cells.read_row(edit self, edit row: [Str]) -> Bool {
   for column in 0..row.size {
     end = @ends[@next]
@@ -30,7 +31,7 @@ inline fn Cells.read_row(edit self, edit row: [Str]) -> Bool {
     (@start, @next) = (@start + 1, @next + 1)
   }
 
-  @start > @text.size or @text[@start - 1] == '\n'
+  @text.get(@start - 1) == '\n'
 }
 
 inline fn is_special(byte: u8) -> Bool {
