@@ -289,3 +289,14 @@ test "a weather file may have just a header" with scenarios {
       == CommandResult { stdout, stderr }
   })
 }
+
+test "ratings that have no flow to check are counted in a warning" with scenarios {
+  with_ridge(() => {
+    rows = "Ridge,2027-07-01T11:00:00Z,5000\nRidge,2027-07-01T12:00:00Z,600\n"
+    write_file("flows.csv", flows_header + rows)
+    stderr = "line-ratings: flows not checked, as their hours weren't rated: 1\n"
+      + "line-ratings: ratings with no planned flow: 1 of 2\n"
+    expect run_command("{rate_ridge} --flows flows.csv --report overloads")
+      == CommandResult { stdout: report_header, stderr }
+  })
+}
