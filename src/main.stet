@@ -103,6 +103,16 @@ fn main() -> u8 {
     any print_warnings(summary, _) returned _ { summary.overloaded == study.overloads().size }
   }
 
+  // With --flows, a run that ends normally has said how many ratings had no flow to check, if any.
+  claim after read_study(options) returned study {
+    (rated, checked) = (study.rated().size, study.checked().size)
+    if result is 0 | 1 and options.flows is not none and checked < rated {
+      any Log.line(text) returned _ {
+        text == "line-ratings: ratings with no planned flow: {rated - checked} of {rated}"
+      }
+    }
+  }
+
   options = cli.read<Options>("line-ratings", reject_repeats: true) catch e { return cli.report(e) }
   study = read_study(options) catch e {
     return io.report(2, "line-ratings: {system.unquoted_line(e.message)}")

@@ -127,6 +127,10 @@ pub fn any_case(seed: u32) -> Case {
     case.warnings += "line-ratings: ratings with missing weather: {flagged} of {rated}\n"
   }
 
+  if planned < rated {
+    case.warnings += "line-ratings: ratings with no planned flow: {rated - planned} of {rated}\n"
+  }
+
   if too_high > 0 {
     case.warnings += "line-ratings: flows that are too high: {too_high} of {planned}\n"
     case.is_overloaded = true

@@ -41,6 +41,16 @@ pub spec fn Study.overloads(self) -> List<(Int, Int)> {
   @overloads_in(@hours_of_lines(@grid.lines.size))
 }
 
+// Every line and hour that's rated.
+pub spec fn Study.rated(self) -> List<(Int, Int)> { @hours_of_lines(@grid.lines.size) }
+
+spec fn Study.checked_in(self, line_hours: [(Int, Int)]) -> List<(Int, Int)> {
+  line_hours.filter(((line, hour)) => @plan.planned(line, hour) is not none)
+}
+
+// Every line and hour that has a flow to check.
+pub spec fn Study.checked(self) -> List<(Int, Int)> { @checked_in(@rated()) }
+
 pub table Report | detail: Detail | header: Str {
   lines          | :lines         | line_header
   overloads      | :lines         | line_header
