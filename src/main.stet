@@ -67,7 +67,7 @@ fn read_study(options: Options) -> Study {
 }
 
 // These go to standard error, so that they're seen whichever report was asked for.
-fn print_warnings(summary: Summary, plan: Plan) {
+fn print_warnings(summary: Summary, plan: Plan, has_flows_file: Bool) {
   claim if summary.overloaded > 0 {
     last Log.line(text) returned _
       and text == "line-ratings: flows that are too high: {summary.overloaded} of {summary.planned}"
@@ -81,6 +81,11 @@ fn print_warnings(summary: Summary, plan: Plan) {
 
   if plan.skipped_count > 0 {
     Log.line("line-ratings: flows not checked, as their hours weren't rated: {plan.skipped_count}")
+  }
+
+  unplanned = summary.ratings - summary.planned
+  if has_flows_file and unplanned > 0 {
+    Log.line("line-ratings: ratings with no planned flow: {unplanned} of {summary.ratings}")
   }
 
   if summary.overloaded > 0 {
@@ -100,7 +105,7 @@ fn main() -> u8 {
   // The exit code and the count on standard error go by the overloads of the Study that's printed.
   claim every Study.print(study, _) returned _ { result == Int(study.overloads().size > 0) }
   claim after Study.print(study, _) returned _ {
-    any print_warnings(summary, _) returned _ { summary.overloaded == study.overloads().size }
+    any print_warnings(summary, _, _) returned _ { summary.overloaded == study.overloads().size }
   }
 
   // With --flows, a run that ends normally has said how many ratings had no flow to check, if any.
@@ -125,6 +130,6 @@ fn main() -> u8 {
   }
 
   summary = study.summary()
-  print_warnings(summary, study.plan)
+  print_warnings(summary, study.plan, options.flows is not none)
   if summary.overloaded > 0 { 1 } else { 0 }
 }

@@ -43,7 +43,9 @@ test "flows that are too high are marked, can be listed alone, and exit with 1" 
     reversed = "North,2027-01-07T13:00:00Z,1212,1-2,0,-1212.5,yes\n"
     unplanned = "South,2027-01-07T12:00:00Z,1159,1-2,1,,\n"
     flagged = "South,2027-01-07T13:00:00Z,473,1-2,1,600,yes\n"
-    stderr = weather_warning + "line-ratings: flows that are too high: 2 of 3\n"
+    stderr = weather_warning
+      + "line-ratings: ratings with no planned flow: 1 of 4\n"
+      + "line-ratings: flows that are too high: 2 of 3\n"
 
     stdout = report_header + at_rating + reversed + unplanned + flagged
     expect run_command("{command} --flows flows.csv")

@@ -87,14 +87,20 @@ pub data Summary {
 
 pub fn Study.summary(self) -> Summary {
   claim result.overloaded == @overloads().size
+  claim result.ratings == @rated().size and result.planned == @checked().size
 
   var summary = Summary {}
   for line in 0..@grid.lines.size {
     invariant summary.overloaded == @overloads_in(@hours_of_lines(line)).size
+    invariant summary.ratings == @hours_of_lines(line).size
+    invariant summary.planned == @checked_in(@hours_of_lines(line)).size
 
     for hour in 0..@hours.count {
       invariant summary.overloaded
         == @overloads_in(@hours_of_lines(line)).size + @overloads_in(hours_of(line, 0, hour)).size
+      invariant summary.ratings == @hours_of_lines(line).size + hour
+      invariant summary.planned
+        == @checked_in(@hours_of_lines(line)).size + @checked_in(hours_of(line, 0, hour)).size
 
       prove hours_of(line, 0, hour + 1) == hours_of(line, 0, hour) + [(line, hour)]
       finding = @finding(line, hour)
