@@ -302,3 +302,32 @@ test "ratings that have no flow to check are counted in a warning" with scenario
       == CommandResult { stdout: report_header, stderr }
   })
 }
+
+test "a run that would check no flow is refused" with scenarios {
+  (flows, day) = each((ridge_flows, "2027-07-02"), (flows_header, "2027-07-01"))
+  rate = "{rate_ridge.replace("2027-07-01", day)} --flows flows.csv"
+  with_ridge(() => {
+    write_file("flows.csv", flows)
+    hours = "from {day}T12:00:00Z to {day}T13:00:00Z"
+    expect run_command("{rate} --report {each(Report.all).name}")
+      == refusal("flows.csv: there's no flow for any hour that's being rated, {hours}")
+  })
+}
+
+test "a mistake in a row is named even if no flow is for a rated hour" with scenarios {
+  with_ridge(() => {
+    write_file("flows.csv", flows_header + "West,2027-07-02T12:00:00Z,600\n")
+    expect run_command("{rate_ridge} --flows flows.csv")
+      == refusal("flows.csv:2: there's no line named West")
+  })
+}
+
+test "one flow is enough, for any line and hour, even if it's 0" with scenarios {
+  with_samples(() => {
+    row = "{each("North", "South")},2027-01-07T{each(12, 13)}:00:00Z,0\n"
+    write_file("flows.csv", flows_header + row)
+    result = run_command("{command} --flows flows.csv")
+    expect result.exit_code == 0
+    expect result.stderr == weather_warning + "line-ratings: ratings with no planned flow: 3 of 4\n"
+  })
+}
