@@ -108,7 +108,12 @@ fn main() -> u8 {
     any print_warnings(summary, _, _) returned _ { summary.overloaded == study.overloads().size }
   }
 
-  // With --flows, a run that ends normally has said how many ratings had no flow to check, if any.
+  // With --flows, a run that ends with 0 or 1 has checked a flow, and has said how many ratings had
+  // none to check, if any.
+  claim every read_study(options) returned study {
+    if result is 0 | 1 and options.flows is not none { study.checked().size > 0 }
+  }
+
   claim after read_study(options) returned study {
     (rated, checked) = (study.rated().size, study.checked().size)
     if result is 0 | 1 and options.flows is not none and checked < rated {

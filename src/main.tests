@@ -179,7 +179,7 @@ test "the whole report matches a plain model's" (seed: u32) with scenarios {
     write_file("flows.csv", case.flows)
     rate = "spans.csv weather.csv --flows flows.csv {model.options}"
     expected = CommandResult {
-      exit_code: Int(case.is_overloaded),
+      exit_code: case.exit_code,
       stdout: case.report,
       stderr: case.warnings,
     }

@@ -17,7 +17,7 @@ pub data Case {
   report: Text,
   overloads: Text,
   warnings: Text = "",
-  is_overloaded: Bool = false,
+  exit_code: Int = 0,
 }
 
 const header = "line,hour,rating_a,weakest_span,spans_missing_weather,planned_a,overloaded\n"
@@ -86,6 +86,7 @@ pub fn any_case(seed: u32) -> Case {
   }
 
   var rated = 0, flagged = 0, planned = 0, too_high = 0
+  has_lost_flows = rng.below(10) == 0
 
   for line in ["West", "East", "\"Hill, upper\""].first_items(1 + rng.below(3)) {
     var spans = List<Span>()
@@ -107,7 +108,7 @@ pub fn any_case(seed: u32) -> Case {
       rating = lowest / 1000
       row = "{line},{start},{rating},{spans[weakest].name},{gap_count},"
       (rated, flagged) = (rated + 1, flagged + Int(gap_count > 0))
-      if rng.below(4) == 0 {
+      if has_lost_flows or rng.below(4) == 0 {
         case.report += "{row},\n"
         continue
       }
@@ -133,7 +134,13 @@ pub fn any_case(seed: u32) -> Case {
 
   if too_high > 0 {
     case.warnings += "line-ratings: flows that are too high: {too_high} of {planned}\n"
-    case.is_overloaded = true
+    case.exit_code = 1
+  }
+
+  if planned == 0 {
+    warnings = "line-ratings: flows.csv: there's no flow for any hour that's being rated, "
+      + "from 2027-01-07T00:00:00Z to 2027-01-07T02:00:00Z\n"
+    case = Case { ..case, report: "", overloads: "", warnings, exit_code: 2 }
   }
 
   // Sorted rows go span by span, and those that are left alone go along each line's spans.
