@@ -2,7 +2,6 @@
 
 ## Open questions
 SPEC.md is a short brief. These are the choices that its owner might make otherwise.
-- **Should flows that weren't checked change the exit code?** They don't. With the wrong day in `--from`, every flow is skipped and counted on standard error, and the run exits with 0.
 - **Should `--hours` or a row's length have a limit?** Neither has, since any limit would refuse some valid run. A huge `--hours` runs out of memory. So can a large weather file with a stray quote, which makes the rest of it one row. Either then exits with 102 and prints no ratings, but doesn't say what was wrong.
 - **Is a microsecond fine enough for hours?** Finer digits are dropped, so 12:00:00.0000001Z is taken for 12:00. That can't move a row to another hour. The alternative is to refuse it.
 - **Which formulas?** It asks for simple ones with supplied coefficients. These have the shape of IEEE 738's steady state, with the air's properties folded into coefficients that each span supplies. They aren't that standard.
@@ -19,6 +18,7 @@ SPEC.md is a short brief. These are the choices that its owner might make otherw
 6. Input that's wrong or ambiguous is refused with its file and line, and no ratings are printed.
 7. The exit code and the count on standard error go by the same overloads as the report, and a report that's incomplete never exits with 0 or 1.
 8. A file that's cut off anywhere but just after a line break never gives a rating.
+9. With `--flows`, a run that exits with 0 has checked at least one flow, and has said how many ratings had none to check, if any.
 
 ## Other rules
 - Spans are compared to the milliampere. If several tie, the first in the spans file is named.

@@ -49,6 +49,8 @@ fn read_file<T: Owned>(file: cli.File, read: fn(io.File) -> T fails BadRow | io.
 }
 
 fn read_study(options: Options) -> Study {
+  claim if succeeds and options.flows is not none { result.checked().size > 0 }
+
   hours = Hours.of(options.from, options.hours)
     else fail BadInput { message: "--hours runs past the year 9999" }
   var grid = read_file(options.spans, Grid.load)
@@ -63,7 +65,14 @@ fn read_study(options: Options) -> Study {
     Plan.empty()
   }
 
-  Study { grid, hours, ratings, plan }
+  study = Study { grid, hours, ratings, plan }
+  if options.flows is some(flows) and not study.has_flow() {
+    rated = "from {hours.text(0)} to {hours.text(hours.count - 1)}"
+    message = "{flows.text()}: there's no flow for any hour that's being rated, {rated}"
+    fail BadInput { message }
+  }
+
+  study
 }
 
 // These go to standard error, so that they're seen whichever report was asked for.
@@ -71,6 +80,13 @@ fn print_warnings(summary: Summary, plan: Plan, has_flows_file: Bool) {
   claim if summary.overloaded > 0 {
     last Log.line(text) returned _
       and text == "line-ratings: flows that are too high: {summary.overloaded} of {summary.planned}"
+  }
+
+  claim if has_flows_file and summary.planned < summary.ratings {
+    (rated, checked) = (summary.ratings, summary.planned)
+    any Log.line(text) returned _ {
+      text == "line-ratings: ratings with no planned flow: {rated - checked} of {rated}"
+    }
   }
 
   if summary.missing_weather > 0 {

@@ -77,6 +77,40 @@ inline fn Study.finding(self, line: Size, hour: Size) -> Finding {
   Finding { rating: @ratings.of_line(line, hour), planned: @plan.flow(line, hour) }
 }
 
+proof fn Study.finds_checked(self, line_count: Int) {
+  claim (@checked_in(@hours_of_lines(line_count)).size > 0) == any line in 0..line_count {
+    any hour in 0..@hours.count { @plan.planned(line, hour) is not none }
+  }
+
+  if line_count > 0 {
+    @finds_checked(line_count - 1)
+    last = line_count - 1
+    prove every hour in 0..@hours.count { hours_of(last, 0, @hours.count)[hour] == (last, hour) }
+    prove (@checked_in(hours_of(last, 0, @hours.count)).size > 0)
+      == any hour in 0..@hours.count { @plan.planned(last, hour) is not none }
+  }
+}
+
+// Whether any line has a flow to check in any hour.
+pub fn Study.has_flow(self) -> Bool {
+  claim result == (@checked().size > 0)
+
+  proof @finds_checked(@grid.lines.size)
+  for line in 0..@grid.lines.size {
+    invariant every earlier in 0..line {
+      every hour in 0..@hours.count { @plan.planned(earlier, hour) is none }
+    }
+
+    for hour in 0..@hours.count {
+      invariant every earlier in 0..hour { @plan.planned(line, earlier) is none }
+
+      if @plan.flow(line, hour) is not none { return true }
+    }
+  }
+
+  false
+}
+
 // Counts of hourly ratings, of which each line has one for each hour.
 pub data Summary {
   ratings: Int = 0,
