@@ -86,8 +86,6 @@ proof fn Study.finds_checked(self, line_count: Int) {
     @finds_checked(line_count - 1)
     last = line_count - 1
     prove every hour in 0..@hours.count { hours_of(last, 0, @hours.count)[hour] == (last, hour) }
-    prove (@checked_in(hours_of(last, 0, @hours.count)).size > 0)
-      == any hour in 0..@hours.count { @plan.planned(last, hour) is not none }
   }
 }
 
