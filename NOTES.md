@@ -13,6 +13,9 @@ None.
 7. The exit code and the count on standard error go by the same overloads as the report, and a report that's incomplete never exits with 0 or 1.
 8. A file that's cut off anywhere but just after a line break never gives a rating.
 9. With `--flows`, a run that exits with 0 has checked at least one flow, and has said how many ratings had none to check, if any.
+10. With `--stations`, a span's rating is exactly the lowest that any one of its stations gives it, so adding a station never raises it.
+11. A gap at any of a span's stations is always flagged.
+12. With one station for each span, shares of 1 and offsets of 0, ratings and flags are those of the same weather written out span by span.
 
 ## Other rules
 - The formulas have the shape of IEEE 738's steady state, with the air's properties folded into coefficients that each span supplies. They aren't that standard.
@@ -33,3 +36,7 @@ None.
 - Only a cell that's empty, or has just spaces and tabs, means missing weather. `NaN`, `NA` and `-999` are refused.
 - Missing weather doesn't change the exit code. A weather file with only a header rates everything in the worst case.
 - Names are matched exactly, apart from spaces around them, and are printed as they were given.
+- With `--stations`, a weather row with an empty `station` is refused, and isn't skipped as a station that no span uses.
+- A station's row of empty values counts as a row, so that station isn't among those with no weather. Its spans are still flagged.
+- Air is checked against the offsets that some span really has, so a line's row that's replaced for all of its spans refuses no weather.
+- If several spans have no station, the first in the order of the reports is named. That refusal has no line number.
