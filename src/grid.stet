@@ -10,7 +10,7 @@ import ./simple_csv
 import ./weather { Bearing }
 import ./wire { Cooling, Diameter, LimitCelsius, Resistance, RisePerDegree, Share, Wire }
 
-type Name = Text where not it.is_empty(), "can't be blank"
+pub type Name = Text where not it.is_empty(), "can't be blank"
 
 data SpanRow { line: Name, span: Name, bearing_deg: Bearing, wire: format.Flat<Wire> }
 SpanRow is csv.Csv
@@ -221,6 +221,12 @@ pub fn Grid.find_span(self, line: Str, name: Str) -> Size {
   if @labels.find(label) is some(span) { return span }
   _ = @find_line(line)
   fail Refusal { message: "line {line} has no span named {name}" }
+}
+
+// Returns the name of a span's line, and its own.
+pub fn Grid.names_of(self, span: Size) -> (Text, Text) {
+  cells = csv.rows(@labels.get(span).utf8_lossy(), ',') catch _ { panic("a label is CSV") }
+  (cells[0][0], cells[0][1])
 }
 
 // Returns what `find_span` does, but tries the span at

@@ -24,6 +24,8 @@ pub const forecast = weather_header
   + "North,1-2,2027-01-07T13:00:00Z,6,2,180,250\n"
   + "North,2-3,2027-01-07T13:00:00Z,6,2,180,250\n"
 
+pub const stations_header = "line,span,station,wind_share,air_offset_c\n"
+
 pub const worst = Weather { air: 40.0, wind: 0.6, angle: 0.0, sun: 1000.0 }
 
 // The two hours that the sample weather is for.

@@ -12,6 +12,9 @@ pub type Bearing = F64 where 0.0 <= it <= 360.0, "must be from 0 to 360"
 // Degrees between the wind and a span: 0 is along it, and 90 is straight across.
 pub type WindAngle = F64 where 0.0 <= it <= 90.0, "must be from 0 to 90"
 
+// How many degrees warmer a span's air is than a weather station's.
+pub type AirOffset = F64 where -20.0 <= it <= 20.0, "must be from -20 to 20"
+
 // The weather that the operator gives for the worst case.
 pub data Weather { air: AirCelsius, wind: WindSpeed, angle: WindAngle, sun: Sunshine }
 

@@ -1,0 +1,74 @@
+// Which weather stations each span is rated from, as the stations file gives them.
+import csv
+import ./grid { Grid, Name }
+import ./rows { Refusal }
+import ./weather { AirOffset }
+import ./wire { Share }
+
+data StationRow {
+  line: Name,
+  span: Text?,
+  station: Name,
+  wind_share: Share,
+  air_offset_c: AirOffset,
+}
+
+StationRow is csv.Csv
+
+// How a span's weather follows from a station's. `station` is a position in Stations.
+pub data Tie { station: Size, wind_share: Share, air_offset: AirOffset }
+
+// What a row ties to its station, as a position in the Grid.
+type Target = line(Size) | span(Size)
+
+// The stations that some span uses, in the order that the file first names them.
+pub type Stations {
+  pub readonly by_name: Map<Text, Size>,
+  pub readonly ties_by_span: List<List<Tie>>,  // each span's are in the order of their rows
+}
+  claim every ties in @ties_by_span { ties.size > 0 }
+
+// Fails with a BadRow for a mistake in a row, or else with a Refusal if a span has no station.
+pub fn Stations.read(file: [u8], grid: Grid) -> Stations {
+  var by_name = Map<Text, Size>(), ties = Map<(Target, Size), Tie>()
+  rows.each_record<StationRow>(file, (row, _) => {
+    target: Target = match row.span {
+      some(span) => :span(grid.find_span(row.line, span))
+      none => :line(grid.find_line(row.line))
+    }
+
+    station = by_name.get_or_insert(row.station, by_name.size)
+    if ties.has((target, station)) {
+      fail Refusal { message: "there's already a row with this line, span and station" }
+    }
+
+    ties[(target, station)] = Tie {
+      station,
+      wind_share: row.wind_share,
+      air_offset: row.air_offset_c,
+    }
+  })
+
+  ties_by_span = share_out(ties, grid)
+  if ties_by_span.find_where(own => own.is_empty()) is some(untied) {
+    (line, span) = grid.names_of(untied)
+    fail Refusal { message: "span {span} of line {line} has no station" }
+  }
+
+  Stations { by_name, ties_by_span }
+}
+
+// Gives each span its own ties, and those of its line that none of its own replaces.
+fn share_out(ties: Map<(Target, Size), Tie>, grid: Grid) -> List<List<Tie>> {
+  var by_span = List.filled(grid.span_count(), List<Tie>())
+  for (target, station), tie in ties {
+    match target {
+      :span(span) => by_span[span].push(tie)
+      :line(line) => for span in grid.lines[line].first..grid.lines[line].end {
+        if not ties.has((:span(span), station)) { by_span[span].push(tie) }
+      }
+    }
+  }
+
+  by_span
+}
