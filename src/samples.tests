@@ -25,6 +25,7 @@ pub const forecast = weather_header
   + "North,2-3,2027-01-07T13:00:00Z,6,2,180,250\n"
 
 pub const stations_header = "line,span,station,wind_share,air_offset_c\n"
+pub const station_weather_header = "station,hour,air_c,wind_m_s,wind_from_deg,sun_w_m2\n"
 
 pub const worst = Weather { air: 40.0, wind: 0.6, angle: 0.0, sun: 1000.0 }
 

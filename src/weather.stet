@@ -86,6 +86,11 @@ pub inline fn Reading.parse(air: [u8], wind: [u8], direction: [u8], sun: [u8]) -
   reading
 }
 
+// Whether the air is still in its range with an offset added. Air that's missing takes no offset.
+pub inline fn Reading.allows(self, air_offset: AirOffset) -> Bool {
+  @air.is_nan() or -100.0 <= @air + air_offset <= 70.0
+}
+
 // The values in a row of the forecast.
 pub table Value | column: Str     | bit: u32 {
   air           | "air_c"         | 1

@@ -1,0 +1,83 @@
+// Reads a weather file that goes by station.
+import cores
+import csv
+import io
+import time { Timestamp }
+import ./grid { Name }
+import ./hours { Hours }
+import ./pieces { Piece, Pieces }
+import ./rows { BadRow }
+import ./series { Offsets, Series }
+import ./stations { Stations }
+import ./weather { AirCelsius, Bearing, Reading, Sunshine, WindSpeed }
+
+data WeatherRow {
+  station: Name,
+  hour: Timestamp,
+  air_c: AirCelsius?,
+  wind_m_s: WindSpeed?,
+  wind_from_deg: Bearing?,
+  sun_w_m2: Sunshine?,
+}
+
+WeatherRow is csv.Csv
+
+// A row for a station that's used, in an hour that's being rated.
+data Entry { line_number: Int, station: Size, hour: Size, reading: Reading }
+
+// `lines_skipped` is how many lines are between the header and the piece.
+fn read_entries(
+  header: [u8],
+  piece: Piece,
+  lines_skipped: Int,
+  stations: Stations,
+  hours: Hours,
+) -> List<Entry> {
+  var entries = List<Entry>()
+  rows.each_record<WeatherRow>(concat([header, piece.rows()]), (row, line) => {
+    // The hour comes first, since it has to be valid even if the station isn't used.
+    hour = hours.find(row.hour) else return
+    station = stations.by_name.get(row.station) else return
+    reading = Reading.of(row.air_c, row.wind_m_s, row.wind_from_deg, row.sun_w_m2)
+    entries.push(Entry { line_number: line + lines_skipped, station, hour, reading })
+  }) catch e {
+    fail BadRow { ..e, line: e.line + lines_skipped }
+  }
+
+  entries
+}
+
+fn without_rows(stations: Stations, hours: Hours) -> List<Series> {
+  var by_station = List.filled(stations.by_name.size, Offsets {})
+  for ties in stations.ties_by_span {
+    for tie in ties { by_station[tie.station].include(tie.air_offset) }
+  }
+
+  by_station.map(offsets => Series.new(offsets, hours.count))
+}
+
+// Returns each station's weather. The rows may be in any order, and the cores take turns at reading
+// pieces of the file.
+pub fn load(
+  file: io.File,
+  stations: Stations,
+  hours: Hours,
+  piece_bytes: Size = 256 * 1024,
+) -> List<Series> {
+  source = Pieces.new(file.reader(), piece_bytes)
+  header = source.header
+  (by_station, _) = cores.fold_stream(
+    source,
+    Pieces.next,
+    :in_order,
+    without_rows(stations, hours),
+    (take numbered) => read_entries(header, numbered.0, numbered.1, stations, hours),
+    (edit so_far, take entries) => for entry in entries {
+      so_far[entry.station].add(entry.hour, entry.reading) catch e {
+        fail BadRow { line: entry.line_number, message: e.message }
+      }
+    },
+  )
+
+  by_station
+}
