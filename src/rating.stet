@@ -1,5 +1,5 @@
 // From spans' ratings to a line's, and whether a planned flow fits it.
-import ./weather { Missing }
+import ./weather { Missing, Value }
 
 pub type Milliamps = u32
 
@@ -17,6 +17,25 @@ pub inline fn SpanRating.missing(self) -> Missing { Missing { bits: u32.wrap(u64
 
 // Fills a list until its ratings are known.
 pub const unrated = SpanRating.of(0, Missing.of([]))
+
+// The rule for a span's rating in an hour, given the rating that each of its stations gives it.
+pub spec fn SpanRating.is_lowest_of(self, given: [SpanRating]) -> Bool {
+  (every other in given { @milliamps() <= other.milliamps() })
+    and (any other in given { @milliamps() == other.milliamps() })
+    and @missing().is_any() == (any other in given { other.missing().is_any() })
+    and every value: Value {
+      @missing().has(value) == any other in given { other.missing().has(value) }
+    }
+}
+
+// Returns the lower current, with every value flagged that either rating lacks.
+pub inline fn SpanRating.combine(self, other: SpanRating) -> SpanRating {
+  missing = Missing { bits: @missing().bits | other.missing().bits }
+  SpanRating.of(min(@milliamps(), other.milliamps()), missing)
+}
+
+// Combining this with a rating gives that rating.
+pub const unlimited = SpanRating.of(u32.max_value(), Missing.of([]))
 
 pub spec fn blanks(count: Int) -> List<SpanRating?> { range_list(0, count).map(_ => none) }
 

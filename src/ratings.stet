@@ -1,6 +1,7 @@
 // The ratings of every line, and perhaps of every span, for every hour.
+import parallel
 import ./batch { Batch, Setup }
-import ./grid { Line }
+import ./grid { Grid, Line }
 import ./layout { Layout }
 import ./rating { LineRating, SpanRating, unrated }
 import ./runs { Place, Run, lookahead }
@@ -66,6 +67,34 @@ pub fn Ratings.excerpt(self, first: Place, span_count: Size, hour_count: Size) -
       hour_step: 1,
     }
   }
+}
+
+// About how many ratings the cores work out before those are added.
+const block_ratings = 256 * 1024
+
+// Collects what `rate_span` returns for each span, which is its rating for each hour.
+pub inline fn Ratings.collect(
+  grid: Grid,
+  hour_count: Size,
+  detail: Detail,
+  rate_span: pure fn(Size) -> List<SpanRating>,
+) -> Ratings {
+  require hour_count > 0
+
+  span_count = grid.span_count()
+  layout = Layout { order: :by_span, line_count: grid.lines.size, span_count, hour_count }
+  var tables = Tables.new(grid, layout, detail), done: Size = 0
+  while done < span_count {
+    count = min(span_count - done, block_ratings.ceil_div(hour_count))
+    block = parallel.filled_by(count, i => rate_span(done + i))
+    for i, ratings in block {
+      tables.add(Run { first: Place { span: done + i, hour: 0 }, size: hour_count }, ratings)
+    }
+
+    done += count
+  }
+
+  Ratings { tables }
 }
 
 // Ratings that are still being collected.

@@ -1,9 +1,15 @@
-// One station's weather, for each hour that's being rated.
+// One station's weather, for each hour that's being rated, and the ratings that it gives a span.
+import cpu/simd512
+import ./heat { Terms }
+import ./rating { SpanRating }
 import ./rows { Refusal }
-import ./weather { AirOffset, Reading }
+import ./stations { Tie }
+import ./weather { AirOffset, Reading, Weather }
 
 // A range that has the air offset of each of a station's ties. Any reading allows an offset of 0.
 pub data Offsets { lowest: AirOffset = 0.0, highest: AirOffset = 0.0 }
+
+pub inline fn Offsets.has(self, offset: AirOffset) -> Bool { @lowest <= offset <= @highest }
 
 pub fn Offsets.include(edit self, offset: AirOffset) {
   (@lowest, @highest) = (min(@lowest, offset), max(@highest, offset))
@@ -39,4 +45,25 @@ pub inline fn Series.add(edit self, hour: Size, reading: Reading) {
 
 fn out_of_range(offset: AirOffset) -> Refusal {
   Refusal { message: "air_c: must be from -100 to 70 after a span's offset of {offset} is added" }
+}
+
+// Rates a span for one hour, as if this were its only station.
+pub inline fn Series.rate(self, terms: Terms, tie: Tie, hour: Size, worst: Weather) -> SpanRating {
+  proved require @offsets.has(tie.air_offset), hour < @readings.size
+
+  heat.rate(terms, @readings[hour].adjusted(tie.wind_share, tie.air_offset), worst)
+}
+
+// Combines a span's rating for each hour with the one that this station gives it.
+pub simd fn Series.limit(self, terms: Terms, tie: Tie, worst: Weather, edit ratings: [SpanRating]) {
+  proved require @offsets.has(tie.air_offset), ratings.size == @readings.size
+
+  claim every hour, before in old ratings {
+    ratings[hour] == before.combine(@rate(terms, tie, hour, worst))
+  }
+
+  simd512.enable()
+  for hour in 0..ratings.size {
+    ratings[hour] = ratings[hour].combine(@rate(terms, tie, hour, worst))
+  }
 }

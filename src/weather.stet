@@ -1,4 +1,5 @@
 // The weather at one span in one hour, and what stands in for it when the forecast has a gap.
+import ./wire { Share }
 
 // These ranges are wider than any weather on record. They're here to refuse a wrong unit, or a
 // marker such as -999, which would otherwise be rated as very cold air.
@@ -89,6 +90,18 @@ pub inline fn Reading.parse(air: [u8], wind: [u8], direction: [u8], sun: [u8]) -
 // Whether the air is still in its range with an offset added. Air that's missing takes no offset.
 pub inline fn Reading.allows(self, air_offset: AirOffset) -> Bool {
   @air.is_nan() or -100.0 <= @air + air_offset <= 70.0
+}
+
+// Turns a station's reading into a span's.
+pub inline fn Reading.adjusted(self, wind_share: Share, air_offset: AirOffset) -> Reading {
+  proved require @allows(air_offset)
+
+  // A gap stays a gap, so the worst case that fills it gets no share or offset.
+  claim if @air.is_nan() { result.air.is_nan() } else { result.air == @air + air_offset }
+  claim if @wind.is_nan() { result.wind.is_nan() } else { result.wind == @wind * wind_share }
+  claim identical(result.direction, @direction) and identical(result.sun, @sun)
+
+  Reading { ..self, air: @air + air_offset, wind: @wind * wind_share }
 }
 
 // The values in a row of the forecast.
