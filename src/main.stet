@@ -8,7 +8,10 @@ import ./grid { Grid }
 import ./hours { Hours }
 import ./plan { Plan }
 import ./report { Report, Study, Summary }
-import ./rows { BadRow }
+import ./rows { BadRow, Refusal }
+import ./station_forecast { StationForecast }
+import ./station_weather
+import ./stations { Stations }
 import ./weather { AirCelsius, Sunshine, Weather, WindAngle, WindSpeed }
 
 type HourCount = Int where it >= 1
@@ -17,6 +20,7 @@ type HourCount = Int where it >= 1
 data Options {
   spans: cli.File,
   weather: cli.File,
+  stations: cli.File?,           // each span's weather stations, if WEATHER goes by station
   flows: cli.File?,              // the planned flows to check against the ratings
   report: Report = :lines,       // what to print
   from: Timestamp,               // when the first hour starts, such as 2027-01-07T12:00:00Z
@@ -37,15 +41,26 @@ fn Options.worst(self) -> Weather {
 
 data BadInput { message: Text }
 
-fn read_file<T: Owned>(file: cli.File, read: fn(io.File) -> T fails BadRow | io.Error) -> T {
+fn read_file<T: Owned>(
+  file: cli.File,
+  read: fn(io.File) -> T fails BadRow | Refusal | io.Error,
+) -> T {
   read(io.open(file.path())) catch e {
     message = match e {
       io.Error(error) => "{error.unquoted()}"
       BadRow(row) => "{file.text()}:{row.line}: {row.message}"
+      Refusal(refusal) => "{file.text()}: {refusal.message}"
     }
 
     fail BadInput { message }
   }
+}
+
+// Returns none without --stations.
+fn read_station_forecast(options: Options, grid: Grid, hours: Hours) -> StationForecast? {
+  stations = read_file(try options.stations, file => Stations.read(file.reader().read_all(), grid))
+  by_station = read_file(options.weather, file => station_weather.load(file, stations, hours))
+  StationForecast { stations, weather: by_station, hour_count: hours.count, worst: options.worst() }
 }
 
 fn read_study(options: Options) -> Study {
@@ -54,18 +69,23 @@ fn read_study(options: Options) -> Study {
   hours = Hours.of(options.from, options.hours)
     else fail BadInput { message: "--hours runs past the year 9999" }
   var grid = read_file(options.spans, Grid.load)
-  ratings = read_file(options.weather, file => {
-    forecast.rate(file, grid, hours, options.worst(), options.report.detail)
-  })
+  by_station = read_station_forecast(options, grid, hours)
+  ratings = match by_station {
+    some(stations) => stations.rate(grid, options.report.detail)
+    none => read_file(options.weather, file => {
+      forecast.rate(file, grid, hours, options.worst(), options.report.detail)
+    })
+  }
 
-  grid.drop_terms()
+  // A report only needs the terms to name a span's station.
+  if by_station is none { grid.drop_terms() }
   plan = if options.flows is some(flows) {
     read_file(flows, file => Plan.load(file, grid, hours))
   } else {
     Plan.empty()
   }
 
-  study = Study { grid, hours, ratings, plan }
+  study = Study { grid, hours, ratings, plan, by_station }
   if options.flows is some(flows) and not study.has_flow() {
     rated = "from {hours.text(0)} to {hours.text(hours.count - 1)}"
     message = "{flows.text()}: there's no flow for any hour that's being rated, {rated}"

@@ -33,6 +33,20 @@ pub inline fn put_exact(edit out: [u8], at: Size, text: [u8]) -> Size {
   at + text.size
 }
 
+// Adds a last cell to the row whose line break is just before `at`. The buffer grows by as much, so
+// any room that was made for later rows is still there.
+pub fn add_last_cell(edit out: List<u8>, at: Size, cell: [u8]) -> Size {
+  require 0 < at <= out.size
+
+  claim at <= result <= out.size
+  claim out[..result] == (old out)[..at - 1] + ",".bytes + cell + "\n".bytes
+
+  out.grow_by(cell.size + 1, 0)
+  out[at - 1] = ','
+  end = put_exact(edit out, at, cell)
+  put_exact(edit out, end, "\n")
+}
+
 // Numbers below this are looked up.
 pub const small = 10_000
 

@@ -8,10 +8,16 @@ import ./printer { Texts }
 import ./rating { LineRating }
 import ./ratings { Ratings }
 import ./span_rows
+import ./station_forecast { StationForecast }
 import ./tables { Detail }
 
-pub data Study { grid: Grid, hours: Hours, ratings: Ratings, plan: Plan }
-  where ratings.lines() == grid.lines and ratings.hour_count() == hours.count
+pub data Study {
+  grid: Grid,
+  hours: Hours,
+  ratings: Ratings,
+  plan: Plan,
+  by_station: StationForecast? = none,  // what the ratings came from, with --stations
+} where ratings.lines() == grid.lines and ratings.hour_count() == hours.count
 
 // Whether a line's planned flow for an hour, in either direction, is more than any of its spans'
 // ratings in whole amperes.
@@ -54,10 +60,10 @@ pub spec fn Study.checked(self) -> List<(Int, Int)> { @checked_in(@rated()) }
 pub table Report | detail: Detail | header: Str {
   lines          | :lines         | line_header
   overloads      | :lines         | line_header
-  spans          | :spans         | "line,hour,span,rating_a,missing\n"
+  spans          | :spans         | "line,hour,span,rating_a,missing"
 }
 
-const line_header = "line,hour,rating_a,weakest_span,spans_missing_weather,planned_a,overloaded\n"
+const line_header = "line,hour,rating_a,weakest_span,spans_missing_weather,planned_a,overloaded"
 
 // What was found for one line in one hour.
 data Finding { rating: LineRating, planned: Flow? }
@@ -193,7 +199,7 @@ pub fn Study.print(self, report: Report) {
   claim if succeeds { io.write_stdout never failed }
 
   hour_cells = @hour_cells()
-  io.write_stdout(report.header)
+  io.write_stdout(report.header + if @by_station is none { "\n" } else { ",station\n" })
 
   // The first write that fails has to end this. The runtime stops a program that goes on losing
   // output, with an exit code of its own.
@@ -278,6 +284,7 @@ fn Study.format(self, report: Report, part: [Section], hour_cells: Texts) -> Pag
         at,
         @grid,
         @ratings,
+        @by_station,
         @grid.lines[line],
         first_hour,
         end_hour,
@@ -341,7 +348,9 @@ inline fn Study.put_finding(
   at = printer.put_number(edit out, at, finding.rating.spans_missing_weather)
   prove out[..at]
     == (old out)[..start] + @rating_cells(@grid.lines[line], hour, finding.rating, hour_cells)
-  put_flow(edit out, at, finding)
+  at = put_flow(edit out, at, finding)
+  stations = @by_station else return at
+  printer.add_last_cell(edit out, at, stations.cell(@grid, weakest, hour))
 }
 
 inline fn put_flow(edit out: [u8], start: Size, finding: Finding) -> Size {

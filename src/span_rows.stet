@@ -5,6 +5,7 @@ import ./printer { Texts }
 import ./rating { SpanRating }
 import ./ratings { Ratings }
 import ./runs { Place }
+import ./station_forecast { StationForecast }
 import ./weather { Missing, Value }
 
 // How a row ends, for each Missing.
@@ -80,6 +81,7 @@ pub fn put(
   start: Size,
   grid: Grid,
   all_ratings: Ratings,
+  by_station: StationForecast?,
   line: Line,
   first_hour: Size,
   end_hour: Size,
@@ -104,7 +106,7 @@ pub fn put(
     }
 
     while i < count {
-      if fits {
+      if fits and by_station is none {
         (written, next) = put_usual(
           edit out,
           at,
@@ -124,6 +126,10 @@ pub fn put(
       at = printer.put_number(edit out, at, ratings[i * step].milliamps() / 1000)
       at = printer.put_fraction(edit out, at, ratings[i * step].milliamps() % 1000)
       at = endings.put(edit out, at, Int(ratings[i * step].missing().bits))
+      if by_station is some(stations) {
+        at = printer.add_last_cell(edit out, at, stations.cell(grid, line.first + i, hour))
+      }
+
       i += 1
     }
   }

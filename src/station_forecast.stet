@@ -47,3 +47,10 @@ pub fn StationForecast.limiting_station(self, terms: Terms, span: Size, hour: Si
   ) else panic("every span has a station")
   lowest.station
 }
+
+// That station's name, as a report has it.
+pub fn StationForecast.cell(self, grid: Grid, span: Size, hour: Size) -> [u8] {
+  from self
+
+  @stations.cells[@limiting_station(grid.terms.get(span), span, hour)]
+}

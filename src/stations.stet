@@ -1,6 +1,7 @@
 // Which weather stations each span is rated from, as the stations file gives them.
 import csv
 import ./grid { Grid, Name }
+import ./labels
 import ./rows { Refusal }
 import ./weather { AirOffset }
 import ./wire { Share }
@@ -24,6 +25,7 @@ type Target = line(Size) | span(Size)
 // The stations that some span uses, in the order that the file first names them.
 pub type Stations {
   pub readonly by_name: Map<Text, Size>,
+  pub readonly cells: List<List<u8>>,          // each one's name, as CSV
   pub readonly ties_by_span: List<List<Tie>>,  // each span's are in the order of their rows
 }
   claim every ties in @ties_by_span { ties.size > 0 }
@@ -55,7 +57,13 @@ pub fn Stations.read(file: [u8], grid: Grid) -> Stations {
     fail Refusal { message: "span {span} of line {line} has no station" }
   }
 
-  Stations { by_name, ties_by_span }
+  Stations { by_name, cells: by_name.map((name, _) => cell_of(name)), ties_by_span }
+}
+
+fn cell_of(name: Str) -> List<u8> {
+  var with_comma = List<u8>()
+  labels.add_cell(edit with_comma, name)
+  with_comma[..with_comma.size - 1]
 }
 
 // Gives each span its own ties, and those of its line that none of its own replaces.
