@@ -95,6 +95,14 @@ fn read_study(options: Options) -> Study {
   study
 }
 
+// A station that has no row for any rated hour may be misspelled.
+fn print_station_warning(stations: StationForecast) {
+  count = stations.weather.count(series => series.has_no_rows())
+  if count > 0 {
+    Log.line("line-ratings: stations with no weather: {count} of {stations.weather.size}")
+  }
+}
+
 // These go to standard error, so that they're seen whichever report was asked for.
 fn print_warnings(summary: Summary, plan: Plan, has_flows_file: Bool) {
   claim if summary.overloaded > 0 {
@@ -170,6 +178,7 @@ fn main() -> u8 {
     return io.report(3, "line-ratings: the report is incomplete: {e}")
   }
 
+  if study.by_station is some(stations) { print_station_warning(stations) }
   summary = study.summary()
   print_warnings(summary, study.plan, options.flows is not none)
   if summary.overloaded > 0 { 1 } else { 0 }

@@ -421,7 +421,7 @@ test "a gap at any station is flagged, and takes the worst case as it's given" w
   })
 }
 
-test "a misspelled station rates its span in the worst case" with scenarios {
+test "a misspelled station is counted first, and rates its span in the worst case" with scenarios {
   ties = "Ridge,,Hill,1,0\nRidge,2-3,Fram,0.5,2\nValley,,Hill,1,0\nValley,,Port,1,0\n"
   rows = "Hill,2027-07-01T12:00:00Z,30,2,90,900\n"
     + "Farm,2027-07-01T12:00:00Z,30,2,90,900\n"
@@ -442,7 +442,8 @@ test "a misspelled station rates its span in the worst case" with scenarios {
 
       """
 
-    stderr = "line-ratings: ratings with missing weather: 3 of 4\n"
+    stderr = "line-ratings: stations with no weather: 1 of 3\n"
+      + "line-ratings: ratings with missing weather: 3 of 4\n"
       + "line-ratings: flows that are too high: 2 of 4\n"
     expect run_command("{rate_stations} --hours 2 --flows flows.csv --report overloads")
       == CommandResult { exit_code: 1, stdout, stderr }
@@ -516,5 +517,15 @@ test "with stations, files may be written in any style, but not cut off" with sc
       write_file(name, kept)
       expect run_command("{rate_stations} --hours 1") == cut_off(name, kept.split('\n').count())
     }
+  })
+}
+
+test "a station with an empty row isn't counted, but one with only other hours is" with scenarios {
+  ties = "Ridge,,Hill,1,0\nRidge,1-2,Hill,0.5,0\nRidge,,Farm,1,0\n"
+  rows = "Hill,2027-07-01T13:00:00Z,,,,\nFarm,2027-07-01T14:00:00Z,30,2,90,900\n"
+  with_stations(ridge_spans, ties, rows, () => {
+    result = run_command("{rate_stations} --hours 2 --report {each("lines", "spans")}")
+    expect result.exit_code == 0
+    expect result.stderr.starts_with("line-ratings: stations with no weather: 1 of 2\n")
   })
 }

@@ -33,6 +33,8 @@ pub fn Series.new(offsets: Offsets, hour_count: Size) -> Series {
   }
 }
 
+pub fn Series.has_no_rows(self) -> Bool { not @has_row.has(true) }
+
 pub inline fn Series.add(edit self, hour: Size, reading: Reading) {
   if @has_row[hour] {
     fail Refusal { message: "this station already has a row for this hour" }
