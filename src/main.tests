@@ -172,12 +172,14 @@ test "a reader that goes away ends the tool with 141" with scenarios {
 }
 
 test "the whole report matches a plain model's" (seed: u32) with scenarios {
-  case = model.any_case(seed)
+  option = each("", "--stations stations.csv")
+  case = model.any_case(seed, option != "")
   scenarios.run(main, autostart: false, () => {
     write_file("spans.csv", case.spans)
     write_file("weather.csv", case.weather)
     write_file("flows.csv", case.flows)
-    rate = "spans.csv weather.csv --flows flows.csv {model.options}"
+    write_file("stations.csv", case.stations)
+    rate = "spans.csv weather.csv --flows flows.csv {option} {model.options}"
     expected = CommandResult {
       exit_code: case.exit_code,
       stdout: case.report,
@@ -189,7 +191,8 @@ test "the whole report matches a plain model's" (seed: u32) with scenarios {
       == CommandResult { ..expected, stdout: case.overloads }
 
     // The report of spans shows no flows, but they're still checked.
-    expect CommandResult { ..run_command("{rate} --report spans"), stdout: case.report } == expected
+    expect run_command("{rate} --report spans")
+      == CommandResult { ..expected, stdout: case.span_report }
   })
 }
 

@@ -13,14 +13,16 @@ pub const options = "--from 2027-01-07T00:00:00Z --hours {hour_count} "
 pub data Case {
   spans: Text,
   weather: Text,
+  stations: Text = samples.stations_header,
   flows: Text,
   report: Text,
   overloads: Text,
+  span_report: Text,
   warnings: Text = "",
   exit_code: Int = 0,
 }
 
-const header = "line,hour,rating_a,weakest_span,spans_missing_weather,planned_a,overloaded\n"
+const header = "line,hour,rating_a,weakest_span,spans_missing_weather,planned_a,overloaded"
 
 data Span { name: Text, bearing: F64, wire: Wire }
 
@@ -51,9 +53,14 @@ fn any_value(edit rng: random.Rng, low: Int, high: Int) -> F64? {
   if rng.below(12) == 0 { none } else { F64(10 * low + rng.below(10 * (high - low) + 1)) / 10.0 }
 }
 
-// Adds a span's weather for one hour to `rows`, unless it's left out. Returns the span's current,
-// and whether any of its weather was missing.
-fn add_weather(edit rng: random.Rng, edit rows: List<Text>, key: Str, span: Span) -> (F64, Bool) {
+const columns: List<Text> = ["air_c", "wind_m_s", "wind_from_deg", "sun_w_m2"]
+
+// One for each of those columns.
+type Values = List<F64?>
+
+// Makes up the weather of a span or a station for one hour, and adds it to `rows` unless it's left
+// out.
+fn add_weather(edit rng: random.Rng, edit rows: List<Text>, key: Str) -> Values {
   var values = List<F64?>.filled(4, none)
   if rng.below(8) > 0 {
     for i, (low, high) in [(-20, 45), (0, 8), (0, 360), (0, 1100)] {
@@ -64,25 +71,93 @@ fn add_weather(edit rng: random.Rng, edit rows: List<Text>, key: Str, span: Span
     rows.push("{key},{cells.join(",")}\n")
   }
 
-  angle = values[2].map(wind => (wind - span.bearing).to_radians().sin().abs().asin().to_degrees())
+  values
+}
+
+fn Span.milliamps(self, values: Values, wind_share: F64 = 1.0, air_offset: F64 = 0.0) -> Int {
+  angle = values[2].map(wind => (wind - @bearing).to_radians().sin().abs().asin().to_degrees())
   weather = Weather {
-    air: values[0] else 38.0,
-    wind: values[1] else 0.5,
+    air: values[0].map(air => air + air_offset) else 38.0,
+    wind: values[1].map(wind => wind * wind_share) else 0.5,
     angle: angle else 20.0,
     sun: values[3] else 900.0,
   }
 
-  (plain.current(span.wire, weather), values.any(value => value is none))
+  (plain.current(@wire, weather) * 1000.0).floor().to_int() else panic("a current is finite")
 }
 
-pub fn any_case(seed: u32) -> Case {
+// A span's rating for one hour. `ending` is what its row has after the cells that all runs have.
+data Rating { milliamps: Int, missing: List<Text>, ending: Text = "\n" }
+
+fn missing_from(sources: [Values]) -> List<Text> {
+  [0, 1, 2, 3].filter(i => sources.any(values => values[i] is none)).map(i => columns[i])
+}
+
+fn start_of(hour: Int) -> Text { "2027-01-07T0{hour}:00:00Z" }
+
+data Station { name: Text, by_hour: List<Values>, has_rows: Bool }
+
+fn any_station(edit rng: random.Rng, edit rows: List<Text>, name: Str) -> Station {
+  (is_silent, row_count) = (rng.below(6) == 0, rows.size)
+  by_hour = List.filled_by(hour_count, hour => {
+    if is_silent { return List<F64?>.filled(4, none) }
+    add_weather(edit rng, edit rows, "{name},{start_of(hour)}")
+  })
+
+  Station { name, by_hour, has_rows: rows.size > row_count }
+}
+
+// A row of the stations file.
+data Tie { span: Text, station: Station, wind_share: F64, air_offset: F64 }
+
+// Makes up a line's rows, which leave none of its spans without a station.
+fn any_ties(edit rng: random.Rng, spans: [Span], stations: [Station]) -> List<Tie> {
+  var ties = List<Tie>()
+  while spans.any(span => span.ties_in(ties).is_empty()) or rng.below(4) > 0 {
+    span = if rng.below(3) == 0 { "" } else { spans[rng.below(spans.size)].name }
+    station = stations[rng.below(stations.size)]
+    if ties.any(tie => tie.span == span and tie.station.name == station.name) { continue }
+    (wind_share, air_offset) = (F64(rng.below(11)) / 10.0, F64(rng.below(401) - 200) / 10.0)
+    ties.push(Tie { span, station, wind_share, air_offset })
+  }
+
+  ties
+}
+
+// Which of its line's rows count for a span.
+fn Span.ties_in(self, ties: [Tie]) -> List<Tie> {
+  own = ties.filter(tie => tie.span == @name).map(tie => tie.station.name)
+  ties.filter(tie => tie.span == @name or (tie.span == "" and not own.has(tie.station.name)))
+}
+
+fn Span.rate_by_stations(self, line_ties: [Tie], hour: Int) -> Rating {
+  ties = @ties_in(line_ties)
+  given = ties.map(tie => @milliamps(tie.station.by_hour[hour], tie.wind_share, tie.air_offset))
+  lowest = given.find(given.sorted()[0]) else panic("it's one of them")
+  Rating {
+    milliamps: given[lowest],
+    missing: missing_from(ties.map(tie => tie.station.by_hour[hour])),
+    ending: ",{ties[lowest].station.name}\n",
+  }
+}
+
+pub fn any_case(seed: u32, has_stations: Bool) -> Case {
   var rng = random.new(seed), weather_rows = List<Text>()
+  ending = if has_stations { ",station\n" } else { "\n" }
   var case = Case {
     spans: samples.spans_header,
-    weather: samples.weather_header,
+    weather: if has_stations { samples.station_weather_header } else { samples.weather_header },
     flows: "line,hour,planned_a\n",
-    report: header,
-    overloads: header,
+    report: header + ending,
+    overloads: header + ending,
+    span_report: "line,hour,span,rating_a,missing{ending}",
+  }
+
+  var stations = List<Station>(), used = Set<Text>()
+  if has_stations {
+    for name in ["Hill", "hill", "\"Port, \"\"old\"\"\"", "Brûlé".repeat(50)] {
+      stations.push(any_station(edit rng, edit weather_rows, name))
+    }
   }
 
   var rated = 0, flagged = 0, planned = 0, too_high = 0
@@ -93,35 +168,52 @@ pub fn any_case(seed: u32) -> Case {
     for i in 0..1 + rng.below(6) { spans.push(any_span(edit rng, "s{9 - i}")) }
     for span in spans { case.spans += span.row(line) }
 
+    ties = if has_stations { any_ties(edit rng, spans, stations) } else { [] }
+    for tie in ties {
+      case.stations += "{line},{tie.span},{tie.station.name},{tie.wind_share},{tie.air_offset}\n"
+      used.add(tie.station.name)
+    }
+
     for hour in 0..hour_count {
-      start = "2027-01-07T0{hour}:00:00Z"
-      var milliamps = List<Int>(), gap_count = 0
-      for span in spans {
-        key = "{line},{span.name},{start}"
-        (amps, has_gap) = add_weather(edit rng, edit weather_rows, key, span)
-        milliamps.push((amps * 1000.0).floor().to_int() else panic("a current is finite"))
-        gap_count += Int(has_gap)
+      start = start_of(hour)
+      ratings = spans.map(span => {
+        if has_stations { return span.rate_by_stations(ties, hour) }
+        values = add_weather(edit rng, edit weather_rows, "{line},{span.name},{start}")
+        Rating { milliamps: span.milliamps(values), missing: missing_from([values]) }
+      })
+
+      for i, span in ratings {
+        cells = "{(F64(span.milliamps) / 1000.0).to_fixed(3)},{span.missing.join(" ")}"
+        case.span_report += "{line},{start},{spans[i].name},{cells}{span.ending}"
       }
 
+      milliamps = ratings.map(span => span.milliamps)
+      gap_count = ratings.count(span => not span.missing.is_empty())
       lowest = milliamps.sorted()[0]
       weakest = milliamps.find(lowest) else panic("it's one of them")
       rating = lowest / 1000
       row = "{line},{start},{rating},{spans[weakest].name},{gap_count},"
+      row_end = ratings[weakest].ending
       (rated, flagged) = (rated + 1, flagged + Int(gap_count > 0))
       if has_lost_flows or rng.below(4) == 0 {
-        case.report += "{row},\n"
+        case.report += "{row},{row_end}"
         continue
       }
 
       flow = (rating - 1 + rng.below(3)) * (1 - 2 * rng.below(2))
       case.flows += "{line},{start},{flow}\n"
-      case.report += "{row}{flow},{if flow.abs() > rating { "yes" } else { "no" }}\n"
+      case.report += "{row}{flow},{if flow.abs() > rating { "yes" } else { "no" }}{row_end}"
       planned += 1
       if flow.abs() > rating {
-        case.overloads += "{row}{flow},yes\n"
+        case.overloads += "{row}{flow},yes{row_end}"
         too_high += 1
       }
     }
+  }
+
+  silent = stations.count(station => used.has(station.name) and not station.has_rows)
+  if silent > 0 {
+    case.warnings += "line-ratings: stations with no weather: {silent} of {used.size}\n"
   }
 
   if flagged > 0 {
@@ -140,7 +232,7 @@ pub fn any_case(seed: u32) -> Case {
   if planned == 0 {
     warnings = "line-ratings: flows.csv: there's no flow for any hour that's being rated, "
       + "from 2027-01-07T00:00:00Z to 2027-01-07T02:00:00Z\n"
-    case = Case { ..case, report: "", overloads: "", warnings, exit_code: 2 }
+    case = Case { ..case, report: "", overloads: "", span_report: "", warnings, exit_code: 2 }
   }
 
   // Sorted rows go span by span, and those that are left alone go along each line's spans.
