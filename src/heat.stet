@@ -68,7 +68,7 @@ pub type TermColumns { columns: [List<F64>; term_count] }
     every number in @columns[term] { 0.0 <= number <= most_terms[term] }
   }
 
-pub spec fn TermColumns.span_count(self) -> Int { @columns[0].size - lanes }
+pub fn TermColumns.span_count(self) -> Int { @columns[0].size - lanes }
 
 pub fn TermColumns.new() -> TermColumns {
   claim result.span_count() == 0

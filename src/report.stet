@@ -221,13 +221,20 @@ spec fn Study.is_right(self, row: Row, hour_cells: Texts) -> Bool {
   opaque
   line = @grid.lines.get(row.line) else return false
   start = @rating_cells(line, row.hour, row.rating, hour_cells)
-  verdict = if @is_too_high(row.line, row.hour) { ",yes\n" } else { ",no\n" }
+  verdict = if @is_too_high(row.line, row.hour) { ",yes" } else { ",no" }
+  end = @row_end(line.first + row.rating.weakest, row.hour)
   row.rating.is_rating_of(@ratings.of_spans(line, row.hour))
     and if @plan.planned(row.line, row.hour) is none {
-      row.text == start + ",,\n".bytes
+      row.text == start + ",,".bytes + end
     } else {
-      row.text.starts_with(start + ",".bytes) and row.text.ends_with(verdict)
+      row.text.starts_with(start + ",".bytes) and row.text.ends_with(verdict.bytes + end)
     }
+}
+
+// With --stations, a row ends with the one that sets its weakest span's rating.
+spec fn Study.row_end(self, weakest: Int, hour: Int) -> [u8] {
+  stations = @by_station else return "\n".bytes
+  ",".bytes + stations.limiting_cell(@grid, weakest, hour) + "\n".bytes
 }
 
 // A row's first five cells. Its names are the two halves of the weakest span's label.

@@ -49,9 +49,21 @@ fn out_of_range(offset: AirOffset) -> Refusal {
   Refusal { message: "air_c: must be from -100 to 70 after a span's offset of {offset} is added" }
 }
 
+// The rating that this station gives a span in an hour.
+pub spec fn Series.rating(self, terms: Terms, tie: Tie, hour: Int, worst: Weather) -> SpanRating {
+  opaque
+  if not (0 <= hour < @readings.size and @readings[hour].allows(tie.air_offset)) {
+    return rating.unrated
+  }
+
+  heat.rate(terms, @readings[hour].adjusted(tie.wind_share, tie.air_offset), worst)
+}
+
 // Rates a span for one hour, as if this were its only station.
 pub inline fn Series.rate(self, terms: Terms, tie: Tie, hour: Size, worst: Weather) -> SpanRating {
   proved require @offsets.has(tie.air_offset), hour < @readings.size
+
+  claim result == @rating(terms, tie, hour, worst)
 
   heat.rate(terms, @readings[hour].adjusted(tie.wind_share, tie.air_offset), worst)
 }
@@ -61,7 +73,7 @@ pub simd fn Series.limit(self, terms: Terms, tie: Tie, worst: Weather, edit rati
   proved require @offsets.has(tie.air_offset), ratings.size == @readings.size
 
   claim every hour, before in old ratings {
-    ratings[hour] == before.combine(@rate(terms, tie, hour, worst))
+    ratings[hour] == before.combine(@rating(terms, tie, hour, worst))
   }
 
   simd512.enable()

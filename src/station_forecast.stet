@@ -23,6 +23,25 @@ pub data StationForecast {
     }
   }
 
+// The rating that each of a span's stations gives it in an hour.
+pub spec fn StationForecast.given(self, terms: Terms, span: Int, hour: Int) -> List<SpanRating> {
+  if not (0 <= span < @stations.ties_by_span.size and 0 <= hour < @hour_count) { return [] }
+  @stations.ties_by_span[span].map(tie => @weather[tie.station].rating(terms, tie, hour, @worst))
+}
+
+// The position of the first rating that none of the others is below.
+spec fn first_lowest(given: [SpanRating]) -> Int? {
+  given.find_where(one => every other in given { one.milliamps() <= other.milliamps() })
+}
+
+// The name of the first of a span's stations that gives it the lowest rating in an hour.
+pub spec fn StationForecast.limiting_cell(self, grid: Grid, span: Int, hour: Int) -> [u8] {
+  opaque
+  if not (0 <= span < grid.terms.span_count()) { return [] }
+  first = first_lowest(@given(grid.terms.get(span), span, hour)) else return []
+  @stations.cells.get(@stations.ties_by_span[span][first].station) else []
+}
+
 // Returns a span's rating for each hour.
 fn StationForecast.rate_span(self, terms: Terms, span: Size) -> List<SpanRating> {
   var ratings = List.filled(@hour_count, unlimited)
@@ -42,15 +61,24 @@ pub fn StationForecast.rate(self, grid: Grid, detail: Detail) -> Ratings {
 pub fn StationForecast.limiting_station(self, terms: Terms, span: Size, hour: Size) -> Size {
   require hour < @hour_count
 
-  lowest = @stations.ties_by_span[span].min_by(
-    tie => @weather[tie.station].rate(terms, tie, hour, @worst).milliamps()
-  ) else panic("every span has a station")
-  lowest.station
+  spec given = @given(terms, span, hour)
+  claim first_lowest(given) is some(first) and result == @stations.ties_by_span[span][first].station
+
+  ties = @stations.ties_by_span[span]
+  lowest = ties.find_min_by(tie => @weather[tie.station].rate(terms, tie, hour, @worst).milliamps())
+    else panic("every span has a station")
+  prove every other in given { given[lowest].milliamps() <= other.milliamps() }
+  prove every earlier in 0..lowest { given[lowest].milliamps() < given[earlier].milliamps() }
+  prove first_lowest(given) == lowest
+  ties[lowest].station
 }
 
 // That station's name, as a report has it.
 pub fn StationForecast.cell(self, grid: Grid, span: Size, hour: Size) -> [u8] {
   from self
+  require span < grid.terms.span_count()
+
+  claim result == @limiting_cell(grid, span, hour)
 
   @stations.cells[@limiting_station(grid.terms.get(span), span, hour)]
 }
