@@ -189,6 +189,21 @@ pub inline fn rate(terms: Terms, reading: Reading, worst: Weather) -> SpanRating
   SpanRating.of(to_milliamps(current(terms, conditions)), missing)
 }
 
+// Air of -0 degrees is rated as air of 0 is. Adding an offset of 0 turns one into the other.
+pub proof fn equal_air_rates_alike(terms: Terms, a: Reading, b: Reading, worst: Weather) {
+  require a.air == b.air or identical(a.air, b.air)
+  require identical((a.wind, a.direction, a.sun), (b.wind, b.direction, b.sun))
+
+  claim rate(terms, a, worst) == rate(terms, b, worst)
+
+  spec one = a.complete(terms.bearing, worst).0
+  spec other = b.complete(terms.bearing, worst).0
+  prove identical(larger(terms.limit - one.air, 0.0), larger(terms.limit - other.air, 0.0))
+  prove identical(one.air + zero_celsius, other.air + zero_celsius)
+  prove identical((one.wind, one.angle, one.sun), (other.wind, other.angle, other.sun))
+  prove identical(current(terms, one), current(terms, other))
+}
+
 // Whether a rating is that of a span, in the weather of one of a block's rows.
 pub spec fn TermColumns.is_rating(
   self,

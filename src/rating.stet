@@ -30,12 +30,40 @@ pub spec fn SpanRating.is_lowest_of(self, given: [SpanRating]) -> Bool {
 
 // Returns the lower current, with every value flagged that either rating lacks.
 pub inline fn SpanRating.combine(self, other: SpanRating) -> SpanRating {
+  claim every value: Value {
+    result.missing().has(value) == (@missing().has(value) or other.missing().has(value))
+  }
+
   missing = Missing { bits: @missing().bits | other.missing().bits }
   SpanRating.of(min(@milliamps(), other.milliamps()), missing)
 }
 
 // Combining this with a rating gives that rating.
 pub const unlimited = SpanRating.of(u32.max_value(), Missing.of([]))
+
+// Combining some ratings one at a time keeps the rule.
+pub spec fn combined(given: [SpanRating]) -> SpanRating {
+  claim if given.size == 0 { result == unlimited } else { result.is_lowest_of(given) }
+
+  last = given.last() else return unlimited
+  combined(given[..given.size - 1]).combine(last)
+}
+
+// Wherever the new stations' rows go, they never raise a span's rating or clear one of its flags.
+pub proof fn more_stations_are_no_less_safe(
+  before: SpanRating,
+  after: SpanRating,
+  fewer: [SpanRating],
+  more: [SpanRating],
+) {
+  require before.is_lowest_of(fewer), after.is_lowest_of(more)
+  require every given in fewer { more.has(given) }
+
+  claim after.milliamps() <= before.milliamps()
+  claim every value: Value {
+    if before.missing().has(value) { after.missing().has(value) }
+  }
+}
 
 pub spec fn blanks(count: Int) -> List<SpanRating?> { range_list(0, count).map(_ => none) }
 

@@ -4,7 +4,7 @@ import ./heat { Terms }
 import ./rating { SpanRating }
 import ./rows { Refusal }
 import ./stations { Tie }
-import ./weather { AirOffset, Reading, Weather }
+import ./weather { AirOffset, Reading, Value, Weather }
 
 // A range that has the air offset of each of a station's ties. Any reading allows an offset of 0.
 pub data Offsets { lowest: AirOffset = 0.0, highest: AirOffset = 0.0 }
@@ -26,6 +26,9 @@ pub type Series {
   }
 
 pub fn Series.new(offsets: Offsets, hour_count: Size) -> Series {
+  claim every reading in result.readings { identical(reading, Reading.empty()) }
+  claim result.has_no_rows()
+
   Series {
     offsets,
     readings: List.filled(hour_count, Reading.empty()),
@@ -36,6 +39,16 @@ pub fn Series.new(offsets: Offsets, hour_count: Size) -> Series {
 pub fn Series.has_no_rows(self) -> Bool { not @has_row.has(true) }
 
 pub inline fn Series.add(edit self, hour: Size, reading: Reading) {
+  // A row is kept for its own hour, and never replaces another.
+  claim succeeds
+    == (not (old @has_row)[hour]
+      and reading.allows(@offsets.lowest)
+      and reading.allows(@offsets.highest))
+  claim if succeeds {
+    identical(@readings, (old @readings).with_item_at(hour, reading))
+      and @has_row == (old @has_row).with_item_at(hour, true)
+  }
+
   if @has_row[hour] {
     fail Refusal { message: "this station already has a row for this hour" }
   }
@@ -57,6 +70,47 @@ pub spec fn Series.rating(self, terms: Terms, tie: Tie, hour: Int, worst: Weathe
   }
 
   heat.rate(terms, @readings[hour].adjusted(tie.wind_share, tie.air_offset), worst)
+}
+
+// Whatever the tie, just the values that the station lacks are flagged.
+pub proof fn Series.flags_its_gaps(self, terms: Terms, tie: Tie, hour: Size, worst: Weather) {
+  require @offsets.has(tie.air_offset), hour < @readings.size
+
+  spec reading = @readings[hour]
+  spec missing = @rating(terms, tie, hour, worst).missing()
+  claim missing.has(:air) == reading.air.is_nan() and missing.has(:wind) == reading.wind.is_nan()
+  claim missing.has(:direction) == reading.direction.is_nan()
+  claim missing.has(:sun) == reading.sun.is_nan()
+}
+
+proof fn whole_share_changes_nothing(wind: F64, share: F64) {
+  require share == 1.0
+  claim identical(wind * share, wind)
+
+  prove identical(share, 1.0)
+  prove identical(wind * 1.0, wind)
+}
+
+// A span with one station, a share of 1 and no offset is rated as if the reading were its own.
+pub proof fn Series.plain_tie_changes_nothing(
+  self,
+  found: SpanRating,
+  terms: Terms,
+  tie: Tie,
+  hour: Size,
+  worst: Weather,
+) {
+  require tie.wind_share == 1.0, tie.air_offset == 0.0, hour < @readings.size
+  require found.is_lowest_of([@rating(terms, tie, hour, worst)])
+
+  spec own = heat.rate(terms, @readings[hour], worst)
+  claim found.milliamps() == own.milliamps()
+  claim every value: Value { found.missing().has(value) == own.missing().has(value) }
+
+  spec adjusted = @readings[hour].adjusted(tie.wind_share, tie.air_offset)
+  whole_share_changes_nothing(@readings[hour].wind, tie.wind_share)
+  heat.equal_air_rates_alike(terms, adjusted, @readings[hour], worst)
+  prove @rating(terms, tie, hour, worst) == own
 }
 
 // Rates a span for one hour, as if this were its only station.

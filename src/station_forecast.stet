@@ -1,7 +1,7 @@
 // Rates each span by whichever of its weather stations gives it the lowest rating.
 import ./grid { Grid }
 import ./heat { Terms }
-import ./rating { SpanRating, unlimited }
+import ./rating { SpanRating, combined, unlimited }
 import ./ratings { Ratings }
 import ./series { Series }
 import ./stations { Stations }
@@ -44,8 +44,16 @@ pub spec fn StationForecast.limiting_cell(self, grid: Grid, span: Int, hour: Int
 
 // Returns a span's rating for each hour.
 fn StationForecast.rate_span(self, terms: Terms, span: Size) -> List<SpanRating> {
+  claim result.size == @hour_count
+  claim every hour, rating in result { rating.is_lowest_of(@given(terms, span, hour)) }
+
   var ratings = List.filled(@hour_count, unlimited)
-  for tie in @stations.ties_by_span[span] {
+  for done, tie in @stations.ties_by_span[span] {
+    invariant ratings.size == @hour_count
+    invariant every hour, rating in ratings {
+      rating == combined(@given(terms, span, hour)[..done])
+    }
+
     @weather[tie.station].limit(terms, tie, @worst, edit ratings)
   }
 
@@ -53,6 +61,14 @@ fn StationForecast.rate_span(self, terms: Terms, span: Size) -> List<SpanRating>
 }
 
 pub fn StationForecast.rate(self, grid: Grid, detail: Detail) -> Ratings {
+  require grid.terms.span_count() == grid.span_count()
+
+  claim every span in 0..grid.span_count() {
+    every hour in 0..@hour_count {
+      result.of_span(span, hour).is_lowest_of(@given(grid.terms.get(span), span, hour))
+    }
+  }
+
   Ratings.collect(grid, @hour_count, detail, span => @rate_span(grid.terms.get(span), span))
 }
 

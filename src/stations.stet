@@ -22,6 +22,9 @@ pub data Tie { station: Size, wind_share: Share, air_offset: AirOffset }
 // What a row ties to its station, as a position in the Grid.
 type Target = line(Size) | span(Size)
 
+// A row's target and its station, which no other row may share.
+type RowKey = (Target, Size)
+
 // The stations that some span uses, in the order that the file first names them.
 pub type Stations {
   pub readonly by_name: Map<Text, Size>,
@@ -32,7 +35,7 @@ pub type Stations {
 
 // Fails with a BadRow for a mistake in a row, or else with a Refusal if a span has no station.
 pub fn Stations.read(file: [u8], grid: Grid) -> Stations {
-  var by_name = Map<Text, Size>(), ties = Map<(Target, Size), Tie>()
+  var by_name = Map<Text, Size>(), ties = Map<RowKey, Tie>()
   rows.each_record<StationRow>(file, (row, _) => {
     target: Target = match row.span {
       some(span) => :span(grid.find_span(row.line, span))
@@ -66,8 +69,31 @@ fn cell_of(name: Str) -> List<u8> {
   with_comma[..with_comma.size - 1]
 }
 
-// Gives each span its own ties, and those of its line that none of its own replaces.
-fn share_out(ties: Map<(Target, Size), Tie>, grid: Grid) -> List<List<Tie>> {
+// Whether a row is a span's own, or is its line's and isn't replaced by one of its own.
+spec fn counts_for(span: Size, key: RowKey, ties: Map<RowKey, Tie>, grid: Grid) -> Bool {
+  match key.0 {
+    :span(named) => named == span
+    :line(line) => grid.line_of_span.get(span) is some(own)
+      and own == line
+      and not ties.has((:span(span), key.1))
+  }
+}
+
+fn share_out(ties: Map<RowKey, Tie>, grid: Grid) -> List<List<Tie>> {
+  // Each span gets the tie of every row that counts for it, and no other.
+  claim result.size == grid.span_count()
+  claim every span, own in result {
+    every key, tie in ties {
+      if counts_for(span, key, ties, grid) { own.has(tie) }
+    }
+  }
+
+  claim every span, own in result {
+    every found in own {
+      any key, tie in ties { counts_for(span, key, ties, grid) and tie == found }
+    }
+  }
+
   var by_span = List.filled(grid.span_count(), List<Tie>())
   for (target, station), tie in ties {
     match target {
