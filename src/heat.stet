@@ -200,7 +200,6 @@ pub proof fn equal_air_rates_alike(terms: Terms, a: Reading, b: Reading, worst: 
   spec other = b.complete(terms.bearing, worst).0
   prove identical(larger(terms.limit - one.air, 0.0), larger(terms.limit - other.air, 0.0))
   prove identical(one.air + zero_celsius, other.air + zero_celsius)
-  prove identical((one.wind, one.angle, one.sun), (other.wind, other.angle, other.sun))
   prove identical(current(terms, one), current(terms, other))
 }
 

@@ -90,8 +90,6 @@ pub inline fn Ratings.collect(
   layout = Layout { order: :by_span, line_count: grid.lines.size, span_count, hour_count }
   var tables = Tables.new(grid, layout, detail), done: Size = 0
   while done < span_count {
-    invariant done <= span_count and tables.layout == layout and tables.grid_lines == grid.lines
-    invariant has_first_spans(tables, done)
     invariant every span in 0..done {
       every hour in 0..hour_count {
         slot(tables.added, layout, span, hour) == rate_span(span).get(hour)
@@ -101,8 +99,6 @@ pub inline fn Ratings.collect(
     count = min(span_count - done, block_ratings.ceil_div(hour_count))
     block = parallel.filled_by(count, i => rate_span(done + i))
     for i, ratings in block {
-      invariant tables.layout == layout and tables.grid_lines == grid.lines
-      invariant has_first_spans(tables, done + i)
       invariant every span in 0..done + i {
         every hour in 0..hour_count {
           slot(tables.added, layout, span, hour) == rate_span(span).get(hour)
@@ -139,10 +135,6 @@ fn add_next_span(edit tables: Tables, span: Size, ratings: [SpanRating]) {
   }
 
   proof tables.layout.numbers_run(tables.layout.span_count, span, 0, ratings.size)
-  prove tables.layout.span_index(span, 0) == span * ratings.size by {
-    unfold tables.layout.index(tables.layout.span_count, span, 0)
-  }
-
   tables.add(Run { first: Place { span, hour: 0 }, size: ratings.size }, ratings)
 }
 

@@ -87,7 +87,6 @@ proof fn whole_share_changes_nothing(wind: F64, share: F64) {
   require share == 1.0
   claim identical(wind * share, wind)
 
-  prove identical(share, 1.0)
   prove identical(wind * 1.0, wind)
 }
 

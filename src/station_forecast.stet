@@ -49,7 +49,6 @@ fn StationForecast.rate_span(self, terms: Terms, span: Size) -> List<SpanRating>
 
   var ratings = List.filled(@hour_count, unlimited)
   for done, tie in @stations.ties_by_span[span] {
-    invariant ratings.size == @hour_count
     invariant every hour, rating in ratings {
       rating == combined(@given(terms, span, hour)[..done])
     }
