@@ -12,7 +12,7 @@ fn read_ties(text: Str) -> List<Text> {
 
 test "an empty span ties every span of its line, and no other line's" {
   expect read_ties(
-    "North,{each("", " ")},Hill,1,0\nSouth,1-2, Hill ,0,-20\nNorth,2-3,Farm,0.5,20\n"
+    "North,{each("", " ", "\"\"")},Hill,1,0\nSouth,1-2, Hill ,0,-20\nNorth,2-3,Farm,0.5,20\n"
   ) == ["Hill 1 0", "Hill 1 0, Farm 0.5 20", "Hill 0 -20"]
 }
 
@@ -68,4 +68,11 @@ test "a span with no station is named as it was given, without CSV's quotes" {
   grid = Grid.read(samples.spans_header + "\"Hill, upper\",\"6\"\" é\",0,75,{samples.drake}\n")
   expect Stations.read(stations_header, grid) fails Refusal(refusal)
     and refusal.message == "span 6\" é of line Hill, upper has no station"
+}
+
+test "a span whose name means nothing to some programs isn't taken for its whole line" {
+  name = each("null", "none", "NA", "0")
+  grid = Grid.read(samples.spans.replace("2-3", name))
+  expect Stations.read(stations_header + "North,{name},Hill,1,0\n", grid) fails Refusal(refusal)
+    and refusal.message == "span 1-2 of line North has no station"
 }

@@ -89,6 +89,8 @@ pub inline fn Reading.parse(air: [u8], wind: [u8], direction: [u8], sun: [u8]) -
 
 // Whether the air is still in its range with an offset added. Air that's missing takes no offset.
 pub inline fn Reading.allows(self, air_offset: AirOffset) -> Bool {
+  claim result == is_absent_or_within(@air + air_offset, -100.0, 70.0)
+
   @air.is_nan() or -100.0 <= @air + air_offset <= 70.0
 }
 
