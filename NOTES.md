@@ -1,7 +1,7 @@
 # Notes
 
 ## Open questions
-None.
+- What should a span get when all of its stations are out of service? The ticket doesn't say, but the run can't stop or name one of them. The span has no weather, so by rule 4 it's rated in the worst case, with all four values flagged. Its `station` cell is empty.
 
 ## Rules that must always hold
 1. A line's rating is exactly the lowest of its spans' ratings, rounded down to whole amperes, and the span that's named is one with that lowest rating.
@@ -13,9 +13,12 @@ None.
 7. The exit code and the count on standard error go by the same overloads as the report, and a report that's incomplete never exits with 0 or 1.
 8. A file that's cut off anywhere but just after a line break never gives a rating.
 9. With `--flows`, a run that exits with 0 has checked at least one flow, and has said how many ratings had none to check, if any.
-10. With `--stations`, a span's rating is exactly the lowest that any one of its stations gives it, so adding a station never raises it.
-11. A gap at any of a span's stations is always flagged.
+10. With `--stations`, a span's rating is exactly the lowest that any one of its stations in service gives it, so once it has one, adding another never raises it.
+11. A gap at any of a span's stations in service is always flagged.
 12. With one station for each span, shares of 1 and offsets of 0, ratings and flags are those of the same weather written out span by span.
+13. A station that's out of service sets no rating, flags no span and is never named in a report. Its valid weather, or its lack of any, never changes a report or an exit code.
+14. Taking a station out of service never stops a run.
+15. With no station listed as out of service, every answer is as it is without `--out-of-service`.
 
 ## Other rules
 - The formulas have the shape of IEEE 738's steady state, with the air's properties folded into coefficients that each span supplies. They aren't that standard.
@@ -40,3 +43,4 @@ None.
 - A station's row of empty values counts as a row, so that station isn't among those with no weather. Its spans are still flagged.
 - Air is checked against the offsets that some span really has, so a line's row that's replaced for all of its spans refuses no weather.
 - If several spans have no station, the first in the order of the reports is named. That refusal has no line number.
+- In every file, a row whose cells are all blank is skipped. So in the file of stations that are out of service, an empty name is refused when its row has something in another column.
