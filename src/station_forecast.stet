@@ -6,7 +6,7 @@ import ./ratings { Ratings }
 import ./series { Series }
 import ./stations { Stations }
 import ./tables { Detail }
-import ./weather { Weather }
+import ./weather { Reading, Weather }
 
 // `weather` has a Series for each station.
 pub data StationForecast {
@@ -23,9 +23,11 @@ pub data StationForecast {
     }
   }
 
-// The rating that each of a span's stations gives it in an hour.
+// The rating that each of a span's stations in service gives it in an hour. A span that has none
+// gets one rating, with all of its weather missing.
 pub spec fn StationForecast.given(self, terms: Terms, span: Int, hour: Int) -> List<SpanRating> {
   if not (0 <= span < @stations.ties_by_span.size and 0 <= hour < @hour_count) { return [] }
+  if @stations.ties_by_span[span].is_empty() { return [heat.rate(terms, Reading.empty(), @worst)] }
   @stations.ties_by_span[span].map(tie => @weather[tie.station].rating(terms, tie, hour, @worst))
 }
 
@@ -34,18 +36,23 @@ spec fn first_lowest(given: [SpanRating]) -> Int? {
   given.find_where(one => every other in given { one.milliamps() <= other.milliamps() })
 }
 
-// The name of the first of a span's stations that gives it the lowest rating in an hour.
+// The name of the first of a span's stations that gives it the lowest rating in an hour, if any.
 pub spec fn StationForecast.limiting_cell(self, grid: Grid, span: Int, hour: Int) -> [u8] {
   opaque
   if not (0 <= span < grid.terms.span_count()) { return [] }
   first = first_lowest(@given(grid.terms.get(span), span, hour)) else return []
-  @stations.cells.get(@stations.ties_by_span[span][first].station) else []
+  tie = @stations.ties_by_span[span].get(first) else return []
+  @stations.cells.get(tie.station) else []
 }
 
 // Returns a span's rating for each hour.
 fn StationForecast.rate_span(self, terms: Terms, span: Size) -> List<SpanRating> {
   claim result.size == @hour_count
   claim every hour, rating in result { rating.is_lowest_of(@given(terms, span, hour)) }
+
+  if @stations.ties_by_span[span].is_empty() {
+    return List.filled(@hour_count, heat.rate(terms, Reading.empty(), @worst))
+  }
 
   var ratings = List.filled(@hour_count, unlimited)
   for done, tie in @stations.ties_by_span[span] {
@@ -71,17 +78,21 @@ pub fn StationForecast.rate(self, grid: Grid, detail: Detail) -> Ratings {
   Ratings.collect(grid, @hour_count, detail, span => @rate_span(grid.terms.get(span), span))
 }
 
-// Returns the station that sets a span's rating. It's worked out again for the rows that are
-// printed, since keeping it would take memory for every span and hour.
-pub fn StationForecast.limiting_station(self, terms: Terms, span: Size, hour: Size) -> Size {
+// Returns the station that sets a span's rating, or none if it has none in service. It's worked out
+// again for the rows that are printed, since keeping it would take memory for every span and hour.
+pub fn StationForecast.limiting_station(self, terms: Terms, span: Size, hour: Size) -> Size? {
   require hour < @hour_count
 
   spec given = @given(terms, span, hour)
-  claim first_lowest(given) is some(first) and result == @stations.ties_by_span[span][first].station
+  claim if @stations.ties_by_span[span].is_empty() {
+    result is none
+  } else {
+    first_lowest(given) is some(first) and result == @stations.ties_by_span[span][first].station
+  }
 
   ties = @stations.ties_by_span[span]
   lowest = ties.find_min_by(tie => @weather[tie.station].rate(terms, tie, hour, @worst).milliamps())
-    else panic("every span has a station")
+    else return none
   prove every other in given { given[lowest].milliamps() <= other.milliamps() }
   prove every earlier in 0..lowest { given[lowest].milliamps() < given[earlier].milliamps() }
   prove first_lowest(given) == lowest
@@ -95,5 +106,6 @@ pub fn StationForecast.cell(self, grid: Grid, span: Size, hour: Size) -> [u8] {
 
   claim result == @limiting_cell(grid, span, hour)
 
-  @stations.cells[@limiting_station(grid.terms.get(span), span, hour)]
+  station = @limiting_station(grid.terms.get(span), span, hour) else return []
+  @stations.cells[station]
 }

@@ -21,9 +21,11 @@ fn many_hours() -> Hours {
   Hours.of(noon, hour_count) else panic("they fit")
 }
 
-fn forecast_of(ties: Str, weather_rows: Str) -> StationForecast {
+// `left_out` has the positions of the stations that are out of service.
+fn forecast_of(ties: Str, weather_rows: Str, left_out: [Size] = []) -> StationForecast {
   io.save("weather.csv", station_weather_header + weather_rows)
-  stations = Stations.read(stations_header + ties, Grid.read(samples.spans))
+  var stations = Stations.read(stations_header + ties, Grid.read(samples.spans))
+  stations.leave_out(Set.of(left_out))
   weather = station_weather.load(io.open("weather.csv"), stations, many_hours())
   StationForecast { stations, weather, hour_count, worst: samples.worst }
 }
@@ -33,8 +35,8 @@ fn listed(ratings: Ratings) -> List<SpanRating> {
   [0, 1, 2].flat_map(span => ratings.excerpt(Place { span, hour: 0 }, 1, hour_count).ratings)
 }
 
-fn ratings_of(ties: Str, weather_rows: Str) -> List<SpanRating> {
-  listed(forecast_of(ties, weather_rows).rate(Grid.read(samples.spans), :spans))
+fn ratings_of(ties: Str, weather_rows: Str, left_out: [Size] = []) -> List<SpanRating> {
+  listed(forecast_of(ties, weather_rows, left_out).rate(Grid.read(samples.spans), :spans))
 }
 
 // Rows from the hour on, with some values and some whole rows missing.
@@ -94,4 +96,28 @@ test "one plain station for each span gives the ratings of weather that goes by 
   grid = Grid.read(samples.spans)
   expected = forecast.rate(io.open("by_span.csv"), grid, many_hours(), samples.worst, :spans)
   expect ratings_of(ties, by_station) == listed(expected)
+}
+
+test "leaving out a station gives the ratings of a stations file without it" (seed: u32) {
+  var rng = random.new(seed), ties = List<Text>(), rows = ""
+  for station in ["Hill", "Farm", "Port"] {
+    lines = ["North,", "North,2-3", "South,"].map(
+      key => "{key},{station},{rng.float()},{rng.below(41) - 20}\n"
+    )
+    ties.push(lines.join(""))
+    for row in any_weather(edit rng) { rows += "{station},{row}" }
+  }
+
+  for left_out in 0..ties.size {
+    others = ties[..left_out].join("") + ties[left_out + 1..].join("")
+    expect ratings_of(ties.join(""), rows, [left_out]) == ratings_of(others, rows)
+  }
+}
+
+test "a span with no station in service has the worst case, is flagged, and names none" {
+  ties = "North,,Farm,1,0\nSouth,,Hill,0.1,20\n"
+  rows = "Hill,2027-01-07T12:00:00Z,5,30,270,0\n"
+  expect ratings_of(ties, rows, [1])[2 * hour_count..]
+    == List.filled(hour_count, SpanRating.of(473_349, Missing.of(Value.all)))
+  expect forecast_of(ties, rows, [1]).cell(Grid.read(samples.spans), 2, 0).is_empty()
 }

@@ -25,16 +25,23 @@ type Target = line(Size) | span(Size)
 // A row's target and its station, which no other row may share.
 type RowKey = (Target, Size)
 
-// The stations that some span uses, in the order that the file first names them.
+// All of the file's stations, in the order that it first names them.
 pub type Stations {
   pub readonly by_name: Map<Text, Size>,
   pub readonly cells: List<List<u8>>,          // each one's name, as CSV
   pub readonly ties_by_span: List<List<Tie>>,  // each span's are in the order of their rows
+  pub readonly out_of_service: Set<Size> = Set(),
 }
-  claim every ties in @ties_by_span { ties.size > 0 }
+  claim every ties in @ties_by_span {
+    every tie in ties { not @out_of_service.has(tie.station) }
+  }
 
 // Fails with a BadRow for a mistake in a row, or else with a Refusal if a span has no station.
 pub fn Stations.read(file: [u8], grid: Grid) -> Stations {
+  claim if succeeds {
+    every own in result.ties_by_span { own.size > 0 }
+  }
+
   var by_name = Map<Text, Size>(), ties = Map<RowKey, Tie>()
   rows.each_record<StationRow>(file, (row, _) => {
     target: Target = match row.span {
@@ -61,6 +68,12 @@ pub fn Stations.read(file: [u8], grid: Grid) -> Stations {
   }
 
   Stations { by_name, cells: by_name.map((name, _) => cell_of(name)), ties_by_span }
+}
+
+// Takes stations out of service, which may leave a span with none.
+pub fn Stations.leave_out(edit self, listed: Set<Size>) {
+  for edit ties in @ties_by_span { ties.retain(tie => not listed.has(tie.station)) }
+  @out_of_service.add_all(listed)
 }
 
 fn cell_of(name: Str) -> List<u8> {
