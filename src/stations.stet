@@ -16,6 +16,10 @@ data StationRow {
 
 StationRow is csv.Csv
 
+data OutOfServiceRow { station: Name }
+
+OutOfServiceRow is csv.Csv
+
 // How a span's weather follows from a station's. `station` is a position in Stations.
 pub data Tie { station: Size, wind_share: Share, air_offset: AirOffset }
 
@@ -68,6 +72,19 @@ pub fn Stations.read(file: [u8], grid: Grid) -> Stations {
   }
 
   Stations { by_name, cells: by_name.map((name, _) => cell_of(name)), ties_by_span }
+}
+
+// Reads the file of stations that are out of service, and returns their positions.
+pub fn Stations.read_listed(self, file: [u8]) -> Set<Size> {
+  var listed = Set<Size>()
+  rows.each_record<OutOfServiceRow>(file, (row, _) => {
+    station = @by_name.get(row.station)
+      else fail Refusal { message: "the stations file has no station named {row.station}" }
+    if listed.has(station) { fail Refusal { message: "this station is already listed" } }
+    listed.add(station)
+  })
+
+  listed
 }
 
 // Takes stations out of service, which may leave a span with none.

@@ -76,3 +76,25 @@ test "a span whose name means nothing to some programs isn't taken for its whole
   expect Stations.read(stations_header + "North,{name},Hill,1,0\n", grid) fails Refusal(refusal)
     and refusal.message == "span 1-2 of line North has no station"
 }
+
+fn listed_in(file: Str) -> Set<Size> {
+  ties = stations_header + "North,,Hill,1,0\nSouth,,Farm,1,0\nSouth,,\"Port, old\",1,0\n"
+  Stations.read(ties, Grid.read(samples.spans)).read_listed(file)
+}
+
+test "stations are listed by name, and a header or a blank row lists none" {
+  expect listed_in("station\n{each("", "\n", " \n", "\"\"\n")}").is_empty()
+  expect listed_in("reason,station\nice,\"Port, old\"\n,\n, Hill \n") == Set.of([0, 2])
+}
+
+test "a mistake in the list is refused with its line" {
+  (file, line, message) = each(
+    ("station,reason\nHill,ice\n ,ice\n", 3, "station: can't be blank"),
+    ("station\nHill\n\nFarm\n Hill\n", 5, "this station is already listed"),
+    ("station\nhill\n", 2, "the stations file has no station named hill"),
+    ("Hill\n", 1, "the header has no column named station"),
+    ("station,station\nHill,Farm\n", 1, "two columns have the same name"),
+  )
+
+  expect listed_in(file) fails BadRow(bad) and bad == BadRow { line, message }
+}
