@@ -21,6 +21,7 @@ data Options {
   spans: cli.File,
   weather: cli.File,
   stations: cli.File?,           // each span's weather stations, if WEATHER goes by station
+  out_of_service: cli.File?,     // the stations to leave out
   flows: cli.File?,              // the planned flows to check against the ratings
   report: Report = :lines,       // what to print
   from: Timestamp,               // when the first hour starts, such as 2027-01-07T12:00:00Z
@@ -29,7 +30,9 @@ data Options {
   worst_wind: WindSpeed,         // for missing weather: the wind's speed, in m/s
   worst_angle: WindAngle = 0.0,  // for missing weather: the degrees between the wind and a span
   worst_sun: Sunshine,           // for missing weather: the sunshine, in W/m²
-} where report is not :overloads or flows is not none, "--report overloads needs --flows"
+}
+  where report is not :overloads or flows is not none, "--report overloads needs --flows",
+    out_of_service is none or stations is not none, "--out-of-service needs --stations"
 
 Options is cli.Cli {
   spans as "SPANS", weather as "WEATHER", from as "--from TIME", report as "--report"
@@ -58,7 +61,13 @@ fn read_file<T: Owned>(
 
 // Returns none without --stations.
 fn read_station_forecast(options: Options, grid: Grid, hours: Hours) -> StationForecast? {
-  stations = read_file(try options.stations, file => Stations.read(file.reader().read_all(), grid))
+  var stations =
+    read_file(try options.stations, file => Stations.read(file.reader().read_all(), grid))
+  if options.out_of_service is some(list) {
+    listed = read_file(list, file => stations.read_listed(file.reader().read_all()))
+    stations.leave_out(listed)
+  }
+
   by_station = read_file(options.weather, file => station_weather.load(file, stations, hours))
   StationForecast { stations, weather: by_station, hour_count: hours.count, worst: options.worst() }
 }
@@ -95,11 +104,18 @@ fn read_study(options: Options) -> Study {
   study
 }
 
-// A station that has no row for any rated hour may be misspelled.
-fn print_station_warning(stations: StationForecast) {
-  count = stations.weather.count(series => series.has_no_rows())
+fn print_station_warnings(by_station: StationForecast) {
+  Stations { by_name, out_of_service, .. } = by_station.stations
+  in_service = by_name.values().filter(station => not out_of_service.has(station))
+
+  // A station that has no row for any rated hour may be misspelled.
+  count = in_service.count(station => by_station.weather[station].has_no_rows())
   if count > 0 {
-    Log.line("line-ratings: stations with no weather: {count} of {stations.weather.size}")
+    Log.line("line-ratings: stations with no weather: {count} of {in_service.size}")
+  }
+
+  if not out_of_service.is_empty() {
+    Log.line("line-ratings: stations out of service: {out_of_service.size} of {by_name.size}")
   }
 }
 
@@ -178,7 +194,7 @@ fn main() -> u8 {
     return io.report(3, "line-ratings: the report is incomplete: {e}")
   }
 
-  if study.by_station is some(stations) { print_station_warning(stations) }
+  if study.by_station is some(stations) { print_station_warnings(stations) }
   summary = study.summary()
   print_warnings(summary, study.plan, options.flows is not none)
   if summary.overloaded > 0 { 1 } else { 0 }

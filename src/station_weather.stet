@@ -22,7 +22,7 @@ data WeatherRow {
 
 WeatherRow is csv.Csv
 
-// A row for a station that's used, in an hour that's being rated.
+// A row for a station that's used and in service, in an hour that's being rated.
 data Entry { line_number: Int, station: Size, hour: Size, reading: Reading }
 
 // `lines_skipped` is how many lines are between the header and the piece.
@@ -37,7 +37,7 @@ fn read_entries(
   rows.each_record<WeatherRow>(concat([header, piece.rows()]), (row, line) => {
     // The hour comes first, since it has to be valid even if the station isn't used.
     hour = hours.find(row.hour) else return
-    station = stations.by_name.get(row.station) else return
+    station = stations.find_in_service(row.station) else return
     reading = Reading.of(row.air_c, row.wind_m_s, row.wind_from_deg, row.sun_w_m2)
     entries.push(Entry { line_number: line + lines_skipped, station, hour, reading })
   }) catch e {

@@ -93,6 +93,11 @@ pub fn Stations.leave_out(edit self, listed: Set<Size>) {
   @out_of_service.add_all(listed)
 }
 
+pub fn Stations.find_in_service(self, name: Str) -> Size? {
+  station = try @by_name.get(name)
+  if @out_of_service.has(station) { none } else { station }
+}
+
 fn cell_of(name: Str) -> List<u8> {
   var with_comma = List<u8>()
   labels.add_cell(edit with_comma, name)
