@@ -172,13 +172,14 @@ test "a reader that goes away ends the tool with 141" with scenarios {
 }
 
 test "the whole report matches a plain model's" (seed: u32) with scenarios {
-  option = each("", "--stations stations.csv")
-  case = model.any_case(seed, option != "")
+  option = each("", "--stations stations.csv", "--stations stations.csv --out-of-service out.csv")
+  case = model.any_case(seed, option != "", option.contains("--out-of-service"))
   scenarios.run(main, autostart: false, () => {
     write_file("spans.csv", case.spans)
     write_file("weather.csv", case.weather)
     write_file("flows.csv", case.flows)
     write_file("stations.csv", case.stations)
+    write_file("out.csv", case.out_of_service)
     rate = "spans.csv weather.csv --flows flows.csv {option} {model.options}"
     expected = CommandResult {
       exit_code: case.exit_code,

@@ -14,6 +14,7 @@ pub data Case {
   spans: Text,
   weather: Text,
   stations: Text = samples.stations_header,
+  out_of_service: Text = "station\n",
   flows: Text,
   report: Text,
   overloads: Text,
@@ -95,7 +96,7 @@ fn missing_from(sources: [Values]) -> List<Text> {
 
 fn start_of(hour: Int) -> Text { "2027-01-07T0{hour}:00:00Z" }
 
-data Station { name: Text, by_hour: List<Values>, has_rows: Bool }
+data Station { name: Text, by_hour: List<Values>, has_rows: Bool, is_listed: Bool = false }
 
 fn any_station(edit rng: random.Rng, edit rows: List<Text>, name: Str) -> Station {
   (is_silent, row_count) = (rng.below(6) == 0, rows.size)
@@ -131,7 +132,12 @@ fn Span.ties_in(self, ties: [Tie]) -> List<Tie> {
 }
 
 fn Span.rate_by_stations(self, line_ties: [Tie], hour: Int) -> Rating {
-  ties = @ties_in(line_ties)
+  ties = @ties_in(line_ties).filter(tie => not tie.station.is_listed)
+  if ties.is_empty() {
+    milliamps = @milliamps(List<F64?>.filled(4, none))
+    return Rating { milliamps, missing: columns, ending: ",\n" }
+  }
+
   given = ties.map(tie => @milliamps(tie.station.by_hour[hour], tie.wind_share, tie.air_offset))
   lowest = given.find(given.sorted()[0]) else panic("it's one of them")
   Rating {
@@ -141,7 +147,7 @@ fn Span.rate_by_stations(self, line_ties: [Tie], hour: Int) -> Rating {
   }
 }
 
-pub fn any_case(seed: u32, has_stations: Bool) -> Case {
+pub fn any_case(seed: u32, has_stations: Bool, has_outages: Bool) -> Case {
   var rng = random.new(seed), weather_rows = List<Text>()
   ending = if has_stations { ",station\n" } else { "\n" }
   var case = Case {
@@ -156,7 +162,9 @@ pub fn any_case(seed: u32, has_stations: Bool) -> Case {
   var stations = List<Station>(), used = Set<Text>()
   if has_stations {
     for name in ["Hill", "hill", "\"Port, \"\"old\"\"\"", "Brûlé".repeat(50)] {
-      stations.push(any_station(edit rng, edit weather_rows, name))
+      var station = any_station(edit rng, edit weather_rows, name)
+      station.is_listed = has_outages and rng.below(3) == 0
+      stations.push(station)
     }
   }
 
@@ -211,9 +219,16 @@ pub fn any_case(seed: u32, has_stations: Bool) -> Case {
     }
   }
 
-  silent = stations.count(station => used.has(station.name) and not station.has_rows)
+  listed = stations.filter(station => used.has(station.name) and station.is_listed)
+  in_service = stations.filter(station => used.has(station.name) and not station.is_listed)
+  silent = in_service.count(station => not station.has_rows)
   if silent > 0 {
-    case.warnings += "line-ratings: stations with no weather: {silent} of {used.size}\n"
+    case.warnings += "line-ratings: stations with no weather: {silent} of {in_service.size}\n"
+  }
+
+  for station in listed { case.out_of_service += "{station.name}\n" }
+  if listed.size > 0 {
+    case.warnings += "line-ratings: stations out of service: {listed.size} of {used.size}\n"
   }
 
   if flagged > 0 {
