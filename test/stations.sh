@@ -102,3 +102,16 @@ done
 rate spans.csv weather --stations stations > out
 wait
 grep -E "$checked" out | cmp expected_lines -
+
+# With half of the stations out of service, the report is that of a stations file without them. In
+# that file, a span with none left is tied to Nowhere, which has no weather.
+awk 'BEGIN { print "station"; for (station = 0; station < 5000; station++) print "W" station }' > out.csv
+awk -F , '
+NR == 1 { print; next }
+substr($3, 2) + 0 >= 5000 { print; kept++ }
+NR % 4 == 1 { if (!kept) print $1 "," $2 ",Nowhere,1,0"; kept = 0 }' stations.csv > edited.csv
+rate spans.csv weather.csv --stations edited.csv > edited_lines
+grep -q ',Nowhere$' edited_lines
+rate spans.csv weather.csv --stations stations.csv --out-of-service out.csv > out
+sed 's/,Nowhere$/,/' edited_lines | cmp - out
+[ "$(head -n 1 err)" = "line-ratings: stations out of service: 5000 of 10000" ]
