@@ -49,7 +49,8 @@ pub spec fn combined(given: [SpanRating]) -> SpanRating {
   combined(given[..given.size - 1]).combine(last)
 }
 
-// Wherever the new stations' rows go, they never raise a span's rating or clear one of its flags.
+// Wherever the new stations' rows go, they never raise the rating of a span that has a station in
+// service, or clear one of its flags.
 pub proof fn more_stations_are_no_less_safe(
   before: SpanRating,
   after: SpanRating,

@@ -6,7 +6,7 @@ import ./ratings { Ratings }
 import ./series { Series }
 import ./stations { Stations }
 import ./tables { Detail }
-import ./weather { Reading, Weather }
+import ./weather { Reading, Value, Weather }
 
 // `weather` has a Series for each station.
 pub data StationForecast {
@@ -43,6 +43,40 @@ pub spec fn StationForecast.limiting_cell(self, grid: Grid, span: Int, hour: Int
   first = first_lowest(@given(grid.terms.get(span), span, hour)) else return []
   tie = @stations.ties_by_span[span].get(first) else return []
   @stations.cells.get(tie.station) else []
+}
+
+// Forecasts that differ only at stations that are out of service give a span the same rating, flags
+// and station.
+pub proof fn out_of_service_weather_is_ignored(
+  a: StationForecast,
+  b: StationForecast,
+  grid: Grid,
+  span: Size,
+  hour: Size,
+) {
+  require identical((a.stations, a.hour_count, a.worst), (b.stations, b.hour_count, b.worst))
+  require a.weather.size == b.weather.size, span < grid.terms.span_count()
+  require every station, series in a.weather {
+    a.stations.out_of_service.has(station) or identical(series, b.weather[station])
+  }
+
+  spec terms = grid.terms.get(span)
+  claim a.given(terms, span, hour) == b.given(terms, span, hour)
+  claim a.limiting_cell(grid, span, hour) == b.limiting_cell(grid, span, hour)
+}
+
+// A span that has lost all of its stations never passes for one that has weather.
+pub proof fn StationForecast.flags_span_without_stations(
+  self,
+  found: SpanRating,
+  terms: Terms,
+  span: Size,
+  hour: Size,
+) {
+  require span < @stations.ties_by_span.size, @stations.ties_by_span[span].is_empty()
+  require found.is_lowest_of(@given(terms, span, hour))
+
+  claim every value: Value { found.missing().has(value) }
 }
 
 // Returns a span's rating for each hour.
@@ -89,6 +123,8 @@ pub fn StationForecast.limiting_station(self, terms: Terms, span: Size, hour: Si
   } else {
     first_lowest(given) is some(first) and result == @stations.ties_by_span[span][first].station
   }
+
+  claim if result is some(station) { not @stations.out_of_service.has(station) }
 
   ties = @stations.ties_by_span[span]
   lowest = ties.find_min_by(tie => @weather[tie.station].rate(terms, tie, hour, @worst).milliamps())

@@ -89,8 +89,19 @@ pub fn Stations.read_listed(self, file: [u8]) -> Set<Size> {
 
 // Takes stations out of service, which may leave a span with none.
 pub fn Stations.leave_out(edit self, listed: Set<Size>) {
+  // Each span keeps just its other ties, in their order.
+  claim identical(
+    @ties_by_span,
+    (old @ties_by_span).map(ties => ties.filter(tie => not listed.has(tie.station))),
+  )
+  claim every station: Size {
+    @out_of_service.has(station) == (listed.has(station) or (old @out_of_service).has(station))
+  }
+
+  claim if listed.is_empty() { identical(self, old self) }
+
   for edit ties in @ties_by_span { ties.retain(tie => not listed.has(tie.station)) }
-  @out_of_service.add_all(listed)
+  for station in listed { @out_of_service.add(station) }
 }
 
 pub fn Stations.find_in_service(self, name: Str) -> Size? {
