@@ -1,0 +1,2 @@
+station,reason
+Farm,stuck wind sensor
