@@ -31,3 +31,28 @@ A stations file that's cut between rows also raises a rating unnoticed: without 
 - Odd numbers and times in both the quick and the general readers, bare CRs, a file given twice over, the wrong file for an option, a link, a named pipe, the report piped back in, and a closed or full output.
 - A weather file of 8.8 million rows that was changed while it was being read. Replaced by a rename, it gave the old file's answer. Cut short or overwritten, it was refused.
 - 100,000 spans over 240 hours with none, half and all of 10,000 stations listed, 100,000 stations, one line of 100,000 spans with 100 stations for a day, and a year of hours. Each took about 2 s or less. A million hours also ran.
+
+## 2027-01-07, a second review, at f89dd2d
+One more small bug, which also refuses a file and never gives a wrong rating. The bug above is still there. `OPTIONS` is as above, and the run is `example/spans.csv example/weather.csv --flows example/flows.csv OPTIONS`, with the changes that are given.
+
+### Bug: two unnamed columns are refused if each has a space
+- **Input.** Add `, , ` (a comma and a space, twice) to the end of every line of the flows file, including its header.
+- **The right answer.** README.md's first report, and exit code 1, since README.md says that "other columns are ignored". Adding `,,` does give that report, and so does a space after every comma when just one column is unnamed.
+- **What the program did.** It printed no report, and exited with 2, saying `flows.csv:1: two columns have the same name`. Neither has a name. The spans file is refused in the same way.
+
+### For the owner to decide
+Each of these was seen, and could fairly be what's wanted. The worst is first.
+
+1. **A missing wind speed is still credited with the forecast's crosswind, which can pass an overload.** Give Coast's T1-T2 the weather `6,0,90,320` at 13:00, a calm. The line gets 1133 A, its flow of 1300 A is too high, and the exit code is 1. Empty the speed alone, and it's 1359 A, `no` and 0. Empty the direction too, and it's 1133 A again. The gap is flagged, and NOTES.md says that only missing values are replaced. But `--worst-wind` isn't then paired with `--worst-angle`, and README.md doesn't advise choosing it for a wind across the span.
+2. **`-h 2`, as a slip for `--hours 2`, prints the help and exits with 0,** though the plan has an overload. That's usual for help, but scripts take 0 to mean safe, and NOTES.md's rule 9 makes no exception for it.
+3. **A row that's off the hour stops the run, even for a station that's unused or out of service.** With the example's stations, add `Summit,2027-01-09T12:20:00Z,-3,14,280,380` to example/station_weather.csv. No span uses Summit, and that day isn't rated, but the run exits with 2. So one station that reports at twenty past makes a shared feed unusable.
+4. **A time without seconds is refused.** A flow for `2027-01-08T12:00Z` gets `must be a date and time`, and so does that `--from`. README.md only asks for `Z` or an offset.
+5. **A row of `""` in a one-column list of stations that are out of service is skipped,** with no warning. The ticket says that an empty name is refused, and NOTES.md takes this for a blank row.
+6. **Names that look like formulas are printed as they are.** A line named `=1+1` begins its rows with that text. It matters if names come from outsiders, and reports are opened in a spreadsheet.
+
+### Tried, with nothing wrong
+- 500 generated grids, mostly with weather files of several pieces, against a new model written from README.md. All three reports and their exit codes matched exactly, on one, three and four cores, and in 316 runs under Valgrind, which has no AVX-512. They had up to 66,000 spans or 40,000 hours, names and times near 64 bytes together, offsets and row orders that change partway, padded numbers, up to 95% of rows absent, very large ratings, stations in and out of service, and quoted notes that hold thousands of lines that look like rows.
+- 12,000 small files with one or two random edits. Each gave the same report or refusal when a blank last line was added, which sends it to the general reader. None crashed.
+- SIGINT, SIGTERM and SIGHUP while reading and writing, and limits on file size, open files, stack and memory. No incomplete report exited with 0 or 1. Named pipes that paused for 70 s, a non-blocking output, a socket, and stopping and resuming all gave the whole report.
+- Every cell quoted, byte-order marks, `null` and its like, a column repeated with spaces or quotes, a cell of 80 MB, 100,000 columns, and the first and last years.
+- A weather file of 4.5 GB, where a repeated last row was named at line 90,000,002. Also a million lines, 24 million flows, a million unused grid points, and 200 stations for each of 100,000 spans. Each took under 4 s.
