@@ -701,3 +701,39 @@ test "--out-of-service needs --stations, even if it lists none" with scenarios {
       == refusal("--out-of-service needs --stations (see --help)")
   })
 }
+
+// Adds some cells to the end of a file's header, and others to the end of each of its rows.
+fn with_columns(file: Str, names: Str, cells: Str) -> Text {
+  (header, some(body)) = file.cut('\n') else panic("it has a header")
+  "{header},{names}\n" + body.replace("\n", ",{cells}\n")
+}
+
+fn line_break(name: Str, line: Int) -> CommandResult {
+  refusal("{name}:{line}: a cell has a line break")
+}
+
+test "ditto marks can't hide a flow that's too high" with scenarios {
+  with_ridge(() => {
+    write_file("flows.csv", with_columns(ridge_flows, "note", "\""))
+    expect run_command("{rate_ridge} --flows flows.csv") == line_break("flows.csv", 2)
+  })
+}
+
+const ridge_ties = "Ridge,,Hill,1,0\nRidge,,Port,1,0\n"
+const port_weather = port_at_noon + "Port,2027-07-01T13:00:00Z,32,1,90,950\n"
+
+test "ditto marks can't hide a line's weakest span" with scenarios {
+  with_stations(with_columns(ridge_spans, "note", "\""), ridge_ties, port_weather, () => {
+    write_file("out.csv", "station\nHill\n")
+    write_file("flows.csv", ridge_flows)
+    expect run_command("{rate_outage} --hours 2 --flows flows.csv") == line_break("spans.csv", 2)
+  })
+}
+
+test "a note of two lines is refused, even for an hour that isn't rated" with scenarios {
+  with_ridge(() => {
+    row = "Ridge,1-2,2027-07-02T12:00:00Z,30,2,90,900,\"from the\nolder run\"\n"
+    write_file("weather.csv", with_columns(ridge_weather, "note", "") + row)
+    expect run_command("{rate_ridge} --flows flows.csv") == line_break("weather.csv", 6)
+  })
+}
