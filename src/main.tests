@@ -1,7 +1,9 @@
 // These tests run the real main on a simulated machine.
+import random
 import server/scenarios { CommandResult, run_command, start_command, write_file }
 import ./model
 import ./samples
+import ./sheets { Sheet }
 
 const worst = "--worst-air 40 --worst-wind 0.6 --worst-sun 1000"
 const command = "spans.csv weather.csv --from 2027-01-07T12:00:00Z --hours 2 {worst}"
@@ -171,29 +173,43 @@ test "a reader that goes away ends the tool with 141" with scenarios {
   })
 }
 
-test "the whole report matches a plain model's" (seed: u32) with scenarios {
+// One of the model's cases, with each file's name and contents, and how to rate them.
+data Trial { case: model.Case, files: List<(Text, Text)>, rate: Text }
+
+fn Trial.expected(self) -> CommandResult {
+  CommandResult { exit_code: @case.exit_code, stdout: @case.report, stderr: @case.warnings }
+}
+
+// Tries a case without stations, one with them, and one with some out of service.
+fn with_any_case(seed: u32, scene: fn(Trial)) {
   option = each("", "--stations stations.csv", "--stations stations.csv --out-of-service out.csv")
   case = model.any_case(seed, option != "", option.contains("--out-of-service"))
-  scenarios.run(main, autostart: false, () => {
-    write_file("spans.csv", case.spans)
-    write_file("weather.csv", case.weather)
-    write_file("flows.csv", case.flows)
-    write_file("stations.csv", case.stations)
-    write_file("out.csv", case.out_of_service)
-    rate = "spans.csv weather.csv --flows flows.csv {option} {model.options}"
-    expected = CommandResult {
-      exit_code: case.exit_code,
-      stdout: case.report,
-      stderr: case.warnings,
-    }
+  rate = "spans.csv weather.csv --flows flows.csv {option} {model.options}"
+  all_files: List<(Text, Text)> = [
+    ("spans.csv", case.spans),
+    ("weather.csv", case.weather),
+    ("flows.csv", case.flows),
+    ("stations.csv", case.stations),
+    ("out.csv", case.out_of_service),
+  ]
 
-    expect run_command(rate) == expected
-    expect run_command("{rate} --report overloads")
-      == CommandResult { ..expected, stdout: case.overloads }
+  files = all_files.filter(((name, _)) => rate.contains(name))
+  scenarios.run(main, autostart: false, () => {
+    for (name, contents) in files { write_file(name, contents) }
+    scene(Trial { case, files, rate })
+  })
+}
+
+test "the whole report matches a plain model's" (seed: u32) with scenarios {
+  with_any_case(seed, trial => {
+    expected = trial.expected()
+    expect run_command(trial.rate) == expected
+    expect run_command("{trial.rate} --report overloads")
+      == CommandResult { ..expected, stdout: trial.case.overloads }
 
     // The report of spans shows no flows, but they're still checked.
-    expect run_command("{rate} --report spans")
-      == CommandResult { ..expected, stdout: case.span_report }
+    expect run_command("{trial.rate} --report spans")
+      == CommandResult { ..expected, stdout: trial.case.span_report }
   })
 }
 
@@ -735,5 +751,19 @@ test "a note of two lines is refused, even for an hour that isn't rated" with sc
     row = "Ridge,1-2,2027-07-02T12:00:00Z,30,2,90,900,\"from the\nolder run\"\n"
     write_file("weather.csv", with_columns(ridge_weather, "note", "") + row)
     expect run_command("{rate_ridge} --flows flows.csv") == line_break("weather.csv", 6)
+  })
+}
+
+test "a line break in any cell of any file is refused at its row" (seed: u32) with scenarios {
+  with_any_case(seed, trial => {
+    var rng = random.new(seed)
+    for (name, contents) in trial.files {
+      var sheet = Sheet.of(contents)
+      if rng.below(2) == 0 { sheet.add_column(edit rng, "note") }
+      line = sheet.add_line_break(edit rng)
+      write_file(name, sheet.write(edit rng))
+      expect run_command(trial.rate) == line_break(name, line)
+      write_file(name, contents)
+    }
   })
 }
