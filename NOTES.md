@@ -19,6 +19,7 @@
 13. A station that's out of service sets no rating, flags no span and is never named in a report. Its valid weather, or its lack of any, never changes a report or an exit code.
 14. Taking a station out of service never stops a run.
 15. With no station listed as out of service, every answer is as it is without `--out-of-service`.
+16. Each line of a file that's accepted is one row, so no row is lost inside another.
 
 ## Other rules
 - The formulas have the shape of IEEE 738's steady state, with the air's properties folded into coefficients that each span supplies. They aren't that standard.
@@ -34,6 +35,7 @@
 - An hour has to be a whole number of hours from `--from`, to the microsecond. Finer digits are dropped.
 - An unknown line or span is refused, and so is a second row for the same span, or the same line's flow, in an hour that's being rated.
 - A missing last line break is refused even if that line is the header, is only spaces, or is for an hour that isn't being rated, and so is an empty file. If the file has another mistake too, either may be named. Blank lines at the end are fine.
+- A CR with no LF after it is refused as a line break in a cell, even outside quotes. A quote that's never closed gets `a quote isn't closed`.
 - The refusal of a run with no flow to check names the flows file and the first and last hours being rated, and no line. A mistake in a row is named in preference.
 - A header that has a column twice is refused, and so is an option that's given twice. A run checks one file of flows.
 - Only a cell that's empty, or has just spaces and tabs, means missing weather. `NaN`, `NA` and `-999` are refused.

@@ -14,12 +14,12 @@ pub data Setup {
   hours: Hours,
   worst: Weather,
   order: Order,
-  is_scannable: Bool,  // whether a Scanner can read its rows, which it takes to be one line each
+  is_scannable: Bool,  // whether a Scanner can read its rows
 }
 
 // `sample` is the start of the file.
 pub fn Setup.of(header: [u8], sample: [u8], grid: Grid, hours: Hours, worst: Weather) -> Setup {
-  is_scannable = weather_rows.has_usual_columns(header) and not grid.labels.text.has('\n')
+  is_scannable = weather_rows.has_usual_columns(header)
   Setup { header, grid, hours, worst, order: weather_rows.order_of(sample), is_scannable }
 }
 

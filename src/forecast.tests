@@ -65,8 +65,8 @@ test "a mistake in a row is refused with its line" {
     and bad == BadRow { line: 7, message }
 }
 
-const awkward = "\u{feff}\r\n\n\"a\nnote\",{weather_header}"
-  + "\"two\n\"\"lines\"\"\",North,1-2,2027-01-07T12:00:00Z,5,4,270,300\r\n\n"
+const awkward = "\u{feff}\r\n\n\"a,note\",{weather_header}"
+  + "\"two,\"\"quotes\"\"\",North,1-2,2027-01-07T12:00:00Z,5,4,270,300\r\n\n"
   + ",South,\"1-2\",2027-01-07T13:00:00Z,5,4,270,300\n"
 
 test "it doesn't matter where a file is cut, even inside quotes" {
@@ -74,7 +74,21 @@ test "it doesn't matter where a file is cut, even inside quotes" {
   expect whole.sum(row => row.count(span => not span.missing().is_any())) == 2
   for piece_bytes in 0..awkward.size {
     expect rate_in_pieces(awkward, piece_bytes) == whole
-    expect rate_in_pieces(awkward + ",West,,,,,,\n", piece_bytes) fails BadRow { line: 9, .. }
+    expect rate_in_pieces(awkward + ",West,,,,,,\n", piece_bytes) fails BadRow { line: 7, .. }
+  }
+}
+
+test "a cell with a line break is refused at its row, wherever the file is cut" {
+  row = "North,2-3,2027-01-07T12:00:00Z,5,4,270,300\n"
+  (file, line) = each(
+    (awkward.replace("a,note", "a\nnote"), 3),
+    (awkward + "\"two\n\"\"lines\"\"\",{row}", 7),
+    (awkward + "\",{row},{row}\",{row}", 7),
+  )
+
+  for piece_bytes in 0..=file.size {
+    expect rate_in_pieces(file, piece_bytes) fails BadRow(bad)
+      and bad == BadRow { line, message: "a cell has a line break" }
   }
 }
 

@@ -35,7 +35,7 @@ test "a guess doesn't take a label's quotes for part of a name" {
 }
 
 test "a spreadsheet's marks, stray spaces and extra columns don't split a line" {
-  file = "\u{feff}note, {spans_header}\"a,\nb\",North,1,0,100,{drake}\r\n"
+  file = "\u{feff}note, {spans_header}\"a,b\",North,1,0,100,{drake}\r\n"
     + ",,,,,,,,,,,,\r\n,North ,2, 0,100,{drake}\n"
   expect Grid.read(file).lines == [Line { cell: "North,", first: 0, end: 2 }]
 }

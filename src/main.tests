@@ -262,7 +262,7 @@ fn Style.write(self, file: Str) -> Text {
   match self {
     :plain => file
     :crlf => file.replace("\n", "\r\n")
-    :quoted => file.replace("Ridge", "\"Ridge\"").replace("\n", ",\"a\nnote\"\n")
+    :quoted => file.replace("Ridge", "\"Ridge\"").replace("\n", ",\"a,note\"\n")
     :noted => file.replace("\n", ",brûlé\n")
     :padded => "\u{feff}\n\n" + file.replace("\n", " \n\n")
   }

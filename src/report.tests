@@ -46,7 +46,7 @@ fn plain_rows(study: Study, report: Report, names: [(Text, List<Text>)]) -> Text
 
 // Some need quotes, and some are too long for a vector.
 fn any_name(edit rng: random.Rng, number: Int) -> Text {
-  "{number}" + ["", "", "é", ",", "\"", "\nx", "x".repeat(rng.below(70))][rng.below(7)]
+  "{number}" + ["", "", "é", ",", "\"", "x".repeat(rng.below(70))][rng.below(6)]
 }
 
 // One of each can carry nothing, one is ordinary, and two carry over 10,000 amperes.

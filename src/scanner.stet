@@ -8,6 +8,7 @@ import ./batch { Batch, Setup }
 import ./keys { Rows }
 import ./pieces { Piece }
 import ./row_starts { RowStarts }
+import ./rows { has_bare_return }
 import ./runs { Place, Run, row_count }
 import ./spellings { Spellings }
 import ./tenths { Tails, tail_bytes }
@@ -136,12 +137,6 @@ fn read_values(row: [u8]) -> Reading? {
   (wind, some(after_wind)) = after_air.cut(',') else return none
   (direction, sun) = after_wind.cut(',')
   Reading.parse(air, wind, direction, try sun)
-}
-
-simd fn has_bare_return(rows: [u8]) -> Bool {
-  var found: u8 = 0
-  for at in 1..rows.size { found |= u8((rows[at - 1] == '\r') & (rows[at] != '\n')) }
-  found != 0
 }
 
 // Adds the ratings that `weather_rows.read` would lead to. Returns false, perhaps after adding

@@ -2,6 +2,7 @@ import random
 import ./grid { Grid }
 import ./hours { Hours }
 import ./row_starts
+import ./rows { BadRow }
 import ./runs { Order }
 import ./samples { drake, weather_header }
 import ./weather_rows
@@ -95,14 +96,11 @@ test "part of a longer spelling isn't taken for an hour" {
   expect not is_scanned(edit scanner, noon + "North,1-2,01-07T14:00:00+01:00,,,,\n", setup)
 }
 
-test "other columns, and names with line breaks, are left to the general reader" {
+test "other columns are left to the general reader, and no label has a line break" {
   swapped = weather_header.replace("air_c,wind_m_s", "wind_m_s,air_c")
   grid = Grid.read(samples.spans)
   expect not Setup.of(swapped, swapped, grid, samples.two_hours(), samples.worst).is_scannable
-  expect not setup_for(
-    Grid.read(samples.spans + "\"a\nb\",1,0,90,{drake}\n"),
-    :by_hour,
-  ).is_scannable
+  expect Grid.read(samples.spans + "\"a\nb\",1,0,90,{drake}\n") fails BadRow { line: 5, .. }
 }
 
 test "a row that's longer than a block is left to the general reader" {
