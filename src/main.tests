@@ -767,3 +767,11 @@ test "a line break in any cell of any file is refused at its row" (seed: u32) wi
     }
   })
 }
+
+fn help_refusal() -> CommandResult { refusal("-h or --help has to be given alone (see --help)") }
+
+test "-h 2, as a slip for --hours 2, doesn't pass a flow that's too high" with scenarios {
+  with_ridge(() => {
+    expect run_command("{rate_ridge.replace("--hours", "-h")} --flows flows.csv") == help_refusal()
+  })
+}
