@@ -2,6 +2,7 @@
 import cli
 import io
 import system
+import tasks { Exit }
 import time { Timestamp }
 import ./forecast
 import ./grid { Grid }
@@ -160,7 +161,16 @@ fn main() -> u8 {
 
   // A report that's incomplete never passes for one that's whole.
   claim if Study.print failed _ { result is 3 | 141 }
-  claim if result is 0 | 1 { Study.print returned _ or cli.report called }
+
+  // Nor does a run that prints no report, unless it asks for help and nothing else. Quitting would
+  // get past every claim on the result.
+  claim Exit.quit never called
+  claim if result is 0 | 1 {
+    Study.print returned _
+      or any Env.args() returned words {
+        words.size == 1 and (words[0] == "-h" or words[0] == "--help")
+      }
+  }
 
   // The exit code and the count on standard error go by the overloads of the Study that's printed.
   claim every Study.print(study, _) returned _ { result == Int(study.overloads().size > 0) }

@@ -775,3 +775,27 @@ test "-h 2, as a slip for --hours 2, doesn't pass a flow that's too high" with s
     expect run_command("{rate_ridge.replace("--hours", "-h")} --flows flows.csv") == help_refusal()
   })
 }
+
+test "help is printed if it's asked for alone, and refused beside any argument" with scenarios {
+  help = each("-h", "--help")
+  others = each(rate_ridge, "2", "-h", "--help", "--unknown", "--hours 1 --hours 2").words().list()
+  with_ridge(() => {
+    alone = run_command(help)
+    expect alone.exit_code == 0 and alone.stdout.starts_with("usage: ") and alone.stderr == ""
+
+    for at in 0..=others.size {
+      expect run_command("{others[..at].join(" ")} {help} {others[at..].join(" ")}")
+        == help_refusal()
+    }
+  })
+}
+
+test "only -h and --help themselves print help, and after -- they name a file" with scenarios {
+  with_ridge(() => {
+    expect run_command(each("-hh", "-h --", "-h ''")) == help_refusal()
+
+    write_file("-h", ridge_weather)
+    expect run_command("{rate_ridge.replace("weather.csv", "")} -- -h") == run_command(rate_ridge)
+    expect run_command("-- spans.csv -h") == refusal("--from is needed (see --help)")
+  })
+}
