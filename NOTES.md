@@ -38,6 +38,7 @@
 - A CR with no LF after it is refused as a line break in a cell, even outside quotes. A quote that's never closed gets `a quote isn't closed`.
 - The refusal of a run with no flow to check names the flows file and the first and last hours being rated, and no line. A mistake in a row is named in preference.
 - A header that has a column twice is refused, and so is an option that's given twice. A run checks one file of flows.
+- Help that isn't asked for alone is named in preference to any other mistake in the command line. After `--`, `-h` is a file's name.
 - Only a cell that's empty, or has just spaces and tabs, means missing weather. `NaN`, `NA` and `-999` are refused.
 - Missing weather doesn't change the exit code. A weather file with only a header rates everything in the worst case.
 - Names are matched exactly, apart from spaces around them, and are printed as they were given.

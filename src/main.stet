@@ -43,6 +43,20 @@ fn Options.worst(self) -> Weather {
   Weather { air: @worst_air, wind: @worst_wind, angle: @worst_angle, sun: @worst_sun }
 }
 
+// Prints the help, or what's wrong with the command line, and returns the exit code. Scripts take 0
+// to mean safe, so `-h 2` mustn't pass for `--hours 2`.
+fn report_usage(error: cli.Error) -> u8 {
+  words = Env.args()
+  help_at = words.find_where(word => word == "-h" or word == "--help") else words.size
+  options_end = words.find_where(word => word == "--") else words.size
+  asks_for_help = error.reason is :help or help_at < options_end
+  if asks_for_help and not (words.size == 1 and help_at == 0) {
+    return cli.report(cli.invalid("line-ratings", "-h or --help has to be given alone"))
+  }
+
+  cli.report(error)
+}
+
 data BadInput { message: Text }
 
 fn read_file<T: Owned>(
@@ -193,7 +207,10 @@ fn main() -> u8 {
     }
   }
 
-  options = cli.read<Options>("line-ratings", reject_repeats: true) catch e { return cli.report(e) }
+  options = cli.read<Options>("line-ratings", reject_repeats: true, prints_help: false) catch e {
+    return report_usage(e)
+  }
+
   study = read_study(options) catch e {
     return io.report(2, "line-ratings: {system.unquoted_line(e.message)}")
   }
