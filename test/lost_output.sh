@@ -1,5 +1,6 @@
 #!/bin/sh
 # A report that can't be written exits with 3, however large it is, and even if a flow is too high.
+# So does a run that can't write a count to standard error.
 set -eu
 
 [ -w /dev/full ] || { echo "there's no /dev/full" > "$SKIP_FILE"; exit 0; }
@@ -44,3 +45,16 @@ expect_code 141 "a reader that goes away"
 rate spans 400000 | { sleep 3; wc -l > count; }
 expect_code 1 "a slow reader"
 [ $(cat count) = 1200001 ]
+
+# Rates one hour with more arguments, and saves the report and the exit code.
+rate_hour() {
+  code=0
+  "$PROGRAM" spans.csv "$@" --from 2027-01-07T00:00:00Z --hours 1 \
+    --worst-air 40 --worst-wind 0.6 --worst-sun 1000 > out || code=$?
+  echo "$code" > code
+}
+
+# Nothing else says that South's rating went unchecked.
+printf 'line,hour,planned_a\nNorth,2027-01-07T00:00:00Z,1\n' > one_flow.csv
+rate_hour weather.csv --flows one_flow.csv --report overloads 2> /dev/full
+expect_code 3 "a lost count of unchecked ratings"
