@@ -4,6 +4,7 @@ import io
 import system
 import tasks { Exit }
 import time { Timestamp }
+import unix { Stderr }
 import ./forecast
 import ./grid { Grid }
 import ./hours { Hours }
@@ -184,6 +185,13 @@ fn main() -> u8 {
       or any Env.args() returned words {
         words.size == 1 and (words[0] == "-h" or words[0] == "--help")
       }
+  }
+
+  // A run that ends with 0 or 1 has lost nothing from standard error. Log wouldn't say if it had.
+  claim if result is 0 | 1 {
+    Log.line never called
+      and Log.record never called
+      and every Stderr.write(_) returned outcome { outcome is :done }
   }
 
   // The exit code and the count on standard error go by the overloads of the Study that's printed.

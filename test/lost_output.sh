@@ -56,5 +56,52 @@ rate_hour() {
 
 # Nothing else says that South's rating went unchecked.
 printf 'line,hour,planned_a\nNorth,2027-01-07T00:00:00Z,1\n' > one_flow.csv
+: > err
 rate_hour weather.csv --flows one_flow.csv --report overloads 2> /dev/full
 expect_code 3 "a lost count of unchecked ratings"
+
+printf '%s,2027-01-07T00:00:00Z,5,4,270,300\n' North,1-2 North,2-3 South,1-2 \
+  | cat weather.csv - > whole.csv
+echo "South,2027-01-07T00:00:00Z,1" | cat one_flow.csv - > safe.csv
+echo "South,2027-01-07T00:00:00Z,9000" | cat one_flow.csv - > high.csv
+echo "South,2027-01-08T00:00:00Z,1" | cat safe.csv - > late.csv
+printf 'line,span,station,wind_share,air_offset_c\nNorth,,Hill,1,0\nSouth,,Hill,1,0\n' > ties.csv
+echo "South,,Port,1,0" >> ties.csv
+echo "station,hour,air_c,wind_m_s,wind_from_deg,sun_w_m2" > hill.csv
+echo "Hill,2027-01-07T00:00:00Z,5,4,270,300" >> hill.csv
+printf 'station\nPort\n' > port.csv
+
+# Descriptor 4 is a pipe whose reader has gone.
+mkfifo pipe
+: < pipe &
+exec 4> pipe
+wait
+
+# Takes a run's usual exit code, the one that it has if standard error fails, and its arguments.
+check_lost_errors() {
+  usual=$1 lost=$2
+  shift 2
+  rate_hour "$@" 2> err
+  expect_code "$usual" "$*"
+  mv out report
+  for way in full closed unread; do
+    case $way in
+      full) rate_hour "$@" 2> /dev/full ;;
+      closed) rate_hour "$@" 2>&- ;;
+      unread) rate_hour "$@" 2>&4 ;;
+    esac
+    expect_code "$lost" "$*, with standard error $way"
+    cmp report out
+  done
+}
+
+# Each count in turn, then a run with nothing to count, and two refusals.
+check_lost_errors 0 3 hill.csv --stations ties.csv
+check_lost_errors 0 3 hill.csv --stations ties.csv --out-of-service port.csv
+check_lost_errors 0 3 weather.csv
+check_lost_errors 0 3 whole.csv --flows late.csv
+check_lost_errors 0 3 whole.csv --flows one_flow.csv
+check_lost_errors 1 3 whole.csv --flows high.csv
+check_lost_errors 0 0 whole.csv --flows safe.csv
+check_lost_errors 2 2 absent.csv
+check_lost_errors 2 2 whole.csv -h
