@@ -12,7 +12,7 @@
 6. Input that's wrong or ambiguous is refused with its file and line, and no ratings are printed.
 7. The exit code and the count on standard error go by the same overloads as the report, and a report that's incomplete never exits with 0 or 1.
 8. A file that's cut off anywhere but just after a line break never gives a rating.
-9. With `--flows`, a run that exits with 0 has checked at least one flow, and has said how many ratings had none to check, if any.
+9. With `--flows`, a run that exits with 0 has checked at least one flow, and has written all of its counts, including how many ratings had none to check, if any.
 10. With `--stations`, a span's rating is exactly the lowest that any one of its stations in service gives it, so once it has one, adding another never raises it.
 11. A gap at any of a span's stations in service is always flagged.
 12. With one station for each span, shares of 1 and offsets of 0, ratings and flags are those of the same weather written out span by span.

@@ -120,6 +120,19 @@ fn read_study(options: Options) -> Study {
   study
 }
 
+type LostWarning {}
+
+// Unlike Log.line, this fails if the line can't be written.
+fn warn(message: Str) {
+  if Stderr.write("line-ratings: {message}\n") is not :done { fail LostWarning {} }
+}
+
+spec fn has_warned(message: Str) -> Bool {
+  any Stderr.write(bytes) returned :done { bytes == "line-ratings: {message}\n".bytes }
+}
+
+spec fn has_lost_warning() -> Bool { Stderr.write returned :failed(_) }
+
 fn print_station_warnings(by_station: StationForecast) {
   Stations { by_name, out_of_service, .. } = by_station.stations
   in_service = by_name.values().filter(station => not out_of_service.has(station))
@@ -127,45 +140,41 @@ fn print_station_warnings(by_station: StationForecast) {
   // A station that has no row for any rated hour may be misspelled.
   count = in_service.count(station => by_station.weather[station].has_no_rows())
   if count > 0 {
-    Log.line("line-ratings: stations with no weather: {count} of {in_service.size}")
+    warn("stations with no weather: {count} of {in_service.size}")
   }
 
   if not out_of_service.is_empty() {
-    Log.line("line-ratings: stations out of service: {out_of_service.size} of {by_name.size}")
+    warn("stations out of service: {out_of_service.size} of {by_name.size}")
   }
 }
 
 // These go to standard error, so that they're seen whichever report was asked for.
 fn print_warnings(summary: Summary, plan: Plan, has_flows_file: Bool) {
-  claim if summary.overloaded > 0 {
-    last Log.line(text) returned _
-      and text == "line-ratings: flows that are too high: {summary.overloaded} of {summary.planned}"
+  claim if succeeds and summary.overloaded > 0 {
+    message = "flows that are too high: {summary.overloaded} of {summary.planned}"
+    last Stderr.write(bytes) returned :done and bytes == "line-ratings: {message}\n".bytes
   }
 
-  claim if has_flows_file and summary.planned < summary.ratings {
+  claim if succeeds and has_flows_file and summary.planned < summary.ratings {
     (rated, checked) = (summary.ratings, summary.planned)
-    any Log.line(text) returned _ {
-      text == "line-ratings: ratings with no planned flow: {rated - checked} of {rated}"
-    }
+    has_warned("ratings with no planned flow: {rated - checked} of {rated}")
   }
 
   if summary.missing_weather > 0 {
-    Log.line(
-      "line-ratings: ratings with missing weather: {summary.missing_weather} of {summary.ratings}"
-    )
+    warn("ratings with missing weather: {summary.missing_weather} of {summary.ratings}")
   }
 
   if plan.skipped_count > 0 {
-    Log.line("line-ratings: flows not checked, as their hours weren't rated: {plan.skipped_count}")
+    warn("flows not checked, as their hours weren't rated: {plan.skipped_count}")
   }
 
   unplanned = summary.ratings - summary.planned
   if has_flows_file and unplanned > 0 {
-    Log.line("line-ratings: ratings with no planned flow: {unplanned} of {summary.ratings}")
+    warn("ratings with no planned flow: {unplanned} of {summary.ratings}")
   }
 
   if summary.overloaded > 0 {
-    Log.line("line-ratings: flows that are too high: {summary.overloaded} of {summary.planned}")
+    warn("flows that are too high: {summary.overloaded} of {summary.planned}")
   }
 }
 
@@ -195,9 +204,14 @@ fn main() -> u8 {
   }
 
   // The exit code and the count on standard error go by the overloads of the Study that's printed.
-  claim every Study.print(study, _) returned _ { result == Int(study.overloads().size > 0) }
+  claim every Study.print(study, _) returned _ {
+    result == if has_lost_warning() { 3 } else { Int(study.overloads().size > 0) }
+  }
+
   claim after Study.print(study, _) returned _ {
-    any print_warnings(summary, _, _) returned _ { summary.overloaded == study.overloads().size }
+    has_lost_warning() or any print_warnings(summary, _, _) returned _ {
+      summary.overloaded == study.overloads().size
+    }
   }
 
   // With --flows, a run that ends with 0 or 1 has checked a flow, and has said how many ratings had
@@ -209,9 +223,7 @@ fn main() -> u8 {
   claim after read_study(options) returned study {
     (rated, checked) = (study.rated().size, study.checked().size)
     if result is 0 | 1 and options.flows is not none and checked < rated {
-      any Log.line(text) returned _ {
-        text == "line-ratings: ratings with no planned flow: {rated - checked} of {rated}"
-      }
+      has_warned("ratings with no planned flow: {rated - checked} of {rated}")
     }
   }
 
@@ -229,8 +241,13 @@ fn main() -> u8 {
     return io.report(3, "line-ratings: the report is incomplete: {e}")
   }
 
-  if study.by_station is some(stations) { print_station_warnings(stations) }
   summary = study.summary()
-  print_warnings(summary, study.plan, options.flows is not none)
+  {
+    if study.by_station is some(stations) { print_station_warnings(stations) }
+    print_warnings(summary, study.plan, options.flows is not none)
+  } catch _ {
+    return 3
+  }
+
   if summary.overloaded > 0 { 1 } else { 0 }
 }
