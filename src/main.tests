@@ -238,6 +238,13 @@ fn with_ridge(scene: fn()) {
   })
 }
 
+fn ridge_overload() -> CommandResult {
+  stdout = report_header
+    + "Ridge,2027-07-01T12:00:00Z,743,2-3,0,600,no\n"
+    + "Ridge,2027-07-01T13:00:00Z,606,2-3,0,750,yes\n"
+  CommandResult { exit_code: 1, stdout, stderr: "line-ratings: flows that are too high: 1 of 2\n" }
+}
+
 fn cut_off(name: Str, line: Int) -> CommandResult {
   refusal("{name}:{line}: there's no line break at the end, so the file may be cut off")
 }
@@ -293,12 +300,7 @@ test "a file may end with CR LF and a blank line" with scenarios {
     write_file("spans.csv", ridge_spans.replace("\n", "\r\n") + "\r\n")
     write_file("weather.csv", ridge_weather.replace("\n", "\r\n") + "\r\n")
     write_file("flows.csv", ridge_flows.replace("\n", "\r\n") + "\r\n")
-    stdout = report_header
-      + "Ridge,2027-07-01T12:00:00Z,743,2-3,0,600,no\n"
-      + "Ridge,2027-07-01T13:00:00Z,606,2-3,0,750,yes\n"
-    stderr = "line-ratings: flows that are too high: 1 of 2\n"
-    expect run_command("{rate_ridge} --flows flows.csv")
-      == CommandResult { exit_code: 1, stdout, stderr }
+    expect run_command("{rate_ridge} --flows flows.csv") == ridge_overload()
   })
 }
 
@@ -797,5 +799,64 @@ test "only -h and --help themselves print help, and after -- they name a file" w
     write_file("-h", ridge_weather)
     expect run_command("{rate_ridge.replace("weather.csv", "")} -- -h") == run_command(rate_ridge)
     expect run_command("-- spans.csv -h") == refusal("--from is needed (see --help)")
+  })
+}
+
+fn around_header(above: Str, file: Str, below: Str) -> Text {
+  (header, some(body)) = file.cut('\n') else panic("it has a header")
+  "{above}{header}\n{below}{body}"
+}
+
+test "blank rows of any width are skipped, above the header and below it" with scenarios {
+  with_ridge(() => {
+    write_file("spans.csv", ",,,,,,,,,,,\n{ridge_spans}\t\n")
+    write_file("weather.csv", around_header(" \n", ridge_weather, ",,,,,,,,,\n") + ", ,\n")
+    write_file("flows.csv", around_header(",,\n", ridge_flows, ",\n") + " \n")
+    expect run_command("{rate_ridge} --flows flows.csv") == ridge_overload()
+  })
+}
+
+fn ridge_overload_by_port() -> CommandResult {
+  stdout = """
+    line,hour,rating_a,weakest_span,spans_missing_weather,planned_a,overloaded,station
+    Ridge,2027-07-01T12:00:00Z,743,2-3,0,600,no,Port
+    Ridge,2027-07-01T13:00:00Z,606,2-3,0,750,yes,Port
+
+    """
+
+  stderr = "line-ratings: stations out of service: 1 of 2\n" + ridge_overload().stderr
+  CommandResult { exit_code: 1, stdout, stderr }
+}
+
+test "blank rows are skipped in the files of stations too" with scenarios {
+  with_ridge(() => {
+    by_station = around_header(",,,,,\n\n", samples.station_weather_header + port_weather, " \n")
+    ties = samples.stations_header + ridge_ties
+    write_file("weather.csv", by_station.replace("\n", "\r\n"))
+    write_file("stations.csv", ",,,,\n{ties} \n")
+    write_file("out.csv", " \nstation\n,,\nHill\n")
+    expect run_command("{rate_outage} --hours 2 --flows flows.csv") == ridge_overload_by_port()
+  })
+}
+
+test "blank rows count in line numbers" with scenarios {
+  with_ridge(() => {
+    wrong = ridge_weather.trim_suffix("1,90,950\n") + "-999,90,950\n"
+    write_file("weather.csv", around_header(",,\n \n", wrong, ",\n"))
+    expect run_command("{rate_ridge} --flows flows.csv")
+      == refusal("weather.csv:8: wind_m_s: must be from 0 to 150")
+  })
+}
+
+test "a file that has only blank rows, or is cut off in one, is refused" with scenarios {
+  (name, contents) =
+    each(("spans.csv", ridge_spans), ("weather.csv", ridge_weather), ("flows.csv", ridge_flows))
+  rate = "{rate_ridge} --flows flows.csv"
+  with_ridge(() => {
+    write_file(name, ",,\n \n")
+    expect run_command(rate) == refusal("{name}:1: the header has no column named line")
+
+    write_file(name, contents + each(" ", ",,"))
+    expect run_command(rate) == cut_off(name, contents.lines().size + 1)
   })
 }
