@@ -860,3 +860,25 @@ test "a file that has only blank rows, or is cut off in one, is refused" with sc
     expect run_command(rate) == cut_off(name, contents.lines().size + 1)
   })
 }
+
+test "blank rows anywhere in any file change no answer" (seed: u32) with scenarios {
+  with_any_case(seed, trial => {
+    var rng = random.new(seed)
+    for (name, contents) in trial.files {
+      var sheet = Sheet.of(contents)
+      sheet.add_blank_rows(edit rng)
+      write_file(name, sheet.write(edit rng))
+    }
+
+    expect run_command(trial.rate) == trial.expected()
+  })
+}
+
+test "a row with a comma or a quote in a cell isn't taken for a blank one" with scenarios {
+  row = each("\",\"", "\"\"\"\"", ",\" , \"", " ,x")
+  with_ridge(() => {
+    write_file("flows.csv", "{ridge_flows}{row}\n")
+    expect run_command("{rate_ridge} --flows flows.csv")
+      == refusal("flows.csv:4: a row has a different number of cells than the header")
+  })
+}

@@ -46,3 +46,13 @@ pub fn Sheet.add_line_break(edit self, edit rng: Rng) -> Int {
 
   row + 1
 }
+
+const blanks: List<Str> = ["", "", " ", "\t", " \t ", "\"\"", "\" \""]
+
+// Adds some blank rows of any width, often above the header.
+pub fn Sheet.add_blank_rows(edit self, edit rng: Rng) {
+  for _ in 0..rng.below(5) {
+    row = List.filled_by(1 + rng.below(14), _ => one_of(edit rng, blanks))
+    @rows.insert(if rng.below(4) == 0 { 0 } else { rng.below(@rows.size + 1) }, row)
+  }
+}

@@ -52,3 +52,6 @@ check "line breaks in a note" '{ $0 = $0 ",\"note" many("\n") "\"" }' "1: a cell
 check "quotes in a note" '{ $0 = $0 ",\"note" many("\"\"") "\"" }'
 check "blank lines before the header" 'NR == 1 { $0 = many("\n") $0 }'
 check "blank CR LF lines before the header" 'NR == 1 { $0 = many("\r\n") $0 }'
+check "rows of commas before the header" 'NR == 1 { $0 = many(",,\n") $0 }'
+check "lines of one space" 'NR > 1 { $0 = many(" \n") $0 }'
+check "wide blank rows" '{ $0 = many(", ") "\n" $0 }'
