@@ -20,6 +20,7 @@
 14. Taking a station out of service never stops a run.
 15. With no station listed as out of service, every answer is as it is without `--out-of-service`.
 16. Each line of a file that's accepted is one row, so no row is lost inside another.
+17. Blank rows never change a report or an exit code.
 
 ## Other rules
 - The formulas have the shape of IEEE 738's steady state, with the air's properties folded into coefficients that each span supplies. They aren't that standard.
@@ -34,7 +35,7 @@
 - Weather and flows for hours that aren't being rated are skipped, but their names and numbers still have to be valid. Skipped flows are counted on standard error.
 - An hour has to be a whole number of hours from `--from`, to the microsecond. Finer digits are dropped.
 - An unknown line or span is refused, and so is a second row for the same span, or the same line's flow, in an hour that's being rated.
-- A missing last line break is refused even if that line is the header, is only spaces, or is for an hour that isn't being rated, and so is an empty file. If the file has another mistake too, either may be named. Blank lines at the end are fine.
+- A missing last line break is refused even if that line is the header, is only spaces, or is for an hour that isn't being rated, and so is an empty file. If the file has another mistake too, either may be named.
 - A CR with no LF after it is refused as a line break in a cell, even outside quotes. A quote that's never closed gets `a quote isn't closed`.
 - The refusal of a run with no flow to check names the flows file and the first and last hours being rated, and no line. A mistake in a row is named in preference.
 - A header that has a column twice is refused, and so is an option that's given twice. A run checks one file of flows.
@@ -46,4 +47,5 @@
 - A station's row of empty values counts as a row, so that station isn't among those with no weather. Its spans are still flagged.
 - Air is checked against the offsets that some span really has, so a line's row that's replaced for all of its spans refuses no weather.
 - If several spans have no station, the first in the order of the reports is named. That refusal has no line number.
-- In every file, a row whose cells are all blank is skipped. So in the file of stations that are out of service, an empty name is refused when its row has something in another column.
+- A file with only blank rows is refused, as its header lacks a column. A row of other spaces than README.md's, such as no-break ones, is only skipped if it's below the header and just as wide.
+- In the file of stations that are out of service, an empty name is refused when its row has something in another column.

@@ -1,6 +1,7 @@
 // Cuts a long CSV file into pieces that can be read apart from each other, on different cores.
 import cores
 import io
+import ./rows { is_blank_row }
 
 // Vector loads run past both ends of a piece's rows, so it has this many spare bytes at each.
 pub const margin = 128
@@ -29,9 +30,9 @@ pub type Pieces {
 pub fn Pieces.new(take file: io.Reader, piece_bytes: Size) -> Pieces {
   var header = List<u8>(), row_start: Size = 0
   while finish_row(edit file, edit header, false) {
-    // Blank lines and a byte-order mark may come before it.
-    row = header[row_start..]
-    if not (row.strip_prefix("\u{feff}") else row).trim().is_empty() { break }
+    // Blank rows and a byte-order mark may come before it.
+    row = header[row_start..header.size - 1]
+    if not is_blank_row(row.strip_prefix("\u{feff}") else row) { break }
     row_start = header.size
   }
 

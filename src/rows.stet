@@ -8,16 +8,19 @@ pub data Refusal { message: Text }
 // A mistake in a file. `line` counts from 1.
 pub data BadRow { line: Int, message: Text }
 
-// Reads the header, and checks that it has a column for each of T's fields. The file has to end
-// with a line break, since nothing else tells a whole last number from one that's cut off.
-pub fn open<T: Csv>(file: [u8]) -> csv.Reader {
+// Reads the header, checks that it has a column for each of T's fields, and leaves the rest to
+// `read`. The file has to end with a line break, since nothing else tells a whole last number from
+// one that's cut off.
+fn with_reader<T: Csv>(file: [u8], read: fn(edit csv.Reader) fails BadRow) {
   if not file.ends_with("\n") { fail cut_off(file) }
   text = file.utf8() else fail not_utf8(file)
   if find_broken_row(text) is some(line) {
     fail BadRow { line, message: "a cell has a line break" }
   }
 
-  var reader = csv.named_reader(text, ',') catch e { fail not_csv(e) }
+  tidied = tidy(text)
+  tidy_text: Str = if tidied is some(changed) { changed } else { text }
+  var reader = csv.named_reader(tidy_text, ',') catch e { fail not_csv(e) }
   reader.rename_columns(name => name.trim()) catch e { fail not_csv(e) }
   for column in csv.column_names<T>() {
     if not reader.names.has(column) {
@@ -25,28 +28,61 @@ pub fn open<T: Csv>(file: [u8]) -> csv.Reader {
     }
   }
 
-  reader
+  read(edit reader)
 }
 
 // Returns how many cells a row has, and where T's fields are among them, or none for a bad header.
 pub fn find_columns<T: Csv>(header: [u8]) -> (Size, List<Size>)? {
-  names = open<T>(header).names catch _ { return none }
+  var names = List<Text>()
+  with_reader<T>(header, (edit reader) => { names = reader.names }) catch _ { return none }
   (names.size, csv.column_names<T>().filter_map(column => names.find(column)))
 }
 
 // Passes each row after the header to `handle`, with its line number. Columns are found by name,
 // and spaces around a cell are dropped, so that "North " can't become a second line beside "North".
 pub fn each_record<T: Csv + Owned>(file: [u8], handle: fn(T, Int) fails Refusal) {
-  var reader = open<T>(file)
-  while (reader.next() catch e { fail not_csv(e) }) {
-    // A spreadsheet saves a blank row as a row of commas.
-    if reader.row.all(cell => cell.is_blank()) { continue }
-    record = reader.decode<T>(csv.RecordOptions { trim_cells: true }) catch e {
-      fail BadRow { line: reader.line, message: "{e.column}: {e.message}" }
+  with_reader<T>(file, (edit reader) => {
+    while (reader.next() catch e { fail not_csv(e) }) {
+      // This takes in more kinds of space than `is_blank_row` does.
+      if reader.row.all(cell => cell.is_blank()) { continue }
+      record = reader.decode<T>(csv.RecordOptions { trim_cells: true }) catch e {
+        fail BadRow { line: reader.line, message: "{e.column}: {e.message}" }
+      }
+
+      handle(record, reader.line) catch e { fail BadRow { line: reader.line, message: e.message } }
+    }
+  })
+}
+
+const spaces = ascii_set(" \t")
+const blank_row_bytes = ascii_set(" \t,\"\r")
+
+// Whether a line, without its LF, has only cells that are empty or hold just spaces and tabs. The
+// first test is only for speed.
+pub inline fn is_blank_row(line: [u8]) -> Bool {
+  line.skip(0, blank_row_bytes) == line.size
+    and (line.strip_suffix("\r") else line).split(',').all(is_blank_cell)
+}
+
+fn is_blank_cell(cell: [u8]) -> Bool {
+  unquoted = cell.strip_prefix("\"")?.strip_suffix("\"") else cell
+  unquoted.skip(0, spaces) == unquoted.size
+}
+
+// Turns blank rows into empty lines, which lib/csv skips but still counts. Returns none if there's
+// nothing to change, so that most files aren't copied.
+fn tidy(text: Str) -> Text? {
+  var tidied = "", copied: Size = 0, start = text.size - text.trim_prefix("\u{feff}").size
+  for line in text[start..].split('\n') {
+    if not line.is_empty() and is_blank_row(line) {
+      tidied.add(text[copied..start])
+      copied = start + line.size
     }
 
-    handle(record, reader.line) catch e { fail BadRow { line: reader.line, message: e.message } }
+    start += line.size + 1
   }
+
+  if copied == 0 { none } else { tidied + text[copied..] }
 }
 
 // Returns the first line of the first row that has an LF or a CR in a cell. Such a cell may hold
