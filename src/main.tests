@@ -828,10 +828,11 @@ fn ridge_overload_by_port() -> CommandResult {
   CommandResult { exit_code: 1, stdout, stderr }
 }
 
-test "blank rows are skipped in the files of stations too" with scenarios {
+test "blank rows and unnamed columns are skipped in the files of stations too" with scenarios {
   with_ridge(() => {
     by_station = around_header(",,,,,\n\n", samples.station_weather_header + port_weather, " \n")
-    ties = samples.stations_header + ridge_ties
+    plain_ties = samples.stations_header + ridge_ties
+    ties = each(plain_ties, with_columns(plain_ties, " , ", " , "))
     write_file("weather.csv", by_station.replace("\n", "\r\n"))
     write_file("stations.csv", ",,,,\n{ties} \n")
     write_file("out.csv", " \nstation\n,,\nHill\n")
@@ -880,5 +881,26 @@ test "a row with a comma or a quote in a cell isn't taken for a blank one" with 
     write_file("flows.csv", "{ridge_flows}{row}\n")
     expect run_command("{rate_ridge} --flows flows.csv")
       == refusal("flows.csv:4: a row has a different number of cells than the header")
+  })
+}
+
+test "columns whose names are blank are ignored" with scenarios {
+  spans = samples.spans_header.replace("\n", ",note, ,\t\n")
+    + "Ridge,1-2,0,75,{samples.drake},\"new wire, 2026\",a,b\n"
+    + "Ridge,2-3,90,75,{samples.drake},\"\"\"\",,\n"
+
+  with_ridge(() => {
+    write_file("spans.csv", spans)
+    write_file("weather.csv", with_columns(ridge_weather, " ,, ", " ,, "))
+    write_file("flows.csv", with_columns(ridge_flows, " , ", " , "))
+    expect run_command("{rate_ridge} --flows flows.csv") == ridge_overload()
+  })
+}
+
+test "a real name that's given twice is refused among unnamed columns" with scenarios {
+  with_ridge(() => {
+    write_file("flows.csv", with_columns(ridge_flows, each(" ,note, ,note ", " ,, , line"), ",,,"))
+    expect run_command("{rate_ridge} --flows flows.csv")
+      == refusal("flows.csv:1: two columns have the same name")
   })
 }
