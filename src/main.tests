@@ -862,11 +862,12 @@ test "a file that has only blank rows, or is cut off in one, is refused" with sc
   })
 }
 
-test "blank rows anywhere in any file change no answer" (seed: u32) with scenarios {
+test "blank rows and unnamed columns in any file change no answer" (seed: u32) with scenarios {
   with_any_case(seed, trial => {
     var rng = random.new(seed)
     for (name, contents) in trial.files {
       var sheet = Sheet.of(contents)
+      if rng.below(3) > 0 { sheet.add_unnamed_columns(edit rng) }
       sheet.add_blank_rows(edit rng)
       write_file(name, sheet.write(edit rng))
     }

@@ -56,3 +56,9 @@ pub fn Sheet.add_blank_rows(edit self, edit rng: Rng) {
     @rows.insert(if rng.below(4) == 0 { 0 } else { rng.below(@rows.size + 1) }, row)
   }
 }
+
+pub fn Sheet.add_unnamed_columns(edit self, edit rng: Rng) {
+  // This row is blank without them, so it has to be skipped whatever they hold.
+  if rng.below(2) == 0 { @rows.push(List<Text>.filled(@rows[0].size, "")) }
+  for _ in 0..rng.below(5) { @add_column(edit rng, one_of(edit rng, blanks)) }
+}

@@ -55,3 +55,4 @@ check "blank CR LF lines before the header" 'NR == 1 { $0 = many("\r\n") $0 }'
 check "rows of commas before the header" 'NR == 1 { $0 = many(",,\n") $0 }'
 check "lines of one space" 'NR > 1 { $0 = many(" \n") $0 }'
 check "wide blank rows" '{ $0 = many(", ") "\n" $0 }'
+check "columns named by a space" '{ $0 = $0 many(", ") }'
