@@ -20,7 +20,7 @@
 14. Taking a station out of service never stops a run.
 15. With no station listed as out of service, every answer is as it is without `--out-of-service`.
 16. Each line of a file that's accepted is one row, so no row is lost inside another.
-17. Blank rows never change a report or an exit code.
+17. Blank rows and unnamed columns never change a report or an exit code.
 
 ## Other rules
 - The formulas have the shape of IEEE 738's steady state, with the air's properties folded into coefficients that each span supplies. They aren't that standard.
@@ -48,4 +48,4 @@
 - Air is checked against the offsets that some span really has, so a line's row that's replaced for all of its spans refuses no weather.
 - If several spans have no station, the first in the order of the reports is named. That refusal has no line number.
 - A file with only blank rows is refused, as its header lacks a column. A row of other spaces than README.md's, such as no-break ones, is only skipped if it's below the header and just as wide.
-- In the file of stations that are out of service, an empty name is refused when its row has something in another column.
+- A row that's blank apart from its unnamed columns is skipped, by rule 17. So in the file of stations that are out of service, an empty name is refused when its row has something in another named column.

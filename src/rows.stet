@@ -21,7 +21,6 @@ fn with_reader<T: Csv>(file: [u8], read: fn(edit csv.Reader) fails BadRow) {
   tidied = tidy(text)
   tidy_text: Str = if tidied is some(changed) { changed } else { text }
   var reader = csv.named_reader(tidy_text, ',') catch e { fail not_csv(e) }
-  reader.rename_columns(name => name.trim()) catch e { fail not_csv(e) }
   for column in csv.column_names<T>() {
     if not reader.names.has(column) {
       fail BadRow { line: reader.line, message: "the header has no column named {column}" }
@@ -43,8 +42,7 @@ pub fn find_columns<T: Csv>(header: [u8]) -> (Size, List<Size>)? {
 pub fn each_record<T: Csv + Owned>(file: [u8], handle: fn(T, Int) fails Refusal) {
   with_reader<T>(file, (edit reader) => {
     while (reader.next() catch e { fail not_csv(e) }) {
-      // This takes in more kinds of space than `is_blank_row` does.
-      if reader.row.all(cell => cell.is_blank()) { continue }
+      if not has_named_value(reader) { continue }
       record = reader.decode<T>(csv.RecordOptions { trim_cells: true }) catch e {
         fail BadRow { line: reader.line, message: "{e.column}: {e.message}" }
       }
@@ -52,6 +50,16 @@ pub fn each_record<T: Csv + Owned>(file: [u8], handle: fn(T, Int) fails Refusal)
       handle(record, reader.line) catch e { fail BadRow { line: reader.line, message: e.message } }
     }
   })
+}
+
+// What an unnamed column holds doesn't keep a row from being skipped, and nor does any kind of
+// space.
+inline fn has_named_value(reader: csv.Reader) -> Bool {
+  for column, name in reader.names {
+    if not name.is_empty() and not reader.row[column].is_blank() { return true }
+  }
+
+  false
 }
 
 const spaces = ascii_set(" \t")
@@ -69,20 +77,38 @@ fn is_blank_cell(cell: [u8]) -> Bool {
   unquoted.skip(0, spaces) == unquoted.size
 }
 
-// Turns blank rows into empty lines, which lib/csv skips but still counts. Returns none if there's
-// nothing to change, so that most files aren't copied.
+// Turns blank rows into empty lines, which lib/csv skips but still counts, and trims the columns'
+// names, since it only lets empty ones repeat. Returns none if there's nothing to change, so that
+// most files aren't copied.
 fn tidy(text: Str) -> Text? {
-  var tidied = "", copied: Size = 0, start = text.size - text.trim_prefix("\u{feff}").size
+  var tidied = "", copied: Size = 0, has_header = false
+  var start = text.size - text.trim_prefix("\u{feff}").size
   for line in text[start..].split('\n') {
-    if not line.is_empty() and is_blank_row(line) {
-      tidied.add(text[copied..start])
-      copied = start + line.size
+    is_blank = is_blank_row(line)
+    if is_blank or not has_header {
+      row = line.trim_suffix("\r")
+      tidy_row: Text = if is_blank { "" } else { trim_names(row) }
+      if tidy_row != row {
+        tidied.add(text[copied..start])
+        tidied.add(tidy_row)
+        copied = start + row.size
+      }
     }
 
+    has_header = has_header or not is_blank
     start += line.size + 1
   }
 
   if copied == 0 { none } else { tidied + text[copied..] }
+}
+
+// A header that isn't CSV is left as it is, to be refused when it's read.
+fn trim_names(header: Str) -> Text {
+  var reader = csv.reader_with_blank_lines(header, ','), trimmed = ""
+  _ = reader.next() catch _ { return header }
+  if reader.row.all(name => name.trim() == name) { return header }
+  csv.add_exact_row(edit trimmed, reader.row.map(name => name.trim()), ',', line_ending: :lf)
+  trimmed.trim_suffix("\n")
 }
 
 // Returns the first line of the first row that has an LF or a CR in a cell. Such a cell may hold
