@@ -1,7 +1,7 @@
 # Notes
 
 ## Open questions
-- What should a span get when all of its stations are out of service? The ticket doesn't say, but the run can't stop or name one of them. The span has no weather, so by rule 4 it's rated in the worst case, with all four values flagged. Its `station` cell is empty.
+None.
 
 ## Rules that must always hold
 1. A line's rating is exactly the lowest of its spans' ratings, rounded down to whole amperes, and the span that's named is one with that lowest rating.
