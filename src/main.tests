@@ -1,28 +1,17 @@
-// These tests run the real main on a simulated machine.
+// These tests run the real main on a simulated machine, as do those in end_to_end/, which has a
+// file for each subject.
 import random
 import server/scenarios { CommandResult, run_command, start_command, write_file }
-import ./model
+import ./end_to_end/fixtures {
+  command, cut_off, flows_header, port_at_noon, rate_outage, rate_ridge, rate_stations, refusal,
+  report_header, ridge_flows, ridge_overload, ridge_spans, ridge_weather, valley_spans,
+  weather_warning, with_any_case, with_ridge, with_samples, with_stations,
+}
 import ./samples
 import ./sheets { Sheet }
 
-const worst = "--worst-air 40 --worst-wind 0.6 --worst-sun 1000"
-const command = "spans.csv weather.csv --from 2027-01-07T12:00:00Z --hours 2 {worst}"
-const weather_warning = "line-ratings: ratings with missing weather: 2 of 4\n"
-const report_header = "line,hour,rating_a,weakest_span,spans_missing_weather,planned_a,overloaded\n"
-const flows_header = "line,hour,planned_a\n"
-
-fn with_samples(scene: fn()) {
-  scenarios.run(main, autostart: false, () => {
-    write_file("spans.csv", samples.spans)
-    write_file("weather.csv", samples.forecast)
-    write_file("flows.csv", samples.flows)
-    scene()
-  })
-}
-
-fn refusal(message: Str) -> CommandResult {
-  CommandResult { exit_code: 2, stderr: "line-ratings: {message}\n" }
-}
+// Runs a scene on a machine that has the command, and no files.
+pub fn with_command(scene: fn()) { scenarios.run(main, autostart: false, scene) }
 
 test "each line is rated for each hour, and its weakest span moves with the wind" with scenarios {
   with_samples(() => {
@@ -173,33 +162,6 @@ test "a reader that goes away ends the tool with 141" with scenarios {
   })
 }
 
-// One of the model's cases, with each file's name and contents, and how to rate them.
-data Trial { case: model.Case, files: List<(Text, Text)>, rate: Text }
-
-fn Trial.expected(self) -> CommandResult {
-  CommandResult { exit_code: @case.exit_code, stdout: @case.report, stderr: @case.warnings }
-}
-
-// Tries a case without stations, one with them, and one with some out of service.
-fn with_any_case(seed: u32, scene: fn(Trial)) {
-  option = each("", "--stations stations.csv", "--stations stations.csv --out-of-service out.csv")
-  case = model.any_case(seed, option != "", option.contains("--out-of-service"))
-  rate = "spans.csv weather.csv --flows flows.csv {option} {model.options}"
-  all_files: List<(Text, Text)> = [
-    ("spans.csv", case.spans),
-    ("weather.csv", case.weather),
-    ("flows.csv", case.flows),
-    ("stations.csv", case.stations),
-    ("out.csv", case.out_of_service),
-  ]
-
-  files = all_files.filter(((name, _)) => rate.contains(name))
-  scenarios.run(main, autostart: false, () => {
-    for (name, contents) in files { write_file(name, contents) }
-    scene(Trial { case, files, rate })
-  })
-}
-
 test "the whole report matches a plain model's" (seed: u32) with scenarios {
   with_any_case(seed, trial => {
     expected = trial.expected()
@@ -211,42 +173,6 @@ test "the whole report matches a plain model's" (seed: u32) with scenarios {
     expect run_command("{trial.rate} --report spans")
       == CommandResult { ..expected, stdout: trial.case.span_report }
   })
-}
-
-const ridge_spans =
-  samples.spans_header + "Ridge,1-2,0,75,{samples.drake}\nRidge,2-3,90,75,{samples.drake}\n"
-
-const ridge_weather = samples.weather_header
-  + "Ridge,1-2,2027-07-01T12:00:00Z,30,2,90,900\n"
-  + "Ridge,2-3,2027-07-01T12:00:00Z,30,2,90,900\n"
-  + "Ridge,1-2,2027-07-01T13:00:00Z,32,1,90,950\n"
-  + "Ridge,2-3,2027-07-01T13:00:00Z,32,1,90,950\n"
-
-// The second flow is too high.
-const ridge_flows =
-  flows_header + "Ridge,2027-07-01T12:00:00Z,600\nRidge,2027-07-01T13:00:00Z,750\n"
-
-const rate_ridge = "spans.csv weather.csv --from 2027-07-01T12:00:00Z --hours 2 "
-  + "--worst-air 35 --worst-wind 0.6 --worst-sun 1000"
-
-fn with_ridge(scene: fn()) {
-  scenarios.run(main, autostart: false, () => {
-    write_file("spans.csv", ridge_spans)
-    write_file("weather.csv", ridge_weather)
-    write_file("flows.csv", ridge_flows)
-    scene()
-  })
-}
-
-fn ridge_overload() -> CommandResult {
-  stdout = report_header
-    + "Ridge,2027-07-01T12:00:00Z,743,2-3,0,600,no\n"
-    + "Ridge,2027-07-01T13:00:00Z,606,2-3,0,750,yes\n"
-  CommandResult { exit_code: 1, stdout, stderr: "line-ratings: flows that are too high: 1 of 2\n" }
-}
-
-fn cut_off(name: Str, line: Int) -> CommandResult {
-  refusal("{name}:{line}: there's no line break at the end, so the file may be cut off")
 }
 
 test "a file that's cut off in its last number is refused" with scenarios {
@@ -351,21 +277,6 @@ test "one flow is enough, for any line and hour, even if it's 0" with scenarios 
     result = run_command("{command} --flows flows.csv")
     expect result.exit_code == 0
     expect result.stderr == weather_warning + "line-ratings: ratings with no planned flow: 3 of 4\n"
-  })
-}
-
-const valley_spans = "Valley,1-2,135,75,21.8,0.1194,0.00393,0.7,0.9,0.21,1.53,0.388\n"
-  + "Valley,2-3,160,75,21.8,0.1194,0.00393,0.7,0.9,0.21,1.53,0.388\n"
-
-const rate_stations = rate_ridge.replace("--hours 2", "--stations stations.csv")
-
-// `ties` and `forecast` are the rows of the stations file and the weather file.
-fn with_stations(spans: Str, ties: Str, forecast: Str, scene: fn()) {
-  scenarios.run(main, autostart: false, () => {
-    write_file("spans.csv", spans)
-    write_file("stations.csv", samples.stations_header + ties)
-    write_file("weather.csv", samples.station_weather_header + forecast)
-    scene()
   })
 }
 
@@ -553,9 +464,7 @@ test "a station with an empty row isn't counted, but one with only other hours i
 }
 
 const shared_hill = "Ridge,,Hill,1,0\nRidge,,Port,1,0\nValley,,Hill,1,0\nValley,,Farm,0.8,1\n"
-const port_at_noon = "Port,2027-07-01T12:00:00Z,30,2,90,900\n"
 const others_at_noon = port_at_noon + "Farm,2027-07-01T12:00:00Z,31,2,90,900\n"
-const rate_outage = "{rate_stations} --out-of-service out.csv"
 
 fn with_hill_out(ties: Str, forecast: Str, scene: fn()) {
   with_stations(ridge_spans + valley_spans, ties, forecast, () => {

@@ -1,0 +1,107 @@
+// The files, command lines and answers that the tests of the whole command share.
+import server/scenarios { CommandResult, write_file }
+import ../main { with_command }
+import ../model
+import ../samples
+
+pub const report_header =
+  "line,hour,rating_a,weakest_span,spans_missing_weather,planned_a,overloaded\n"
+
+pub const flows_header = "line,hour,planned_a\n"
+
+pub fn refusal(message: Str) -> CommandResult {
+  CommandResult { exit_code: 2, stderr: "line-ratings: {message}\n" }
+}
+
+pub fn cut_off(name: Str, line: Int) -> CommandResult {
+  refusal("{name}:{line}: there's no line break at the end, so the file may be cut off")
+}
+
+const worst = "--worst-air 40 --worst-wind 0.6 --worst-sun 1000"
+pub const command = "spans.csv weather.csv --from 2027-01-07T12:00:00Z --hours 2 {worst}"
+pub const weather_warning = "line-ratings: ratings with missing weather: 2 of 4\n"
+
+pub fn with_samples(scene: fn()) {
+  with_command(() => {
+    write_file("spans.csv", samples.spans)
+    write_file("weather.csv", samples.forecast)
+    write_file("flows.csv", samples.flows)
+    scene()
+  })
+}
+
+pub const ridge_spans =
+  samples.spans_header + "Ridge,1-2,0,75,{samples.drake}\nRidge,2-3,90,75,{samples.drake}\n"
+
+pub const ridge_weather = samples.weather_header
+  + "Ridge,1-2,2027-07-01T12:00:00Z,30,2,90,900\n"
+  + "Ridge,2-3,2027-07-01T12:00:00Z,30,2,90,900\n"
+  + "Ridge,1-2,2027-07-01T13:00:00Z,32,1,90,950\n"
+  + "Ridge,2-3,2027-07-01T13:00:00Z,32,1,90,950\n"
+
+// The second flow is too high.
+pub const ridge_flows =
+  flows_header + "Ridge,2027-07-01T12:00:00Z,600\nRidge,2027-07-01T13:00:00Z,750\n"
+
+pub const rate_ridge = "spans.csv weather.csv --from 2027-07-01T12:00:00Z --hours 2 "
+  + "--worst-air 35 --worst-wind 0.6 --worst-sun 1000"
+
+pub fn with_ridge(scene: fn()) {
+  with_command(() => {
+    write_file("spans.csv", ridge_spans)
+    write_file("weather.csv", ridge_weather)
+    write_file("flows.csv", ridge_flows)
+    scene()
+  })
+}
+
+pub fn ridge_overload() -> CommandResult {
+  stdout = report_header
+    + "Ridge,2027-07-01T12:00:00Z,743,2-3,0,600,no\n"
+    + "Ridge,2027-07-01T13:00:00Z,606,2-3,0,750,yes\n"
+  CommandResult { exit_code: 1, stdout, stderr: "line-ratings: flows that are too high: 1 of 2\n" }
+}
+
+pub const valley_spans = "Valley,1-2,135,75,21.8,0.1194,0.00393,0.7,0.9,0.21,1.53,0.388\n"
+  + "Valley,2-3,160,75,21.8,0.1194,0.00393,0.7,0.9,0.21,1.53,0.388\n"
+
+pub const port_at_noon = "Port,2027-07-01T12:00:00Z,30,2,90,900\n"
+pub const rate_stations = rate_ridge.replace("--hours 2", "--stations stations.csv")
+pub const rate_outage = "{rate_stations} --out-of-service out.csv"
+
+// `ties` and `forecast` are the rows of the stations file and the weather file.
+pub fn with_stations(spans: Str, ties: Str, forecast: Str, scene: fn()) {
+  with_command(() => {
+    write_file("spans.csv", spans)
+    write_file("stations.csv", samples.stations_header + ties)
+    write_file("weather.csv", samples.station_weather_header + forecast)
+    scene()
+  })
+}
+
+// One of the model's cases, with each file's name and contents, and how to rate them.
+pub data Trial { case: model.Case, files: List<(Text, Text)>, rate: Text }
+
+pub fn Trial.expected(self) -> CommandResult {
+  CommandResult { exit_code: @case.exit_code, stdout: @case.report, stderr: @case.warnings }
+}
+
+// Tries a case without stations, one with them, and one with some out of service.
+pub fn with_any_case(seed: u32, scene: fn(Trial)) {
+  option = each("", "--stations stations.csv", "--stations stations.csv --out-of-service out.csv")
+  case = model.any_case(seed, option != "", option.contains("--out-of-service"))
+  rate = "spans.csv weather.csv --flows flows.csv {option} {model.options}"
+  all_files: List<(Text, Text)> = [
+    ("spans.csv", case.spans),
+    ("weather.csv", case.weather),
+    ("flows.csv", case.flows),
+    ("stations.csv", case.stations),
+    ("out.csv", case.out_of_service),
+  ]
+
+  files = all_files.filter(((name, _)) => rate.contains(name))
+  with_command(() => {
+    for (name, contents) in files { write_file(name, contents) }
+    scene(Trial { case, files, rate })
+  })
+}
