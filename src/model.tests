@@ -153,7 +153,7 @@ pub fn any_case(seed: u32, has_stations: Bool, has_outages: Bool) -> Case {
   var case = Case {
     spans: samples.spans_header,
     weather: if has_stations { samples.station_weather_header } else { samples.weather_header },
-    flows: "line,hour,planned_a\n",
+    flows: samples.flows_header,
     report: header + ending,
     overloads: header + ending,
     span_report: "line,hour,span,rating_a,missing{ending}",

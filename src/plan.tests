@@ -22,7 +22,7 @@ test "the quick reader takes a simple file in any pieces, unless a flow is repea
 
 test "the readers agree on damaged rows" {
   (grid, hours) = (Grid.read(samples.spans), samples.two_hours())
-  header = "line,hour,planned_a\n"
+  header = samples.flows_header
   samples.each_damaged(file.trim_prefix(header), text => {
     entries = read_simple(header, text, grid, hours) else return
     var plan = Plan.blank(grid, hours)

@@ -6,6 +6,7 @@ import ./forecast
 import ./rating
 import ./runs { Place }
 import ./samples
+import ./sheets { quoted }
 import ./weather { Value }
 
 with Fs, Disk, FileInfo, FileControl = FakeDisk.new()
@@ -57,12 +58,10 @@ const wires: List<Text> = [
   "500,500,0.001,0,1,0,100,100,1",
 ]
 
-fn quoted(name: Str) -> Text { "\"{name.replace("\"", "\"\"")}\"" }
-
 test "reports are written as the plain way writes them, in parts of any size" (seed: u32) {
   var rng = random.new(seed), names = List<(Text, List<Text>)>()
   var spans: Text = samples.spans_header, weather: Text = samples.weather_header
-  var flows = "line,hour,planned_a\n"
+  var flows: Text = samples.flows_header
   from = Timestamp.read(["2027-01-07T22:00:00Z", "0999-12-31T23:00:00.25Z"][rng.below(2)])
   hours = Hours.of(from else panic("that's a time"), 1 + rng.below(5)) else panic("they fit")
   for i in 0..1 + rng.below(3) {

@@ -35,8 +35,10 @@ pub fn two_hours() -> Hours {
   Hours.of(noon, 2) else panic("they fit")
 }
 
+pub const flows_header = "line,hour,planned_a\n"
+
 // North is at its rating at noon, and just over it, in reverse, an hour later.
-pub const flows = "line,hour,planned_a\n"
+pub const flows = flows_header
   + "North,2027-01-07T13:00:00Z,-1212.5\n"
   + "North,2027-01-07T12:00:00Z,1369\n"
   + "South,2027-01-07T13:00:00Z,600\n"

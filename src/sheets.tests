@@ -15,7 +15,7 @@ pub fn Sheet.write(self, edit rng: Rng) -> Text {
   one_of(edit rng, ["", "\u{feff}"]) + @rows.map(row => row.join(",") + ending).join("")
 }
 
-fn quoted(cell: Str) -> Text { "\"{cell.replace("\"", "\"\"")}\"" }
+pub fn quoted(cell: Str) -> Text { "\"{cell.replace("\"", "\"\"")}\"" }
 
 fn one_of(edit rng: Rng, choices: [Str]) -> Text { choices[rng.below(choices.size)] }
 

@@ -1,6 +1,7 @@
 // Runs with --stations.
 import server/scenarios { CommandResult, run_command, write_file }
-import ./fixtures { flows_header, rate_stations, refusal, ridge_spans, valley_spans, with_stations }
+import ../samples
+import ./fixtures { rate_stations, refusal, ridge_spans, valley_spans, with_stations }
 
 test "a line's row names its weakest span's station, and unused ones are skipped" with scenarios {
   ties = "Ridge,,Hill,1,0\nValley,,Hill,1,0\nValley,,Farm,1,0\n"
@@ -16,7 +17,7 @@ test "a line's row names its weakest span's station, and unused ones are skipped
       + "Ridge,2027-07-01T13:00:00Z,750\n"
       + "Valley,2027-07-01T12:00:00Z,-500\n"
       + "Valley,2027-07-01T13:00:00Z,500\n"
-    write_file("flows.csv", flows_header + flows)
+    write_file("flows.csv", samples.flows_header + flows)
     stdout = """
       line,hour,rating_a,weakest_span,spans_missing_weather,planned_a,overloaded,station
       Ridge,2027-07-01T12:00:00Z,743,2-3,0,600,no,Hill
@@ -105,7 +106,7 @@ test "a misspelled station is counted first, and rates its span in the worst cas
       + "Ridge,2027-07-01T13:00:00Z,600\n"
       + "Valley,2027-07-01T12:00:00Z,900\n"
       + "Valley,2027-07-01T13:00:00Z,500\n"
-    write_file("flows.csv", flows_header + flows)
+    write_file("flows.csv", samples.flows_header + flows)
     stdout = """
       line,hour,rating_a,weakest_span,spans_missing_weather,planned_a,overloaded,station
       Ridge,2027-07-01T13:00:00Z,544,2-3,1,600,yes,Fram

@@ -1,8 +1,7 @@
 // The options, and the help.
 import server/scenarios { CommandResult, run_command, write_file }
-import ./fixtures {
-  command, flows_header, rate_ridge, refusal, ridge_weather, with_ridge, with_samples,
-}
+import ../samples
+import ./fixtures { command, rate_ridge, refusal, ridge_weather, with_ridge, with_samples }
 
 test "a day is rated unless --hours says otherwise" with scenarios {
   with_samples(() => {
@@ -31,7 +30,7 @@ test "an option that's given twice is refused, so no file of flows goes unchecke
   )
 
   with_samples(() => {
-    write_file("none.csv", flows_header)
+    write_file("none.csv", samples.flows_header)
     once = "{command} --flows flows.csv --report lines --worst-angle 0"
     expect run_command(once).exit_code == 1
     expect run_command("{once} {option} {value}")

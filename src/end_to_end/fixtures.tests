@@ -7,8 +7,6 @@ import ../samples
 pub const report_header =
   "line,hour,rating_a,weakest_span,spans_missing_weather,planned_a,overloaded\n"
 
-pub const flows_header = "line,hour,planned_a\n"
-
 pub fn refusal(message: Str) -> CommandResult {
   CommandResult { exit_code: 2, stderr: "line-ratings: {message}\n" }
 }
@@ -17,6 +15,7 @@ pub fn cut_off(name: Str, line: Int) -> CommandResult {
   refusal("{name}:{line}: there's no line break at the end, so the file may be cut off")
 }
 
+// North and South, from samples.tests, have gaps in their weather and their flows.
 const worst = "--worst-air 40 --worst-wind 0.6 --worst-sun 1000"
 pub const command = "spans.csv weather.csv --from 2027-01-07T12:00:00Z --hours 2 {worst}"
 pub const weather_warning = "line-ratings: ratings with missing weather: 2 of 4\n"
@@ -30,6 +29,7 @@ pub fn with_samples(scene: fn()) {
   })
 }
 
+// Ridge has two spans, with all of their weather and flows for two hours.
 pub const ridge_spans =
   samples.spans_header + "Ridge,1-2,0,75,{samples.drake}\nRidge,2-3,90,75,{samples.drake}\n"
 
@@ -41,7 +41,7 @@ pub const ridge_weather = samples.weather_header
 
 // The second flow is too high.
 pub const ridge_flows =
-  flows_header + "Ridge,2027-07-01T12:00:00Z,600\nRidge,2027-07-01T13:00:00Z,750\n"
+  samples.flows_header + "Ridge,2027-07-01T12:00:00Z,600\nRidge,2027-07-01T13:00:00Z,750\n"
 
 pub const rate_ridge = "spans.csv weather.csv --from 2027-07-01T12:00:00Z --hours 2 "
   + "--worst-air 35 --worst-wind 0.6 --worst-sun 1000"
@@ -62,6 +62,7 @@ pub fn ridge_overload() -> CommandResult {
   CommandResult { exit_code: 1, stdout, stderr: "line-ratings: flows that are too high: 1 of 2\n" }
 }
 
+// The tests of stations add a second line to Ridge, and bring their own weather.
 pub const valley_spans = "Valley,1-2,135,75,21.8,0.1194,0.00393,0.7,0.9,0.21,1.53,0.388\n"
   + "Valley,2-3,160,75,21.8,0.1194,0.00393,0.7,0.9,0.21,1.53,0.388\n"
 

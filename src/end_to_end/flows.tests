@@ -3,8 +3,8 @@ import server/scenarios { CommandResult, run_command, write_file }
 import ../report { Report }
 import ../samples
 import ./fixtures {
-  command, flows_header, rate_ridge, refusal, report_header, ridge_flows, weather_warning,
-  with_ridge, with_samples,
+  command, rate_ridge, refusal, report_header, ridge_flows, weather_warning, with_ridge,
+  with_samples,
 }
 
 test "flows that are too high are marked, can be listed alone, and exit with 1" with scenarios {
@@ -37,7 +37,7 @@ test "flows for hours that aren't rated are counted in a warning" with scenarios
 test "ratings that have no flow to check are counted in a warning" with scenarios {
   with_ridge(() => {
     rows = "Ridge,2027-07-01T11:00:00Z,5000\nRidge,2027-07-01T12:00:00Z,600\n"
-    write_file("flows.csv", flows_header + rows)
+    write_file("flows.csv", samples.flows_header + rows)
     stderr = "line-ratings: flows not checked, as their hours weren't rated: 1\n"
       + "line-ratings: ratings with no planned flow: 1 of 2\n"
     expect run_command("{rate_ridge} --flows flows.csv --report overloads")
@@ -48,7 +48,7 @@ test "ratings that have no flow to check are counted in a warning" with scenario
 test "one flow is enough, for any line and hour, even if it's 0" with scenarios {
   with_samples(() => {
     row = "{each("North", "South")},2027-01-07T{each(12, 13)}:00:00Z,0\n"
-    write_file("flows.csv", flows_header + row)
+    write_file("flows.csv", samples.flows_header + row)
     result = run_command("{command} --flows flows.csv")
     expect result.exit_code == 0
     expect result.stderr == weather_warning + "line-ratings: ratings with no planned flow: 3 of 4\n"
@@ -56,7 +56,7 @@ test "one flow is enough, for any line and hour, even if it's 0" with scenarios 
 }
 
 test "a run that would check no flow is refused" with scenarios {
-  (flows, day) = each((ridge_flows, "2027-07-02"), (flows_header, "2027-07-01"))
+  (flows, day) = each((ridge_flows, "2027-07-02"), (samples.flows_header, "2027-07-01"))
   rate = "{rate_ridge.replace("2027-07-01", day)} --flows flows.csv"
   with_ridge(() => {
     write_file("flows.csv", flows)
@@ -83,7 +83,7 @@ test "a mistake in a flow is refused with its line" with scenarios {
 
 test "a mistake in a row is named even if no flow is for a rated hour" with scenarios {
   with_ridge(() => {
-    write_file("flows.csv", flows_header + "West,2027-07-02T12:00:00Z,600\n")
+    write_file("flows.csv", samples.flows_header + "West,2027-07-02T12:00:00Z,600\n")
     expect run_command("{rate_ridge} --flows flows.csv")
       == refusal("flows.csv:2: there's no line named West")
   })

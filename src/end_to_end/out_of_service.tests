@@ -2,8 +2,8 @@
 import server/scenarios { CommandResult, run_command, write_file }
 import ../samples
 import ./fixtures {
-  cut_off, flows_header, port_at_noon, rate_outage, rate_stations, refusal, ridge_spans,
-  valley_spans, with_stations,
+  cut_off, port_at_noon, rate_outage, rate_stations, refusal, ridge_spans, valley_spans,
+  with_stations,
 }
 
 const shared_hill = "Ridge,,Hill,1,0\nRidge,,Port,1,0\nValley,,Hill,1,0\nValley,,Farm,0.8,1\n"
@@ -26,7 +26,7 @@ test "when a station is out of service, spans are rated from their others" with 
       + "Ridge,2027-07-01T13:00:00Z,700\n"
       + "Valley,2027-07-01T12:00:00Z,-600\n"
       + "Valley,2027-07-01T13:00:00Z,600\n"
-    write_file("flows.csv", flows_header + flows)
+    write_file("flows.csv", samples.flows_header + flows)
     stdout = """
       line,hour,rating_a,weakest_span,spans_missing_weather,planned_a,overloaded,station
       Ridge,2027-07-01T12:00:00Z,743,2-3,0,700,no,Port
@@ -122,7 +122,7 @@ test "with every station out of service, flows are still checked" with scenarios
   with_hill_out(shared_hill, others_at_noon, () => {
     write_file("out.csv", "station\nFarm\nHill\nPort\n")
     flows = "Ridge,2027-07-01T12:00:00Z,544\nValley,2027-07-01T12:00:00Z,342\n"
-    write_file("flows.csv", flows_header + flows)
+    write_file("flows.csv", samples.flows_header + flows)
     stdout = """
       line,hour,rating_a,weakest_span,spans_missing_weather,planned_a,overloaded,station
       Valley,2027-07-01T12:00:00Z,341,1-2,2,342,yes,
