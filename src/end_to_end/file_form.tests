@@ -9,33 +9,17 @@ import ./fixtures {
   with_stations,
 }
 
-// Ways to write the same rows, which between them go through all of the readers.
-type Style = plain | crlf | quoted | noted | padded
-
-fn Style.write(self, file: Str) -> Text {
-  match self {
-    :plain => file
-    :crlf => file.replace("\n", "\r\n")
-    :quoted => file.replace("Ridge", "\"Ridge\"").replace("\n", ",\"a,note\"\n")
-    :noted => file.replace("\n", ",brûlé\n")
-    :padded => "\u{feff}\n\n" + file.replace("\n", " \n\n")
-  }
-}
-
-// Adds some cells to the end of a file's header, and others to the end of each of its rows.
-fn with_columns(file: Str, names: Str, cells: Str) -> Text {
-  (header, some(body)) = file.cut('\n') else panic("it has a header")
-  "{header},{names}\n" + body.replace("\n", ",{cells}\n")
-}
-
-fn around_header(above: Str, file: Str, below: Str) -> Text {
-  (header, some(body)) = file.cut('\n') else panic("it has a header")
-  "{above}{header}\n{below}{body}"
-}
+fn write_sheet(name: Str, sheet: Sheet) { write_file(name, sheet.text()) }
 
 fn line_break(name: Str, line: Int) -> CommandResult {
   refusal("{name}:{line}: a cell has a line break")
 }
+
+const ridge_files: List<(Text, Text)> = [
+  ("spans.csv", ridge_spans),
+  ("weather.csv", ridge_weather),
+  ("flows.csv", ridge_flows),
+]
 
 const ridge_ties = "Ridge,,Hill,1,0\nRidge,,Port,1,0\n"
 const port_weather = port_at_noon + "Port,2027-07-01T13:00:00Z,32,1,90,950\n"
@@ -52,11 +36,22 @@ fn ridge_overload_by_port() -> CommandResult {
   CommandResult { exit_code: 1, stdout, stderr }
 }
 
+// Cuts a file at every byte that isn't just after a line break.
+fn expect_cuts_refused(rate: Str, name: Str, whole: [u8]) {
+  for size in reverse 0..whole.size {
+    kept = whole[..size]
+    if kept.ends_with("\n") { continue }
+    write_file(name, kept)
+    expect run_command(rate) == cut_off(name, kept.split('\n').count())
+  }
+}
+
 test "a file may end with CR LF and a blank line" with scenarios {
   with_ridge(() => {
-    write_file("spans.csv", ridge_spans.replace("\n", "\r\n") + "\r\n")
-    write_file("weather.csv", ridge_weather.replace("\n", "\r\n") + "\r\n")
-    write_file("flows.csv", ridge_flows.replace("\n", "\r\n") + "\r\n")
+    for (name, contents) in ridge_files {
+      write_sheet(name, Sheet.of(contents).with_last_row("").with_crlf())
+    }
+
     expect run_command("{rate_ridge} --flows flows.csv") == ridge_overload()
   })
 }
@@ -75,55 +70,44 @@ test "a file that's cut off in its last number is refused" with scenarios {
 }
 
 test "a file that's cut off anywhere but just after a line break gives no rating" with scenarios {
-  (name, contents) =
-    each(("spans.csv", ridge_spans), ("weather.csv", ridge_weather), ("flows.csv", ridge_flows))
-  whole = each(Style.all).write(contents).into_bytes()
+  (name, contents) = each(ridge_files)
+  whole = each(Sheet.of(contents).styles()).text()
 
   // The last rows of the weather and the flows are for an hour that isn't rated.
   rate = "{rate_ridge.replace("--hours 2", "--hours 1")} --flows flows.csv"
   with_ridge(() => {
     write_file(name, whole)
     expect run_command(rate).exit_code == 0
-
-    for size in reverse 0..whole.size {
-      kept = whole[..size]
-      if kept.ends_with("\n") { continue }
-      write_file(name, kept)
-      expect run_command(rate) == cut_off(name, kept.split('\n').count())
-    }
+    expect_cuts_refused(rate, name, whole)
   })
 }
 
 test "with stations, files may be written in any style, but not cut off" with scenarios {
-  (ties, rows) = ("Ridge,,Ridge,0.5,10\n", "Ridge,2027-07-01T12:00:00Z,20,4,90,900\n")
+  (ties, rows) = ("Ridge,,Hill,0.5,10\n", "Hill,2027-07-01T12:00:00Z,20,4,90,900\n")
   (name, contents) = each(
     ("stations.csv", samples.stations_header + ties),
     ("weather.csv", samples.station_weather_header + rows),
   )
-  whole = each(Style.all).write(contents).into_bytes()
+  whole = each(Sheet.of(contents).styles()).text()
 
+  rate = "{rate_stations} --hours 1"
   with_stations(ridge_spans, ties, rows, () => {
     write_file(name, whole)
-    expect run_command("{rate_stations} --hours 1").stdout.ends_with(",743,2-3,0,,,Ridge\n")
-
-    for size in reverse 0..whole.size {
-      kept = whole[..size]
-      if kept.ends_with("\n") { continue }
-      write_file(name, kept)
-      expect run_command("{rate_stations} --hours 1") == cut_off(name, kept.split('\n').count())
-    }
+    expect run_command(rate).stdout.ends_with(",743,2-3,0,,,Hill\n")
+    expect_cuts_refused(rate, name, whole)
   })
 }
 
 test "ditto marks can't hide a flow that's too high" with scenarios {
   with_ridge(() => {
-    write_file("flows.csv", with_columns(ridge_flows, "note", "\""))
+    write_sheet("flows.csv", Sheet.of(ridge_flows).with_columns(["note"], ["\""]))
     expect run_command("{rate_ridge} --flows flows.csv") == line_break("flows.csv", 2)
   })
 }
 
 test "ditto marks can't hide a line's weakest span" with scenarios {
-  with_stations(with_columns(ridge_spans, "note", "\""), ridge_ties, port_weather, () => {
+  spans = Sheet.of(ridge_spans).with_columns(["note"], ["\""])
+  with_stations(spans.text(), ridge_ties, port_weather, () => {
     write_file("out.csv", "station\nHill\n")
     write_file("flows.csv", ridge_flows)
     expect run_command("{rate_outage} --hours 2 --flows flows.csv") == line_break("spans.csv", 2)
@@ -133,7 +117,7 @@ test "ditto marks can't hide a line's weakest span" with scenarios {
 test "a note of two lines is refused, even for an hour that isn't rated" with scenarios {
   with_ridge(() => {
     row = "Ridge,1-2,2027-07-02T12:00:00Z,30,2,90,900,\"from the\nolder run\"\n"
-    write_file("weather.csv", with_columns(ridge_weather, "note", "") + row)
+    write_file("weather.csv", Sheet.of(ridge_weather).with_columns(["note"], [""]).text() + row)
     expect run_command("{rate_ridge} --flows flows.csv") == line_break("weather.csv", 6)
   })
 }
@@ -145,7 +129,8 @@ test "a line break in any cell of any file is refused at its row" (seed: u32) wi
       var sheet = Sheet.of(contents)
       if rng.below(2) == 0 { sheet.add_column(edit rng, "note") }
       line = sheet.add_line_break(edit rng)
-      write_file(name, sheet.write(edit rng))
+      sheet.choose_encoding(edit rng)
+      write_sheet(name, sheet)
       expect run_command(trial.rate) == line_break(name, line)
       write_file(name, contents)
     }
@@ -153,10 +138,14 @@ test "a line break in any cell of any file is refused at its row" (seed: u32) wi
 }
 
 test "blank rows of any width are skipped, above the header and below it" with scenarios {
+  spans = Sheet.of(ridge_spans).with_row(1, ",,,,,,,,,,,").with_last_row("\t")
+  weather = Sheet.of(ridge_weather).with_row(1, " ").with_row(3, ",,,,,,,,,").with_last_row(", ,")
+  flows = Sheet.of(ridge_flows).with_row(1, ",,").with_row(3, ",").with_last_row(" ")
+
   with_ridge(() => {
-    write_file("spans.csv", ",,,,,,,,,,,\n{ridge_spans}\t\n")
-    write_file("weather.csv", around_header(" \n", ridge_weather, ",,,,,,,,,\n") + ", ,\n")
-    write_file("flows.csv", around_header(",,\n", ridge_flows, ",\n") + " \n")
+    write_sheet("spans.csv", spans)
+    write_sheet("weather.csv", weather)
+    write_sheet("flows.csv", flows)
     expect run_command("{rate_ridge} --flows flows.csv") == ridge_overload()
   })
 }
@@ -164,15 +153,14 @@ test "blank rows of any width are skipped, above the header and below it" with s
 test "blank rows count in line numbers" with scenarios {
   with_ridge(() => {
     wrong = ridge_weather.trim_suffix("1,90,950\n") + "-999,90,950\n"
-    write_file("weather.csv", around_header(",,\n \n", wrong, ",\n"))
+    write_sheet("weather.csv", Sheet.of(wrong).with_row(1, ",,").with_row(2, " ").with_row(4, ","))
     expect run_command("{rate_ridge} --flows flows.csv")
       == refusal("weather.csv:8: wind_m_s: must be from 0 to 150")
   })
 }
 
 test "a file that has only blank rows, or is cut off in one, is refused" with scenarios {
-  (name, contents) =
-    each(("spans.csv", ridge_spans), ("weather.csv", ridge_weather), ("flows.csv", ridge_flows))
+  (name, contents) = each(ridge_files)
   rate = "{rate_ridge} --flows flows.csv"
   with_ridge(() => {
     write_file(name, ",,\n \n")
@@ -193,12 +181,13 @@ test "a row with a comma or a quote in a cell isn't taken for a blank one" with 
 }
 
 test "blank rows and unnamed columns are skipped in the files of stations too" with scenarios {
+  weather = Sheet.of(samples.station_weather_header + port_weather).with_crlf()
+  plain_ties = Sheet.of(samples.stations_header + ridge_ties)
+  ties = each(plain_ties, plain_ties.with_columns([" ", " "], [" ", " "]))
+
   with_ridge(() => {
-    by_station = around_header(",,,,,\n\n", samples.station_weather_header + port_weather, " \n")
-    plain_ties = samples.stations_header + ridge_ties
-    ties = each(plain_ties, with_columns(plain_ties, " , ", " , "))
-    write_file("weather.csv", by_station.replace("\n", "\r\n"))
-    write_file("stations.csv", ",,,,\n{ties} \n")
+    write_sheet("weather.csv", weather.with_row(1, ",,,,,").with_row(2, "").with_row(4, " "))
+    write_sheet("stations.csv", ties.with_row(1, ",,,,").with_last_row(" "))
     write_file("out.csv", " \nstation\n,,\nHill\n")
     expect run_command("{rate_outage} --hours 2 --flows flows.csv") == ridge_overload_by_port()
   })
@@ -211,7 +200,8 @@ test "blank rows and unnamed columns in any file change no answer" (seed: u32) w
       var sheet = Sheet.of(contents)
       if rng.below(3) > 0 { sheet.add_unnamed_columns(edit rng) }
       sheet.add_blank_rows(edit rng)
-      write_file(name, sheet.write(edit rng))
+      sheet.choose_encoding(edit rng)
+      write_sheet(name, sheet)
     }
 
     expect run_command(trial.rate) == trial.expected()
@@ -225,8 +215,8 @@ test "columns whose names are blank are ignored" with scenarios {
 
   with_ridge(() => {
     write_file("spans.csv", spans)
-    write_file("weather.csv", with_columns(ridge_weather, " ,, ", " ,, "))
-    write_file("flows.csv", with_columns(ridge_flows, " , ", " , "))
+    write_sheet("weather.csv", Sheet.of(ridge_weather).with_columns([" ", "", " "], [" ", "", " "]))
+    write_sheet("flows.csv", Sheet.of(ridge_flows).with_columns([" ", " "], [" ", " "]))
     expect run_command("{rate_ridge} --flows flows.csv") == ridge_overload()
   })
 }
@@ -240,16 +230,16 @@ test "a column that's given twice is refused, even with spaces around its name" 
   space = each("", " ")
 
   with_samples(() => {
-    rows = contents.replace("\n", ",60\n").cut('\n').1 else panic("it has rows")
-    write_file(name, "{contents.cut('\n').0},{space}{column}\n{rows}")
+    write_sheet(name, Sheet.of(contents).with_columns([space + column], ["60"]))
     expect run_command("{command} --flows flows.csv")
       == refusal("{name}:1: two columns have the same name")
   })
 }
 
 test "a real name that's given twice is refused among unnamed columns" with scenarios {
+  names: List<Text> = each([" ", "note", " ", "note "], [" ", "", " ", " line"])
   with_ridge(() => {
-    write_file("flows.csv", with_columns(ridge_flows, each(" ,note, ,note ", " ,, , line"), ",,,"))
+    write_sheet("flows.csv", Sheet.of(ridge_flows).with_columns(names, ["", "", "", ""]))
     expect run_command("{rate_ridge} --flows flows.csv")
       == refusal("flows.csv:1: two columns have the same name")
   })
