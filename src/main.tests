@@ -2,8 +2,8 @@
 // file for each subject.
 import server/scenarios { CommandResult, run_command, start_command, write_file }
 import ./end_to_end/fixtures {
-  command, rate_ridge, refusal, report_header, weather_warning, with_any_case, with_ridge,
-  with_samples,
+  command, rate_ridge, refusal, report_header, ridge_weather, weather_warning, with_any_case,
+  with_ridge, with_samples,
 }
 import ./samples
 
@@ -43,6 +43,50 @@ test "each span's rating can be listed, with the weather that it lacks" with sce
   })
 }
 
+test "only missing values are replaced, and --worst-angle stands in for a direction"
+    with scenarios {
+  rows = "Ridge,1-2,2027-07-01T12:00:00Z,30,2,,900\n"
+    + "Ridge,2-3,2027-07-01T12:00:00Z,41,,0,1100\n"
+    + "Ridge,1-2,2027-07-01T13:00:00Z, ,1,90,\n"
+
+  with_ridge(() => {
+    write_file("weather.csv", samples.weather_header + rows)
+    stdout = """
+      line,hour,span,rating_a,missing
+      Ridge,2027-07-01T12:00:00Z,1-2,972.025,wind_from_deg
+      Ridge,2027-07-01T12:00:00Z,2-3,688.534,wind_m_s
+      Ridge,2027-07-01T13:00:00Z,1-2,899.238,air_c sun_w_m2
+      Ridge,2027-07-01T13:00:00Z,2-3,660.304,air_c wind_m_s wind_from_deg sun_w_m2
+
+      """
+
+    stderr = "line-ratings: ratings with missing weather: 2 of 2\n"
+    expect run_command("{rate_ridge} --worst-angle 30 --report spans")
+      == CommandResult { stdout, stderr }
+  })
+}
+
+test "rows are matched by name in any time zone, and the first of equal spans is named"
+    with scenarios {
+  pole = `"Hill, upper","6"" pole"`
+  spans = "Vale,9,0,75,{samples.drake}\n"
+    + "{pole},45,75,{samples.drake}\n"
+    + "Vale,1,180,75,{samples.drake}\n"
+  rows = "Vale,1,2027-07-01T07:00:00-05:00,30,2,90,900\n"
+    + "{pole},2027-07-01T17:30:00+05:30,30,2,90,900\n"
+    + " Vale , 9 ,2027-07-01T12:00:00Z,30,2,90,900\n"
+
+  with_command(() => {
+    write_file("spans.csv", samples.spans_header + spans)
+    write_file("weather.csv", samples.weather_header + rows)
+    stdout = report_header
+      + "Vale,2027-07-01T12:00:00Z,1156,9,0,,\n"
+      + "\"Hill, upper\",2027-07-01T12:00:00Z,1052,\"6\"\" pole\",0,,\n"
+    expect run_command(rate_ridge.replace("12:00:00Z --hours 2", "14:00:00+02:00 --hours 1"))
+      == CommandResult { stdout }
+  })
+}
+
 test "a weather file may have just a header" with scenarios {
   with_ridge(() => {
     write_file("weather.csv", samples.weather_header)
@@ -78,6 +122,14 @@ test "bad input is refused, and no ratings are printed" with scenarios {
 
     write_file("weather.csv", samples.forecast + "South,1-2,2027-01-07T13:00:00Z,-999,4,0,0\n")
     expect run_command(command) == refusal("weather.csv:7: air_c: must be from -100 to 70")
+  })
+}
+
+test "a second row for a span's hour is refused, even in another time zone" with scenarios {
+  with_ridge(() => {
+    write_file("weather.csv", ridge_weather + "Ridge,2-3,2027-07-01T15:00:00+02:00,20,5,0,0\n")
+    expect run_command("{rate_ridge} --flows flows.csv")
+      == refusal("weather.csv:6: this span already has a row for this hour")
   })
 }
 

@@ -122,6 +122,15 @@ test "a note of two lines is refused, even for an hour that isn't rated" with sc
   })
 }
 
+test "a CR in a row's last number is refused, however the lines end" with scenarios {
+  var weather = Sheet.of(ridge_weather)
+  weather.rows[3][6] = "9\r50"
+  with_ridge(() => {
+    write_sheet("weather.csv", each(weather, weather.with_crlf()))
+    expect run_command("{rate_ridge} --flows flows.csv") == line_break("weather.csv", 4)
+  })
+}
+
 test "a line break in any cell of any file is refused at its row" (seed: u32) with scenarios {
   with_any_case(seed, trial => {
     var rng = random.new(seed)
@@ -175,6 +184,22 @@ test "a row with a comma or a quote in a cell isn't taken for a blank one" with 
   row = each("\",\"", "\"\"\"\"", ",\" , \"", " ,x")
   with_ridge(() => {
     write_file("flows.csv", "{ridge_flows}{row}\n")
+    expect run_command("{rate_ridge} --flows flows.csv")
+      == refusal("flows.csv:4: a row has a different number of cells than the header")
+  })
+}
+
+test "a row as wide as the header is skipped if its named columns are blank" with scenarios {
+  flows = Sheet.of(ridge_flows).with_columns([""], [""])
+  with_ridge(() => {
+    write_sheet("flows.csv", flows.with_last_row(",,,checked").with_last_row("\u{a0},,,"))
+    expect run_command("{rate_ridge} --flows flows.csv") == ridge_overload()
+  })
+}
+
+test "a no-break space isn't blank in a row of another width" with scenarios {
+  with_ridge(() => {
+    write_file("flows.csv", ridge_flows + "\u{a0}\n")
     expect run_command("{rate_ridge} --flows flows.csv")
       == refusal("flows.csv:4: a row has a different number of cells than the header")
   })

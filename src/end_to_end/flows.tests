@@ -3,8 +3,8 @@ import server/scenarios { CommandResult, run_command, write_file }
 import ../report { Report }
 import ../samples
 import ./fixtures {
-  command, rate_ridge, refusal, report_header, ridge_flows, weather_warning, with_ridge,
-  with_samples,
+  command, rate_ridge, refusal, report_header, ridge_flows, ridge_spans, weather_warning,
+  with_ridge, with_samples,
 }
 
 test "flows that are too high are marked, can be listed alone, and exit with 1" with scenarios {
@@ -42,6 +42,29 @@ test "ratings that have no flow to check are counted in a warning" with scenario
       + "line-ratings: ratings with no planned flow: 1 of 2\n"
     expect run_command("{rate_ridge} --flows flows.csv --report overloads")
       == CommandResult { stdout: report_header, stderr }
+  })
+}
+
+test "a rating of 0 allows only a flow of 0, and the counts come in order" with scenarios {
+  flows = "Ridge,2027-07-01T12:00:00Z,-743.1\n"
+    + "Ridge,2027-07-01T13:00:00Z,606\n"
+    + "Low,2027-07-01T12:00:00Z,0\n"
+    + "Low,2027-07-02T11:00:00Z,0.5\n"
+    + "Low,2027-07-02T12:00:00Z,900\n"
+
+  with_ridge(() => {
+    // Low has no weather, and its limit is below the worst case's air.
+    write_file("spans.csv", ridge_spans + "Low,1-2,0,30,{samples.drake}\n")
+    write_file("flows.csv", samples.flows_header + flows)
+    stdout = report_header
+      + "Ridge,2027-07-01T12:00:00Z,743,2-3,0,-743.1,yes\n"
+      + "Low,2027-07-02T11:00:00Z,0,1-2,1,0.5,yes\n"
+    stderr = "line-ratings: ratings with missing weather: 46 of 48\n"
+      + "line-ratings: flows not checked, as their hours weren't rated: 1\n"
+      + "line-ratings: ratings with no planned flow: 44 of 48\n"
+      + "line-ratings: flows that are too high: 2 of 4\n"
+    expect run_command(rate_ridge.replace("--hours 2", "--flows flows.csv --report overloads"))
+      == CommandResult { exit_code: 1, stdout, stderr }
   })
 }
 

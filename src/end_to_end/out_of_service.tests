@@ -118,6 +118,25 @@ test "a span whose stations are all listed is flagged, and has no station's name
   })
 }
 
+test "a span that has lost its only station can make its line's flow too high" with scenarios {
+  rows = "Hill,2027-07-01T12:00:00Z,0,20,90,0\n" + port_at_noon
+  with_hill_out("Ridge,,Hill,0.5,2\nRidge,2-3,Port,1,0\n", rows, () => {
+    write_file("spans.csv", ridge_spans)
+    write_file("flows.csv", samples.flows_header + "Ridge,2027-07-01T12:00:00Z,600\n")
+    stdout = """
+      line,hour,rating_a,weakest_span,spans_missing_weather,planned_a,overloaded,station
+      Ridge,2027-07-01T12:00:00Z,544,1-2,1,600,yes,
+
+      """
+
+    stderr = "line-ratings: stations out of service: 1 of 2\n"
+      + "line-ratings: ratings with missing weather: 1 of 1\n"
+      + "line-ratings: flows that are too high: 1 of 1\n"
+    expect run_command("{rate_outage} --hours 1 --flows flows.csv")
+      == CommandResult { exit_code: 1, stdout, stderr }
+  })
+}
+
 test "with every station out of service, flows are still checked" with scenarios {
   with_hill_out(shared_hill, others_at_noon, () => {
     write_file("out.csv", "station\nFarm\nHill\nPort\n")
