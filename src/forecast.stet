@@ -4,9 +4,9 @@ import io
 import ./batch { Batch, Setup }
 import ./grid { Grid }
 import ./hours { Hours }
+import ./mistakes { BadRow }
 import ./pieces { Cuts, Piece, Pieces }
 import ./ratings { Ratings, Tally }
-import ./rows { BadRow }
 import ./scanner { Scanner }
 import ./tables { Detail }
 import ./weather { Weather }

@@ -4,8 +4,9 @@ import format
 import io
 import ./heat { TermColumns, Terms }
 import ./labels { Labels }
+import ./mistakes { BadRow, Refusal }
 import ./pieces
-import ./rows { BadRow, Refusal }
+import ./rows
 import ./simple_csv
 import ./weather { Bearing }
 import ./wire { Cooling, Diameter, LimitCelsius, Resistance, RisePerDegree, Share, Wire }

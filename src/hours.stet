@@ -1,6 +1,6 @@
 // The run of hours that's being rated.
 import time { Timestamp }
-import ./rows { Refusal }
+import ./mistakes { Refusal }
 
 pub type Hours { first: Moment, pub readonly count: Size }
 

@@ -8,9 +8,9 @@ import unix { Stderr }
 import ./forecast
 import ./grid { Grid }
 import ./hours { Hours }
+import ./mistakes { BadRow, Refusal }
 import ./plan { Plan }
 import ./report { Report, Study, Summary }
-import ./rows { BadRow, Refusal }
 import ./station_forecast { StationForecast }
 import ./station_weather
 import ./stations { Stations }

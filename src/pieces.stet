@@ -18,6 +18,10 @@ pub fn Piece.of(rows: [u8]) -> Piece {
 pub fn Piece.rows(self) -> [u8] { @bytes[@from..@to] }
 
 // Reads a file or a pipe in order, so that it knows where quotes begin and how lines are numbered.
+//
+// A row with a line break inside quotes is refused, but it still has to stay in one piece. If it
+// were cut there, it would be refused for a quote that isn't closed, so the message would depend on
+// where the piece ended.
 pub type Pieces {
   file: io.Reader,
   piece_bytes: Size,

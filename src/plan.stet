@@ -4,8 +4,9 @@ import io
 import time { Timestamp }
 import ./grid { Grid }
 import ./hours { HourCache, Hours }
+import ./mistakes { Refusal }
 import ./pieces
-import ./rows { Refusal }
+import ./rows
 import ./simple_csv
 
 // A NaN is above no rating, so it would pass as safe.

@@ -1,12 +1,7 @@
 // Reads CSV as records, and says which line of the file a mistake is on.
 import csv { Csv }
-import masks
-
-// Why a row can't be used.
-pub data Refusal { message: Text }
-
-// A mistake in a file. `line` counts from 1.
-pub data BadRow { line: Int, message: Text }
+import ./line_breaks
+import ./mistakes { BadRow, Refusal }
 
 // Reads the header, checks that it has a column for each of T's fields, and leaves the rest to
 // `read`. The file has to end with a line break, since nothing else tells a whole last number from
@@ -14,7 +9,7 @@ pub data BadRow { line: Int, message: Text }
 fn with_reader<T: Csv>(file: [u8], read: fn(edit csv.Reader) fails BadRow) {
   if not file.ends_with("\n") { fail cut_off(file) }
   text = file.utf8() else fail not_utf8(file)
-  if find_broken_row(text) is some(line) {
+  if line_breaks.find_broken_row(text) is some(line) {
     fail BadRow { line, message: "a cell has a line break" }
   }
 
@@ -109,51 +104,6 @@ fn trim_names(header: Str) -> Text {
   if reader.row.all(name => name.trim() == name) { return header }
   csv.add_exact_row(edit trimmed, reader.row.map(name => name.trim()), ',', line_ending: :lf)
   trimmed.trim_suffix("\n")
-}
-
-// Returns the first line of the first row that has an LF or a CR in a cell. Such a cell may hold
-// whole rows, as it does between two ditto marks.
-fn find_broken_row(text: Str) -> Size? {
-  // This saves reading a valid file's cells twice.
-  if not (has_quoted_line_feed(text) or has_bare_return(text)) { return none }
-
-  var reader = csv.reader(text, ',')
-  loop {
-    // Any other mistake is named when the rows are read.
-    has_row = reader.next() catch e {
-      return if e.kind is :bare_cr { reader.line } else { none }
-    }
-
-    if not has_row { return none }
-    if reader.row.any(cell => cell.has('\n') or cell.has('\r')) { return reader.line }
-  }
-}
-
-// Whether any LF comes after an odd number of quotes.
-simd fn has_quoted_line_feed(text: [u8]) -> Bool {
-  var in_quotes = false, at: Size = 0
-  while at + 64 <= text.size {
-    block = text[at..at + 64]
-
-    // Each quote flips its own bit, and all that are above it.
-    var quoted = masks.bitmask_x64(k => block[k] == '"') ^ u64(in_quotes)
-    for step in 0..6 { quoted ^= quoted <<% (1 << step) }
-    if (quoted & masks.bitmask_x64(k => block[k] == '\n')) != 0 { return true }
-    (in_quotes, at) = ((quoted >> 63) == 1, at + 64)
-  }
-
-  for byte in text[at..] {
-    if in_quotes and byte == '\n' { return true }
-    in_quotes = in_quotes != (byte == '"')
-  }
-
-  false
-}
-
-pub simd fn has_bare_return(text: [u8]) -> Bool {
-  var found: u8 = 0
-  for at in 1..text.size { found |= u8((text[at - 1] == '\r') & (text[at] != '\n')) }
-  found != 0
 }
 
 fn cut_off(file: [u8]) -> BadRow {

@@ -6,9 +6,9 @@
 import time { Timestamp }
 import ./batch { Batch, Setup }
 import ./keys { Rows }
+import ./line_breaks { has_bare_return }
 import ./pieces { Piece }
 import ./row_starts { RowStarts }
-import ./rows { has_bare_return }
 import ./runs { Place, Run, row_count }
 import ./spellings { Spellings }
 import ./tenths { Tails, tail_bytes }
@@ -145,6 +145,9 @@ pub fn Scanner.rate(edit self, piece: Piece, setup: Setup, edit batch: Batch) ->
   rows = piece.rows()
   last_stop: u8 = if rows.ends_with("\r\n") { '\r' } else { '\n' }
   if not setup.is_scannable or not rows.ends_with("\n") { return false }
+
+  // With CR LF, the lanes end a row's last cell at its first CR, and would read `9\r50` as 9. With
+  // LF alone, such a CR already keeps its row from being read, so there's no need to search.
   if last_stop == '\r' and has_bare_return(rows) { return false }
 
   @from = piece.from

@@ -1,8 +1,8 @@
 import random
 import ./grid { Grid }
 import ./hours { Hours }
+import ./mistakes { BadRow }
 import ./row_starts
-import ./rows { BadRow }
 import ./runs { Order }
 import ./samples { drake, weather_header }
 import ./weather_rows

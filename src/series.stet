@@ -1,8 +1,8 @@
 // One station's weather, for each hour that's being rated, and the ratings that it gives a span.
 import cpu/simd512
 import ./heat { Terms }
+import ./mistakes { Refusal }
 import ./rating { SpanRating }
-import ./rows { Refusal }
 import ./stations { Tie }
 import ./weather { AirOffset, Reading, Value, Weather }
 

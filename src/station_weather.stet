@@ -5,8 +5,9 @@ import io
 import time { Timestamp }
 import ./grid { Name }
 import ./hours { Hours }
+import ./mistakes { BadRow }
 import ./pieces { Piece, Pieces }
-import ./rows { BadRow }
+import ./rows
 import ./series { Offsets, Series }
 import ./stations { Stations }
 import ./weather { AirCelsius, Bearing, Reading, Sunshine, WindSpeed }

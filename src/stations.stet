@@ -2,7 +2,8 @@
 import csv
 import ./grid { Grid, Name }
 import ./labels
-import ./rows { Refusal }
+import ./mistakes { Refusal }
+import ./rows
 import ./weather { AirOffset }
 import ./wire { Share }
 

@@ -1,4 +1,4 @@
-import ./rows { BadRow }
+import ./mistakes { BadRow }
 import ./samples { stations_header }
 
 // Returns each span's ties as text. The spans are North's two, and then South's.
