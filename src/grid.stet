@@ -121,7 +121,9 @@ fn Grid.append(edit self, stretch: Stretch) -> Bool {
 }
 
 // Whether the general reader would leave a name as it is.
-inline fn is_tidy(name: Str) -> Bool { not name.is_empty() and name.trim().size == name.size }
+inline fn is_trimmed_name(name: Str) -> Bool {
+  not name.is_empty() and name.trim().size == name.size
+}
 
 // Returns none for anything unusual, as `simple_csv` does, or for a mistake.
 fn Stretch.read_simple(header: [u8], text: [u8]) -> Stretch? {
@@ -129,7 +131,7 @@ fn Stretch.read_simple(header: [u8], text: [u8]) -> Stretch? {
   var stretch = Stretch {}
   is_simple = simple_csv.each_row(text, column_count, row => {
     (line, span) = (row[columns[0]], row[columns[1]])
-    if not (is_tidy(line) and is_tidy(span)) { return false }
+    if not (is_trimmed_name(line) and is_trimmed_name(span)) { return false }
     terms = read_terms(field => row[columns[2 + field]].to_float()) else return false
     stretch.push(line, span, terms)
     true

@@ -1,7 +1,7 @@
 // Cuts a long CSV file into pieces that can be read apart from each other, on different cores.
 import cores
 import io
-import ./rows { is_blank_row }
+import ./blank_rows { is_blank_line }
 
 // Vector loads run past both ends of a piece's rows, so it has this many spare bytes at each.
 pub const margin = 128
@@ -36,7 +36,7 @@ pub fn Pieces.new(take file: io.Reader, piece_bytes: Size) -> Pieces {
   while finish_row(edit file, edit header, false) {
     // Blank rows and a byte-order mark may come before it.
     row = header[row_start..header.size - 1]
-    if not is_blank_row(row.strip_prefix("\u{feff}") else row) { break }
+    if not is_blank_line(row.strip_prefix("\u{feff}") else row) { break }
     row_start = header.size
   }
 
