@@ -10,10 +10,12 @@ import ./grid { Grid }
 import ./hours { Hours }
 import ./mistakes { BadRow, Refusal }
 import ./plan { Plan }
-import ./report { Report, Study, Summary }
+import ./report { Report }
 import ./station_forecast { StationForecast }
 import ./station_weather
 import ./stations { Stations }
+import ./study { Study }
+import ./summary { Summary }
 import ./weather { AirCelsius, Sunshine, Weather, WindAngle, WindSpeed }
 
 type HourCount = Int where it >= 1
@@ -180,17 +182,17 @@ fn print_warnings(summary: Summary, plan: Plan, has_flows_file: Bool) {
 
 fn main() -> u8 {
   // Input that's refused prints no ratings.
-  claim never uses Stdout except [cli.read, cli.report, Study.print]
-  claim if read_study failed _ { result == 2 and Study.print never called }
+  claim never uses Stdout except [cli.read, cli.report, report.print]
+  claim if read_study failed _ { result == 2 and report.print never called }
 
   // A report that's incomplete never passes for one that's whole.
-  claim if Study.print failed _ { result is 3 | 141 }
+  claim if report.print failed _ { result is 3 | 141 }
 
   // Nor does a run that prints no report, unless it asks for help and nothing else. Quitting would
   // get past every claim on the result.
   claim Exit.quit never called
   claim if result is 0 | 1 {
-    Study.print returned _
+    report.print returned _
       or any Env.args() returned words {
         words.size == 1 and (words[0] == "-h" or words[0] == "--help")
       }
@@ -204,11 +206,11 @@ fn main() -> u8 {
   }
 
   // The exit code and the count on standard error go by the overloads of the Study that's printed.
-  claim every Study.print(study, _) returned _ {
+  claim every report.print(study, _) returned _ {
     result == if has_lost_warning() { 3 } else { Int(study.overloads().size > 0) }
   }
 
-  claim after Study.print(study, _) returned _ {
+  claim after report.print(study, _) returned _ {
     has_lost_warning() or any print_warnings(summary, _, _) returned _ {
       summary.overloaded == study.overloads().size
     }
@@ -235,13 +237,13 @@ fn main() -> u8 {
     return io.report(2, "line-ratings: {system.unquoted_line(e.message)}")
   }
 
-  study.print(options.report) catch e {
+  report.print(study, options.report) catch e {
     // As after `| head`. A C program would be ended by SIGPIPE, which a shell reports as 141.
     if e.reason is :closed { return 141 }
     return io.report(3, "line-ratings: the report is incomplete: {e}")
   }
 
-  summary = study.summary()
+  summary = Summary.of(study)
   {
     if study.by_station is some(stations) { print_station_warnings(stations) }
     print_warnings(summary, study.plan, options.flows is not none)

@@ -3,6 +3,8 @@ import random
 import system { FakeDisk }
 import time { Timestamp }
 import ./forecast
+import ./grid { Grid }
+import ./plan { Plan }
 import ./rating
 import ./runs { Place }
 import ./samples
@@ -93,8 +95,8 @@ test "reports are written as the plain way writes them, in parts of any size" (s
   plan = Plan.load(io.open("flows.csv"), grid, hours)
   study = Study { grid, hours, ratings, plan }
   for report in Report.all {
-    parts = study.parts(report, 1 + rng.below(40))
-    written = parts.flat_map(part => study.format(report, part, study.hour_cells()).text)
+    some_parts = parts(study, report, 1 + rng.below(40))
+    written = some_parts.flat_map(part => format(study, report, part, cells_of(hours)).text)
     expect written.utf8_lossy() == plain_rows(study, report, names)
   }
 }
