@@ -5,6 +5,9 @@
 
 pub const slack = 32
 
+// A buffer of this size holds most parts of a report without growing.
+pub const page_bytes = 256 * 1024
+
 // Whether `text` has been written from `at` up to `end`, and what's before it is as it was.
 pub spec fn has_put(out: [u8], before: [u8], at: Int, end: Int, text: [u8]) -> Bool {
   out.size == before.size and 0 <= at <= end <= out.size and out[..end] == before[..at] + text

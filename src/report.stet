@@ -137,27 +137,23 @@ fn format(study: Study, report: Report, part: [Section], hour_cells: Texts) -> P
   claim report is :spans
     or lists(study, report, result.text, result.rows, hours_in(part), hour_cells)
 
+  match report {
+    :lines | :overloads => format_lines(study, report, part, hour_cells)
+    :spans => Page { text: span_rows.format(study, part, hour_cells), rows: proof_only([]) }
+  }
+}
+
+fn format_lines(study: Study, report: Report, part: [Section], hour_cells: Texts) -> Page {
+  require report is not :spans
+
+  claim lists(study, report, result.text, result.rows, hours_in(part), hour_cells)
+
   var out = List<u8>(), at: Size = 0
   spec var rows = List<Row>()
-  out.reserve(256 * 1024)
+  out.reserve(printer.page_bytes)
   for i, Section { line, first_hour, end_hour } in part {
-    invariant report is :spans
-      or (at <= out.size and lists(study, report, out[..at], rows, hours_in(part[..i]), hour_cells))
-
-    if report is :spans {
-      at = span_rows.put(
-        edit out,
-        at,
-        study.grid,
-        study.ratings,
-        study.by_station,
-        study.grid.lines[line],
-        first_hour,
-        end_hour,
-        hour_cells,
-      )
-      continue
-    }
+    invariant at <= out.size
+      and lists(study, report, out[..at], rows, hours_in(part[..i]), hour_cells)
 
     for hour in first_hour..end_hour {
       invariant at <= out.size

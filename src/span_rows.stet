@@ -3,9 +3,9 @@ import cpu/simd512
 import ./grid { Grid, Line }
 import ./printer { Texts }
 import ./rating { SpanRating }
-import ./ratings { Ratings }
 import ./runs { Place }
 import ./station_forecast { StationForecast }
+import ./study { Section, Study }
 import ./weather { Missing, Value }
 
 // How a row ends, for each Missing.
@@ -44,6 +44,15 @@ fn Patterns.of(grid: Grid, line: Line, hour_size: Size) -> Patterns {
   patterns
 }
 
+// Returns what fills the gap in each of the line's patterns, or none if the hour doesn't fit it.
+inline fn Patterns.of_hour(self, line: Line, hour_cell: [u8]) -> Pattern? {
+  end = line.cell.size + hour_cell.size
+  if hour_cell.size != @hour_size or end > vector_bytes { return none }
+  var pattern = [u8(0); vector_bytes]
+  pattern[line.cell.size..end].copy_from(hour_cell)
+  pattern
+}
+
 // Writes rows from `start` until one is unusual. Returns how many it wrote, and the next position.
 simd fn put_usual(
   edit out: [u8],
@@ -74,65 +83,101 @@ simd fn put_usual(
   (sizes.size, at)
 }
 
-// Writes a line's rows for some hours at `start`, and makes room for them. Returns the next
-// position.
-pub fn put(
+// The rows of one line's spans in one hour. Each span's rating is `step` further on in `ratings`.
+type Rows { line: read Line, hour: Size, hour_cell: [u8], ratings: [SpanRating], step: Size }
+
+inline fn Rows.count(self) -> Size { @line.end - @line.first }
+
+// The general way, which can write any one row.
+inline fn Rows.put_one(self, edit out: [u8], start: Size, grid: Grid, i: Size) -> Size {
+  rating = @ratings[i * @step]
+  var at = printer.put_exact(edit out, start, @line.cell)
+  at = printer.put_exact(edit out, at, @hour_cell)
+  at = printer.put_exact(edit out, at, grid.labels.get(@line.first + i)[@line.cell.size..])
+  at = printer.put_number(edit out, at, rating.milliamps() / 1000)
+  at = printer.put_fraction(edit out, at, rating.milliamps() % 1000)
+  endings.put(edit out, at, Int(rating.missing().bits))
+}
+
+// Writes the usual rows from their patterns, and the others in the general way.
+inline fn Rows.put_quickly(
+  self,
+  edit out: [u8],
+  start: Size,
+  grid: Grid,
+  patterns: Patterns,
+) -> Size {
+  hour_pattern = patterns.of_hour(@line, @hour_cell)
+  var at = start, i: Size = 0
+  while i < @count() {
+    if hour_pattern is some(hour) {
+      (rows, sizes, ratings) = (patterns.rows[i..], patterns.sizes[i..], @ratings[i * @step..])
+      (written, next) = put_usual(edit out, at, rows, sizes, hour, ratings, @step)
+      (i, at) = (i + written, next)
+      if i == @count() { break }
+    }
+
+    at = @put_one(edit out, at, grid, i)
+    i += 1
+  }
+
+  at
+}
+
+// With --stations, each row ends with the one that set its rating, so no row is a usual one.
+inline fn Rows.put_with_stations(
+  self,
   edit out: List<u8>,
   start: Size,
   grid: Grid,
-  all_ratings: Ratings,
-  by_station: StationForecast?,
-  line: Line,
-  first_hour: Size,
-  end_hour: Size,
+  forecast: StationForecast,
+) -> Size {
+  var at = start
+  for i in 0..@count() {
+    at = @put_one(edit out, at, grid, i)
+    at = printer.add_last_cell(edit out, at, forecast.cell(grid, @line.first + i, @hour))
+  }
+
+  at
+}
+
+// Writes a section's rows at `start`, and makes room for them. Returns the next position.
+fn put_section(
+  edit out: List<u8>,
+  start: Size,
+  study: Study,
+  section: Section,
   hour_cells: Texts,
 ) -> Size {
+  Section { first_hour, end_hour, .. } = section
+  grid = study.grid
+  line = grid.lines[section.line]
   count = line.end - line.first
   label_bytes = grid.labels.bounds[line.end] - grid.labels.bounds[line.first]
   most_bytes = label_bytes + count * (hour_cells.longest + other_bytes) + 2 * vector_bytes
   patterns = Patterns.of(grid, line, hour_cells.longest)
-  excerpt =
-    all_ratings.excerpt(Place { span: line.first, hour: first_hour }, count, end_hour - first_hour)
-  step = excerpt.span_step
+  first = Place { span: line.first, hour: first_hour }
+  excerpt = study.ratings.excerpt(first, count, end_hour - first_hour)
+
   var at = start
   for hour in first_hour..end_hour {
     out.grow_to(at + most_bytes, 0)
     ratings = excerpt.ratings[(hour - first_hour) * excerpt.hour_step..]
-    hour_cell = hour_cells.get(hour)
-    fits = hour_cell.size == patterns.hour_size and line.cell.size + hour_cell.size <= vector_bytes
-    var hour_pattern = [u8(0); vector_bytes], i: Size = 0
-    if fits {
-      hour_pattern[line.cell.size..line.cell.size + hour_cell.size].copy_from(hour_cell)
-    }
-
-    while i < count {
-      if fits and by_station is none {
-        (written, next) = put_usual(
-          edit out,
-          at,
-          patterns.rows[i..],
-          patterns.sizes[i..],
-          hour_pattern,
-          ratings[i * step..],
-          step,
-        )
-        (i, at) = (i + written, next)
-        if i == count { break }
-      }
-
-      at = printer.put_exact(edit out, at, line.cell)
-      at = printer.put_exact(edit out, at, hour_cell)
-      at = printer.put_exact(edit out, at, grid.labels.get(line.first + i)[line.cell.size..])
-      at = printer.put_number(edit out, at, ratings[i * step].milliamps() / 1000)
-      at = printer.put_fraction(edit out, at, ratings[i * step].milliamps() % 1000)
-      at = endings.put(edit out, at, Int(ratings[i * step].missing().bits))
-      if by_station is some(stations) {
-        at = printer.add_last_cell(edit out, at, stations.cell(grid, line.first + i, hour))
-      }
-
-      i += 1
+    rows = Rows { line, hour, hour_cell: hour_cells.get(hour), ratings, step: excerpt.span_step }
+    at = match study.by_station {
+      some(forecast) => rows.put_with_stations(edit out, at, grid, forecast)
+      none => rows.put_quickly(edit out, at, grid, patterns)
     }
   }
 
   at
+}
+
+// Returns the rows of a part of the report.
+pub fn format(study: Study, part: [Section], hour_cells: Texts) -> List<u8> {
+  var out = List<u8>(), at: Size = 0
+  out.reserve(printer.page_bytes)
+  for section in part { at = put_section(edit out, at, study, section, hour_cells) }
+  out.truncate(at)
+  out
 }
