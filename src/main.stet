@@ -16,6 +16,7 @@ import ./station_weather
 import ./stations { Stations }
 import ./study { Study }
 import ./summary { Summary }
+import ./warnings { has_lost_warning, has_warned }
 import ./weather { AirCelsius, Sunshine, Weather, WindAngle, WindSpeed }
 
 type HourCount = Int where it >= 1
@@ -122,64 +123,6 @@ fn read_study(options: Options) -> Study {
   study
 }
 
-type LostWarning {}
-
-// Unlike Log.line, this fails if the line can't be written.
-fn warn(message: Str) {
-  if Stderr.write("line-ratings: {message}\n") is not :done { fail LostWarning {} }
-}
-
-spec fn has_warned(message: Str) -> Bool {
-  any Stderr.write(bytes) returned :done { bytes == "line-ratings: {message}\n".bytes }
-}
-
-spec fn has_lost_warning() -> Bool { Stderr.write returned :failed(_) }
-
-fn print_station_warnings(by_station: StationForecast) {
-  Stations { by_name, out_of_service, .. } = by_station.stations
-  in_service = by_name.values().filter(station => not out_of_service.has(station))
-
-  // A station that has no row for any rated hour may be misspelled.
-  count = in_service.count(station => by_station.weather[station].has_no_rows())
-  if count > 0 {
-    warn("stations with no weather: {count} of {in_service.size}")
-  }
-
-  if not out_of_service.is_empty() {
-    warn("stations out of service: {out_of_service.size} of {by_name.size}")
-  }
-}
-
-// These go to standard error, so that they're seen whichever report was asked for.
-fn print_warnings(summary: Summary, plan: Plan, has_flows_file: Bool) {
-  claim if succeeds and summary.overloaded > 0 {
-    message = "flows that are too high: {summary.overloaded} of {summary.planned}"
-    last Stderr.write(bytes) returned :done and bytes == "line-ratings: {message}\n".bytes
-  }
-
-  claim if succeeds and has_flows_file and summary.planned < summary.ratings {
-    (rated, checked) = (summary.ratings, summary.planned)
-    has_warned("ratings with no planned flow: {rated - checked} of {rated}")
-  }
-
-  if summary.missing_weather > 0 {
-    warn("ratings with missing weather: {summary.missing_weather} of {summary.ratings}")
-  }
-
-  if plan.skipped_count > 0 {
-    warn("flows not checked, as their hours weren't rated: {plan.skipped_count}")
-  }
-
-  unplanned = summary.ratings - summary.planned
-  if has_flows_file and unplanned > 0 {
-    warn("ratings with no planned flow: {unplanned} of {summary.ratings}")
-  }
-
-  if summary.overloaded > 0 {
-    warn("flows that are too high: {summary.overloaded} of {summary.planned}")
-  }
-}
-
 fn main() -> u8 {
   // Input that's refused prints no ratings.
   claim never uses Stdout except [cli.read, cli.report, report.print]
@@ -211,9 +154,8 @@ fn main() -> u8 {
   }
 
   claim after report.print(study, _) returned _ {
-    has_lost_warning() or any print_warnings(summary, _, _) returned _ {
-      summary.overloaded == study.overloads().size
-    }
+    has_lost_warning()
+      or any warnings.print(summary, _) returned _ { summary.overloaded == study.overloads().size }
   }
 
   // With --flows, a run that ends with 0 or 1 has checked a flow, and has said how many ratings had
@@ -244,12 +186,6 @@ fn main() -> u8 {
   }
 
   summary = Summary.of(study)
-  {
-    if study.by_station is some(stations) { print_station_warnings(stations) }
-    print_warnings(summary, study.plan, options.flows is not none)
-  } catch _ {
-    return 3
-  }
-
+  warnings.print(summary, options.flows is not none) catch _ { return 3 }
   if summary.overloaded > 0 { 1 } else { 0 }
 }
