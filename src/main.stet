@@ -3,125 +3,12 @@ import cli
 import io
 import system
 import tasks { Exit }
-import time { Timestamp }
 import unix { Stderr }
-import ./forecast
-import ./grid { Grid }
-import ./hours { Hours }
-import ./mistakes { BadRow, Refusal }
-import ./plan { Plan }
-import ./report { Report }
-import ./station_forecast { StationForecast }
-import ./station_weather
-import ./stations { Stations }
-import ./study { Study }
+import ./inputs { read_study }
+import ./options { Options, report_usage }
+import ./report
 import ./summary { Summary }
 import ./warnings { has_lost_warning, has_warned }
-import ./weather { AirCelsius, Sunshine, Weather, WindAngle, WindSpeed }
-
-type HourCount = Int where it >= 1
-
-// Rates overhead power lines for each hour of a forecast, and names each one's weakest span.
-data Options {
-  spans: cli.File,
-  weather: cli.File,
-  stations: cli.File?,           // each span's weather stations, if WEATHER goes by station
-  out_of_service: cli.File?,     // the stations to leave out
-  flows: cli.File?,              // the planned flows to check against the ratings
-  report: Report = :lines,       // what to print
-  from: Timestamp,               // when the first hour starts, such as 2027-01-07T12:00:00Z
-  hours: HourCount = 24,         // how many hours to rate
-  worst_air: AirCelsius,         // for missing weather: the air's temperature, in °C
-  worst_wind: WindSpeed,         // for missing weather: the wind's speed, in m/s
-  worst_angle: WindAngle = 0.0,  // for missing weather: the degrees between the wind and a span
-  worst_sun: Sunshine,           // for missing weather: the sunshine, in W/m²
-}
-  where report is not :overloads or flows is not none, "--report overloads needs --flows",
-    out_of_service is none or stations is not none, "--out-of-service needs --stations"
-
-Options is cli.Cli {
-  spans as "SPANS", weather as "WEATHER", from as "--from TIME", report as "--report"
-}
-
-fn Options.worst(self) -> Weather {
-  Weather { air: @worst_air, wind: @worst_wind, angle: @worst_angle, sun: @worst_sun }
-}
-
-// Prints the help, or what's wrong with the command line, and returns the exit code. Scripts take 0
-// to mean safe, so `-h 2` mustn't pass for `--hours 2`.
-fn report_usage(error: cli.Error) -> u8 {
-  words = Env.args()
-  help_at = words.find_where(word => word == "-h" or word == "--help") else words.size
-  options_end = words.find_where(word => word == "--") else words.size
-  asks_for_help = error.reason is :help or help_at < options_end
-  if asks_for_help and not (words.size == 1 and help_at == 0) {
-    return cli.report(cli.invalid("line-ratings", "-h or --help has to be given alone"))
-  }
-
-  cli.report(error)
-}
-
-data BadInput { message: Text }
-
-fn read_file<T: Owned>(
-  file: cli.File,
-  read: fn(io.File) -> T fails BadRow | Refusal | io.Error,
-) -> T {
-  read(io.open(file.path())) catch e {
-    message = match e {
-      io.Error(error) => "{error.unquoted()}"
-      BadRow(row) => "{file.text()}:{row.line}: {row.message}"
-      Refusal(refusal) => "{file.text()}: {refusal.message}"
-    }
-
-    fail BadInput { message }
-  }
-}
-
-// Returns none without --stations.
-fn read_station_forecast(options: Options, grid: Grid, hours: Hours) -> StationForecast? {
-  var stations =
-    read_file(try options.stations, file => Stations.read(file.reader().read_all(), grid))
-  if options.out_of_service is some(list) {
-    listed = read_file(list, file => stations.read_listed(file.reader().read_all()))
-    stations.leave_out(listed)
-  }
-
-  by_station = read_file(options.weather, file => station_weather.load(file, stations, hours))
-  StationForecast { stations, weather: by_station, hour_count: hours.count, worst: options.worst() }
-}
-
-fn read_study(options: Options) -> Study {
-  claim if succeeds and options.flows is not none { result.checked().size > 0 }
-
-  hours = Hours.of(options.from, options.hours)
-    else fail BadInput { message: "--hours runs past the year 9999" }
-  var grid = read_file(options.spans, Grid.load)
-  by_station = read_station_forecast(options, grid, hours)
-  ratings = match by_station {
-    some(stations) => stations.rate(grid, options.report.detail)
-    none => read_file(options.weather, file => {
-      forecast.rate(file, grid, hours, options.worst(), options.report.detail)
-    })
-  }
-
-  // A report only needs the terms to name a span's station.
-  if by_station is none { grid.drop_terms() }
-  plan = if options.flows is some(flows) {
-    read_file(flows, file => Plan.load(file, grid, hours))
-  } else {
-    Plan.empty()
-  }
-
-  study = Study { grid, hours, ratings, plan, by_station }
-  if options.flows is some(flows) and not study.has_flow() {
-    rated = "from {hours.text(0)} to {hours.text(hours.count - 1)}"
-    message = "{flows.text()}: there's no flow for any hour that's being rated, {rated}"
-    fail BadInput { message }
-  }
-
-  study
-}
 
 fn main() -> u8 {
   // Input that's refused prints no ratings.
