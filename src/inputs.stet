@@ -39,8 +39,8 @@ fn read_station_forecast(options: Options, grid: Grid, hours: Hours) -> StationF
     stations.leave_out(listed)
   }
 
-  by_station = read_file(options.weather, file => station_weather.load(file, stations, hours))
-  StationForecast { stations, weather: by_station, hour_count: hours.count, worst: options.worst() }
+  weather = read_file(options.weather, file => station_weather.load(file, stations, hours))
+  StationForecast { stations, weather, hour_count: hours.count, worst: options.worst() }
 }
 
 pub fn read_study(options: Options) -> Study {
@@ -49,23 +49,23 @@ pub fn read_study(options: Options) -> Study {
   hours = Hours.of(options.from, options.hours)
     else fail BadInput { message: "--hours runs past the year 9999" }
   var grid = read_file(options.spans, Grid.load)
-  by_station = read_station_forecast(options, grid, hours)
-  ratings = match by_station {
-    some(stations) => stations.rate(grid, options.report.detail)
+  station_forecast = read_station_forecast(options, grid, hours)
+  ratings = match station_forecast {
+    some(given) => given.rate(grid, options.report.detail)
     none => read_file(options.weather, file => {
       forecast.rate(file, grid, hours, options.worst(), options.report.detail)
     })
   }
 
   // A report only needs the terms to name a span's station.
-  if by_station is none { grid.drop_terms() }
+  if station_forecast is none { grid.drop_terms() }
   plan = if options.flows is some(flows) {
     read_file(flows, file => Plan.load(file, grid, hours))
   } else {
     Plan.empty()
   }
 
-  study = Study { grid, hours, ratings, plan, by_station }
+  study = Study { grid, hours, ratings, plan, station_forecast }
   if options.flows is some(flows) and not study.has_flow() {
     rated = "from {hours.text(0)} to {hours.text(hours.count - 1)}"
     message = "{flows.text()}: there's no flow for any hour that's being rated, {rated}"

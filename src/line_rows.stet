@@ -26,8 +26,8 @@ spec fn is_right(study: Study, row: Row, hour_cells: Texts) -> Bool {
 
 // With --stations, a row ends with the one that sets its weakest span's rating.
 spec fn row_end(study: Study, weakest: Int, hour: Int) -> [u8] {
-  stations = study.by_station else return "\n".bytes
-  ",".bytes + stations.limiting_cell(study.grid, weakest, hour) + "\n".bytes
+  forecast = study.station_forecast else return "\n".bytes
+  ",".bytes + forecast.limiting_cell(study.grid, weakest, hour) + "\n".bytes
 }
 
 // A row's first five cells. Its names are the two halves of the weakest span's label.
@@ -141,8 +141,8 @@ inline fn put_finding(
     == (old out)[..start]
       + rating_cells(study, study.grid.lines[line], hour, finding.rating, hour_cells)
   at = put_flow(edit out, at, finding)
-  stations = study.by_station else return at
-  printer.add_last_cell(edit out, at, stations.cell(study.grid, weakest, hour))
+  forecast = study.station_forecast else return at
+  printer.add_last_cell(edit out, at, forecast.cell(study.grid, weakest, hour))
 }
 
 inline fn put_flow(edit out: [u8], start: Size, finding: Finding) -> Size {

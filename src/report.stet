@@ -73,7 +73,7 @@ pub fn print(study: Study, report: Report) {
   claim if succeeds { io.write_stdout never failed }
 
   hour_cells = cells_of(study.hours)
-  io.write_stdout(report.header + if study.by_station is none { "\n" } else { ",station\n" })
+  io.write_stdout(report.header + if study.station_forecast is none { "\n" } else { ",station\n" })
 
   // The first write that fails has to end this. The runtime stops a program that goes on losing
   // output, with an exit code of its own.

@@ -164,7 +164,7 @@ fn put_section(
     out.grow_to(at + most_bytes, 0)
     ratings = excerpt.ratings[(hour - first_hour) * excerpt.hour_step..]
     rows = Rows { line, hour, hour_cell: hour_cells.get(hour), ratings, step: excerpt.span_step }
-    at = match study.by_station {
+    at = match study.station_forecast {
       some(forecast) => rows.put_with_stations(edit out, at, grid, forecast)
       none => rows.put_quickly(edit out, at, grid, patterns)
     }

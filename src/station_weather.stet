@@ -49,12 +49,12 @@ fn read_entries(
 }
 
 fn without_rows(stations: Stations, hours: Hours) -> List<Series> {
-  var by_station = List.filled(stations.by_name.size, Offsets {})
+  var offsets_by_station = List.filled(stations.by_name.size, Offsets {})
   for ties in stations.ties_by_span {
-    for tie in ties { by_station[tie.station].include(tie.air_offset) }
+    for tie in ties { offsets_by_station[tie.station].include(tie.air_offset) }
   }
 
-  by_station.map(offsets => Series.new(offsets, hours.count))
+  offsets_by_station.map(offsets => Series.new(offsets, hours.count))
 }
 
 // Returns each station's weather. The rows may be in any order, and the cores take turns at reading
@@ -67,7 +67,7 @@ pub fn load(
 ) -> List<Series> {
   source = Pieces.new(file.reader(), piece_bytes)
   header = source.header
-  (by_station, _) = cores.fold_stream(
+  (weather, _) = cores.fold_stream(
     source,
     Pieces.next,
     :in_order,
@@ -80,5 +80,5 @@ pub fn load(
     },
   )
 
-  by_station
+  weather
 }

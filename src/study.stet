@@ -11,7 +11,7 @@ pub data Study {
   hours: Hours,
   ratings: Ratings,
   plan: Plan,
-  by_station: StationForecast? = none,  // what the ratings came from, with --stations
+  station_forecast: StationForecast? = none,  // what the ratings came from, with --stations
 } where ratings.lines() == grid.lines and ratings.hour_count() == hours.count
 
 // Whether a line's planned flow for an hour, in either direction, is more than any of its spans'

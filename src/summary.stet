@@ -37,7 +37,7 @@ pub fn Summary.of(study: Study) -> Summary {
   claim result.overloaded == study.overloads().size
   claim result.ratings == study.rated().size and result.planned == study.checked().size
 
-  station_counts = study.by_station.map(StationCounts.of) else StationCounts {}
+  station_counts = study.station_forecast.map(StationCounts.of) else StationCounts {}
   var summary = Summary { station_counts, skipped_flows: study.plan.skipped_count }
   for line in 0..study.grid.lines.size {
     invariant summary.overloaded == study.overloads_in(study.hours_of_lines(line)).size
