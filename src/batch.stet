@@ -1,11 +1,11 @@
-// Rates runs of rows from the weather file.
+// Rates runs of rows from a weather file that goes by span.
 import ./grid { Grid }
 import ./heat
 import ./hours { Hours }
 import ./rating { SpanRating }
 import ./runs { Order, Place, Run, lookahead, row_count }
+import ./span_weather { SpanEntry }
 import ./weather { Reading, Readings, Value, Weather, block_rows }
-import ./weather_rows { Entry }
 
 // What it takes to rate any part of one weather file.
 pub data Setup {
@@ -19,8 +19,8 @@ pub data Setup {
 
 // `sample` is the start of the file.
 pub fn Setup.of(header: [u8], sample: [u8], grid: Grid, hours: Hours, worst: Weather) -> Setup {
-  is_scannable = weather_rows.has_usual_columns(header)
-  Setup { header, grid, hours, worst, order: weather_rows.order_of(sample), is_scannable }
+  is_scannable = span_weather.has_usual_columns(header)
+  Setup { header, grid, hours, worst, order: span_weather.order_of(sample), is_scannable }
 }
 
 // The ratings from a piece of the file. Each run has the next `size` of them.
@@ -179,7 +179,7 @@ inline fn Batch.rate_run(edit self, setup: Setup, run: Run, readings: Readings, 
   setup.order.append(edit @runs, run)
 }
 
-pub fn Batch.rate_entries(edit self, setup: Setup, entries: [Entry]) {
+pub fn Batch.rate_entries(edit self, setup: Setup, entries: [SpanEntry]) {
   var readings = Readings {}, block_runs = List<Run>()
   for block in entries.chunks(block_rows) {
     block_runs.clear()

@@ -2,12 +2,12 @@
 // order, which decides whose mistake is named: spans, stations, out of service, weather and flows.
 import cli
 import io
-import ./forecast
 import ./grid { Grid }
 import ./hours { Hours }
 import ./mistakes { BadRow, Refusal }
 import ./options { Options }
 import ./plan { Plan }
+import ./span_forecast
 import ./station_forecast { StationForecast }
 import ./station_weather
 import ./stations { Stations }
@@ -51,9 +51,9 @@ pub fn read_study(options: Options) -> Study {
   var grid = read_file(options.spans, Grid.load)
   station_forecast = read_station_forecast(options, grid, hours)
   ratings = match station_forecast {
-    some(given) => given.rate(grid, options.report.detail)
+    some(forecast) => forecast.rate(grid, options.report.detail)
     none => read_file(options.weather, file => {
-      forecast.rate(file, grid, hours, options.worst(), options.report.detail)
+      span_forecast.rate(file, grid, hours, options.worst(), options.report.detail)
     })
   }
 

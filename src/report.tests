@@ -2,13 +2,13 @@ import csv
 import random
 import system { FakeDisk }
 import time { Timestamp }
-import ./forecast
 import ./grid { Grid }
 import ./plan { Plan }
 import ./rating
 import ./runs { Place }
 import ./samples
 import ./sheets { quoted }
+import ./span_forecast
 import ./weather { Value }
 
 with Fs, Disk, FileInfo, FileControl = FakeDisk.new()
@@ -91,7 +91,7 @@ test "reports are written as the plain way writes them, in parts of any size" (s
   io.save("weather.csv", weather)
   io.save("flows.csv", flows)
   grid = Grid.read(spans)
-  ratings = forecast.rate(io.open("weather.csv"), grid, hours, samples.worst, :spans)
+  ratings = span_forecast.rate(io.open("weather.csv"), grid, hours, samples.worst, :spans)
   plan = Plan.load(io.open("flows.csv"), grid, hours)
   study = Study { grid, hours, ratings, plan }
   for report in Report.all {

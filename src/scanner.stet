@@ -1,4 +1,4 @@
-// Reads weather rows that have README.md's columns in its order, which is most of a run's work.
+// Reads weather by span that has README.md's columns in its order, which is most of a run's work.
 //
 // A row begins with a key: its span's label and its hour. The scanner expects the key that follows
 // the last one, so one vector comparison both finds and checks it. It only looks up the few rows
@@ -139,7 +139,7 @@ fn read_values(row: [u8]) -> Reading? {
   Reading.parse(air, wind, direction, try sun)
 }
 
-// Adds the ratings that `weather_rows.read` would lead to. Returns false, perhaps after adding
+// Adds the ratings that `span_weather.read` would lead to. Returns false, perhaps after adding
 // some, for anything unusual: a needless quote, a space around a cell, a blank line or a mistake.
 pub fn Scanner.rate(edit self, piece: Piece, setup: Setup, edit batch: Batch) -> Bool {
   rows = piece.rows()

@@ -5,7 +5,7 @@ import ./mistakes { BadRow }
 import ./row_starts
 import ./runs { Order }
 import ./samples { drake, weather_header }
-import ./weather_rows
+import ./span_weather
 
 fn setup_for(grid: Grid, order: Order, hours: Hours = samples.two_hours()) -> Setup {
   Setup { ..Setup.of(weather_header, weather_header, grid, hours, samples.worst), order }
@@ -15,7 +15,7 @@ fn setup_for(grid: Grid, order: Order, hours: Hours = samples.two_hours()) -> Se
 fn is_scanned(edit scanner: Scanner, rows: [u8], setup: Setup) -> Bool {
   var scanned = Batch.new(), plain = Batch.new()
   if not scanner.rate(Piece.of(rows), setup, edit scanned) { return false }
-  entries = weather_rows.read_any(concat([weather_header, rows]), setup.grid, setup.hours)
+  entries = span_weather.read_any(concat([weather_header, rows]), setup.grid, setup.hours)
   plain.rate_entries(setup, entries)
   expect scanned.runs == plain.runs and scanned.ratings == plain.ratings
   true

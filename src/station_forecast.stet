@@ -1,4 +1,5 @@
-// Rates each span by whichever of its weather stations gives it the lowest rating.
+// Rates each span by whichever of its weather stations gives it the lowest rating. Many spans may
+// share a station, so all of the weather is read first, and kept.
 import ./grid { Grid }
 import ./heat { Terms }
 import ./rating { SpanRating, combined, unlimited }

@@ -2,10 +2,10 @@ import io
 import random
 import system { FakeDisk }
 import time { Timestamp }
-import ./forecast
 import ./hours { Hours }
 import ./runs { Place }
 import ./samples { station_weather_header, stations_header }
+import ./span_forecast
 import ./station_weather
 import ./weather { Missing, Value }
 
@@ -94,7 +94,7 @@ test "one plain station for each span gives the ratings of weather that goes by 
 
   io.save("by_span.csv", by_span)
   grid = Grid.read(samples.spans)
-  expected = forecast.rate(io.open("by_span.csv"), grid, many_hours(), samples.worst, :spans)
+  expected = span_forecast.rate(io.open("by_span.csv"), grid, many_hours(), samples.worst, :spans)
   expect ratings_of(ties, by_station) == listed(expected)
 }
 

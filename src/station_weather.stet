@@ -1,4 +1,4 @@
-// Reads a weather file that goes by station.
+// Reads a weather file that goes by station, for station_forecast.stet.
 import cores
 import csv
 import io
@@ -12,7 +12,7 @@ import ./series { Offsets, Series }
 import ./stations { Stations }
 import ./weather { AirCelsius, Bearing, Reading, Sunshine, WindSpeed }
 
-data WeatherRow {
+data StationWeatherRow {
   station: Name,
   hour: Timestamp,
   air_c: AirCelsius?,
@@ -21,26 +21,26 @@ data WeatherRow {
   sun_w_m2: Sunshine?,
 }
 
-WeatherRow is csv.Csv
+StationWeatherRow is csv.Csv
 
 // A row for a station that's used and in service, in an hour that's being rated.
-data Entry { line_number: Int, station: Size, hour: Size, reading: Reading }
+data StationEntry { line_number: Int, station: Size, hour: Size, reading: Reading }
 
 // `lines_skipped` is how many lines are between the header and the piece.
-fn read_entries(
+fn read_station_entries(
   header: [u8],
   piece: Piece,
   lines_skipped: Int,
   stations: Stations,
   hours: Hours,
-) -> List<Entry> {
-  var entries = List<Entry>()
-  rows.each_record<WeatherRow>(concat([header, piece.rows()]), (row, line) => {
+) -> List<StationEntry> {
+  var entries = List<StationEntry>()
+  rows.each_record<StationWeatherRow>(concat([header, piece.rows()]), (row, line) => {
     // The hour comes first, since it has to be valid even if the station isn't used.
     hour = hours.find(row.hour) else return
     station = stations.find_in_service(row.station) else return
     reading = Reading.of(row.air_c, row.wind_m_s, row.wind_from_deg, row.sun_w_m2)
-    entries.push(Entry { line_number: line + lines_skipped, station, hour, reading })
+    entries.push(StationEntry { line_number: line + lines_skipped, station, hour, reading })
   }) catch e {
     fail BadRow { ..e, line: e.line + lines_skipped }
   }
@@ -72,7 +72,7 @@ pub fn load(
     Pieces.next,
     :in_order,
     without_rows(stations, hours),
-    (take numbered) => read_entries(header, numbered.0, numbered.1, stations, hours),
+    (take numbered) => read_station_entries(header, numbered.0, numbered.1, stations, hours),
     (edit so_far, take entries) => for entry in entries {
       so_far[entry.station].add(entry.hour, entry.reading) catch e {
         fail BadRow { line: entry.line_number, message: e.message }

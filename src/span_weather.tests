@@ -8,9 +8,9 @@ const rearranged = "\u{feff}sun_w_m2,\"note\", span,line,wind_from_deg,wind_m_s,
   + ",,2-3,North,0,150,-100,2027-01-07T12:00:00Z\n"
 
 // `==` would take two absent values to differ.
-fn is_same(a: [Entry], b: [Entry]) -> Bool { a.map(text_of) == b.map(text_of) }
+fn is_same(a: [SpanEntry], b: [SpanEntry]) -> Bool { a.map(text_of) == b.map(text_of) }
 
-fn text_of(entry: Entry) -> Text {
+fn text_of(entry: SpanEntry) -> Text {
   values = (entry.reading.air, entry.reading.wind, entry.reading.direction, entry.reading.sun)
   "{(entry.line_number, entry.span, entry.hour, values)}"
 }

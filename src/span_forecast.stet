@@ -1,4 +1,5 @@
-// Reads the weather file, and rates each span in the weather that it gives.
+// Rates each span from a weather file that goes by span, as it does without --stations. Each row is
+// rated as it's read, so the weather is never kept.
 import cores
 import io
 import ./batch { Batch, Setup }
@@ -8,13 +9,13 @@ import ./mistakes { BadRow }
 import ./pieces { Cuts, Piece, Pieces }
 import ./ratings { Ratings, Tally }
 import ./scanner { Scanner }
+import ./span_weather { SpanEntry }
 import ./tables { Detail }
 import ./weather { Weather }
-import ./weather_rows { Entry }
 
 // A mistake's line is counted as if the piece came straight after the header.
-fn read_entries(piece: Piece, setup: Setup) -> List<Entry> {
-  weather_rows.read(concat([setup.header, piece.rows()]), setup.grid, setup.hours)
+fn read_span_entries(piece: Piece, setup: Setup) -> List<SpanEntry> {
+  span_weather.read(concat([setup.header, piece.rows()]), setup.grid, setup.hours)
 }
 
 // All the memory that a core needs, which it uses again for each piece. In a Box, the Scanner's
@@ -26,7 +27,7 @@ fn Worker.rate(edit self, setup: Setup) {
   @batch.clear()
   if @scanner.value.rate(@piece, setup, edit @batch) { return }
   @batch.clear()
-  @batch.rate_entries(setup, read_entries(@piece, setup))
+  @batch.rate_entries(setup, read_span_entries(@piece, setup))
 }
 
 fn Worker.rate_cut(edit self, file: io.File, cuts: Cuts, number: Size, setup: Setup) -> Bool {
@@ -73,7 +74,7 @@ data Rated { piece: Piece, lines_skipped: Int, batch: Batch }
 
 fn add_in_order(edit tally: Tally, rated: Rated, setup: Setup) {
   repeated = tally.add(rated.batch) else return
-  line = read_entries(rated.piece, setup)[repeated].line_number + rated.lines_skipped
+  line = read_span_entries(rated.piece, setup)[repeated].line_number + rated.lines_skipped
   fail BadRow { line, message: "this span already has a row for this hour" }
 }
 

@@ -171,7 +171,7 @@ test "a file's order is found from its sample, even if that stops in the middle 
   io.save("weather.csv", weather_header + rows)
   file = io.open("weather.csv")
   var source = Pieces.new(file.reader(), 100)
-  expect weather_rows.order_of(source.sample()) == :by_span
+  expect span_weather.order_of(source.sample()) == :by_span
 }
 
 test "a file that goes span by span is rated in the right hours, and its repeated row is found" {

@@ -1,4 +1,4 @@
-// Reads the rows of the weather file.
+// Reads the rows of a weather file that goes by span, for span_forecast.stet.
 import csv
 import time { Timestamp }
 import ./grid { Grid }
@@ -8,7 +8,7 @@ import ./runs { Order }
 import ./simple_csv
 import ./weather { AirCelsius, Bearing, Reading, Sunshine, WindSpeed }
 
-data WeatherRow {
+data SpanWeatherRow {
   line: Text,
   span: Text,
   hour: Timestamp,
@@ -18,15 +18,15 @@ data WeatherRow {
   sun_w_m2: Sunshine?,
 }
 
-WeatherRow is csv.Csv
+SpanWeatherRow is csv.Csv
 
 // A row for an hour that's being rated. `span` and `hour` are positions in the Grid and the Hours.
-pub data Entry { line_number: Int, span: Size, hour: Size, reading: Reading }
+pub data SpanEntry { line_number: Int, span: Size, hour: Size, reading: Reading }
 
 // Guesses a file's order from its start, by whether most rows are for the same span as the last.
 pub fn order_of(start: [u8]) -> Order {
   var previous: (Text, Text) = ("", ""), votes = 0
-  rows.each_record<WeatherRow>(start, (row, _) => {
+  rows.each_record<SpanWeatherRow>(start, (row, _) => {
     votes += if (row.line, row.span) == previous { 1 } else { -1 }
     previous = (row.line, row.span)
   }) catch _ {}  // A mistake is reported when the rows are read for their weather.
@@ -35,17 +35,17 @@ pub fn order_of(start: [u8]) -> Order {
 }
 
 // Reads a file that a Scanner can't. Most such files are still simple CSV, which has a quicker way.
-pub fn read(file: [u8], grid: Grid, hours: Hours) -> List<Entry> {
+pub fn read(file: [u8], grid: Grid, hours: Hours) -> List<SpanEntry> {
   read_simple(file, grid, hours) else read_any(file, grid, hours)
 }
 
-pub fn read_any(file: [u8], grid: Grid, hours: Hours) -> List<Entry> {
-  var entries = List<Entry>(), span: Size = 0
-  rows.each_record<WeatherRow>(file, (row, line_number) => {
+pub fn read_any(file: [u8], grid: Grid, hours: Hours) -> List<SpanEntry> {
+  var entries = List<SpanEntry>(), span: Size = 0
+  rows.each_record<SpanWeatherRow>(file, (row, line_number) => {
     span = grid.find_span_after(span, row.line, row.span)
     hour = hours.find(row.hour) else return
     reading = Reading.of(row.air_c, row.wind_m_s, row.wind_from_deg, row.sun_w_m2)
-    entries.push(Entry { line_number, span, hour, reading })
+    entries.push(SpanEntry { line_number, span, hour, reading })
   })
 
   entries
@@ -53,11 +53,14 @@ pub fn read_any(file: [u8], grid: Grid, hours: Hours) -> List<Entry> {
 
 // Returns what `read_any` would, or none for anything unusual: a quote, a space around a cell, a
 // blank line or a mistake. `read_any` then decides, and words the error.
-fn read_simple(file: [u8], grid: Grid, hours: Hours) -> List<Entry>? {
+fn read_simple(file: [u8], grid: Grid, hours: Hours) -> List<SpanEntry>? {
   (header, rest) = file.cut('\n')
   body = try rest
   columns = try Columns.of(file[..header.size + 1])
-  var entries = List<Entry>(), line_number = 1, known_hours = HourCache.new(hours), span: Size = 0
+  var entries = List<SpanEntry>()
+  var line_number = 1
+  var known_hours = HourCache.new(hours)
+  var span: Size = 0
   is_simple = simple_csv.each_row(body, columns.count, row => {
     line_number += 1
     span = grid.find_span_after(span, row[columns.line], row[columns.span]) catch _ { return false }
@@ -68,14 +71,14 @@ fn read_simple(file: [u8], grid: Grid, hours: Hours) -> List<Entry>? {
       row[columns.direction],
       row[columns.sun],
     ) else return false
-    if rated_hour is some(hour) { entries.push(Entry { line_number, span, hour, reading }) }
+    if rated_hour is some(hour) { entries.push(SpanEntry { line_number, span, hour, reading }) }
     true
   })
 
   if is_simple { entries } else { none }
 }
 
-// How many cells a row has, and where each of WeatherRow's fields is among them.
+// How many cells a row has, and where each of SpanWeatherRow's fields is among them.
 data Columns {
   count: Size,
   line: Size,
@@ -89,7 +92,7 @@ data Columns {
 
 fn Columns.of(header: [u8]) -> Columns? {
   (count, [line, span, hour, air, wind, direction, sun]) =
-    try rows.find_columns<WeatherRow>(header) else panic("a WeatherRow has seven fields")
+    try rows.find_columns<SpanWeatherRow>(header) else panic("a SpanWeatherRow has seven fields")
   Columns { count, line, span, hour, air, wind, direction, sun }
 }
 
