@@ -5,3 +5,5 @@ pub data Refusal { message: Text }
 
 // A mistake in a file. `line` counts from 1.
 pub data BadRow { line: Int, message: Text }
+
+pub fn BadRow.moved_down(self, lines: Int) -> BadRow { BadRow { ..self, line: @line + lines } }

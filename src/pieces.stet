@@ -2,6 +2,7 @@
 import cores
 import io
 import ./blank_rows { is_blank_line }
+import ./mistakes { BadRow }
 
 // Vector loads run past both ends of a piece's rows, so it has this many spare bytes at each.
 pub const margin = 128
@@ -53,7 +54,7 @@ pub fn Pieces.sample(edit self) -> List<u8> {
 
 // Returns a piece, and how many lines are between it and the header. There's always a first piece,
 // so that the header is checked even if no row follows it.
-pub fn Pieces.next(edit self) -> (Piece, Int)? {
+fn Pieces.next(edit self) -> (Piece, Int)? {
   if @is_finished { return none }
 
   var bytes = List<u8>()
@@ -70,6 +71,34 @@ pub fn Pieces.next(edit self) -> (Piece, Int)? {
   to = bytes.size
   bytes.grow_by(margin, 0)
   (Piece { bytes, from: margin, to }, lines_skipped)
+}
+
+// Has the cores take turns at reading pieces, and passes what `read` makes of each to `add`, in
+// order. Both number a piece's lines as if it came straight after the header, and this corrects the
+// line of a BadRow from either.
+pub inline fn Pieces.fold_in_turns<S: Owned, R: Copy + Owned>(
+  take self,
+  take initial: S,
+  read: concurrent fn(take Piece) -> R fails BadRow,
+  add: concurrent fn(edit S, R) fails BadRow,
+) -> S {
+  (folded, _) = cores.fold_stream(
+    self,
+    Pieces.next,
+    :in_order,
+    initial,
+    (take numbered) => {
+      (piece, lines_skipped) = take numbered
+      part = read(piece) catch e { fail e.moved_down(lines_skipped) }
+      (part, lines_skipped)
+    },
+    (edit so_far, take numbered) => {
+      (part, lines_skipped) = numbered
+      add(edit so_far, part) catch e { fail e.moved_down(lines_skipped) }
+    },
+  )
+
+  folded
 }
 
 // Returns a way to read the rest in any order, or none if it's a pipe or has nothing left.

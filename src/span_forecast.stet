@@ -13,7 +13,6 @@ import ./span_weather { SpanEntry }
 import ./tables { Detail }
 import ./weather { Weather }
 
-// A mistake's line is counted as if the piece came straight after the header.
 fn read_span_entries(piece: Piece, setup: Setup) -> List<SpanEntry> {
   span_weather.read(concat([setup.header, piece.rows()]), setup.grid, setup.hours)
 }
@@ -70,32 +69,26 @@ fn rate_in_any_order(file: io.File, cuts: Cuts, setup: Setup, detail: Detail) ->
   }
 }
 
-data Rated { piece: Piece, lines_skipped: Int, batch: Batch }
+data Rated { piece: Piece, batch: Batch }
 
 fn add_in_order(edit tally: Tally, rated: Rated, setup: Setup) {
   repeated = tally.add(rated.batch) else return
-  line = read_span_entries(rated.piece, setup)[repeated].line_number + rated.lines_skipped
+  line = read_span_entries(rated.piece, setup)[repeated].line_number
   fail BadRow { line, message: "this span already has a row for this hour" }
 }
 
 // Has the cores take turns at reading. That's slower, but suits a pipe, and finds the first
 // mistake.
 fn rate_in_order(take source: Pieces, setup: Setup, detail: Detail) -> Tally {
-  (tally, _) = cores.fold_stream(
-    source,
-    Pieces.next,
-    :in_order,
+  source.fold_in_turns(
     Tally.new(setup, detail),
-    (take numbered) => {
-      (piece, lines_skipped) = take numbered
+    (take piece) => {
       var worker = Worker { scanner: Box.of(Scanner.new(setup)), piece }
-      worker.rate(setup) catch e { fail BadRow { ..e, line: e.line + lines_skipped } }
-      Rated { piece: take worker.piece, lines_skipped, batch: take worker.batch }
+      worker.rate(setup)
+      Rated { piece: take worker.piece, batch: take worker.batch }
     },
-    (edit so_far, take rated) => add_in_order(edit so_far, rated, setup),
+    (edit tally, rated) => add_in_order(edit tally, rated, setup),
   )
-
-  tally
 }
 
 // The rows may be in any order. Each core reads and rates a piece of the file at a time, and only

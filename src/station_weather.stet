@@ -1,5 +1,4 @@
 // Reads a weather file that goes by station, for station_forecast.stet.
-import cores
 import csv
 import io
 import time { Timestamp }
@@ -26,24 +25,20 @@ StationWeatherRow is csv.Csv
 // A row for a station that's used and in service, in an hour that's being rated.
 data StationEntry { line_number: Int, station: Size, hour: Size, reading: Reading }
 
-// `lines_skipped` is how many lines are between the header and the piece.
 fn read_station_entries(
   header: [u8],
   piece: Piece,
-  lines_skipped: Int,
   stations: Stations,
   hours: Hours,
 ) -> List<StationEntry> {
   var entries = List<StationEntry>()
-  rows.each_record<StationWeatherRow>(concat([header, piece.rows()]), (row, line) => {
+  rows.each_record<StationWeatherRow>(concat([header, piece.rows()]), (row, line_number) => {
     // The hour comes first, since it has to be valid even if the station isn't used.
     hour = hours.find(row.hour) else return
     station = stations.find_in_service(row.station) else return
     reading = Reading.of(row.air_c, row.wind_m_s, row.wind_from_deg, row.sun_w_m2)
-    entries.push(StationEntry { line_number: line + lines_skipped, station, hour, reading })
-  }) catch e {
-    fail BadRow { ..e, line: e.line + lines_skipped }
-  }
+    entries.push(StationEntry { line_number, station, hour, reading })
+  })
 
   entries
 }
@@ -67,18 +62,13 @@ pub fn load(
 ) -> List<Series> {
   source = Pieces.new(file.reader(), piece_bytes)
   header = source.header
-  (weather, _) = cores.fold_stream(
-    source,
-    Pieces.next,
-    :in_order,
+  source.fold_in_turns(
     without_rows(stations, hours),
-    (take numbered) => read_station_entries(header, numbered.0, numbered.1, stations, hours),
-    (edit so_far, take entries) => for entry in entries {
-      so_far[entry.station].add(entry.hour, entry.reading) catch e {
+    (take piece) => read_station_entries(header, piece, stations, hours),
+    (edit weather, entries) => for entry in entries {
+      weather[entry.station].add(entry.hour, entry.reading) catch e {
         fail BadRow { line: entry.line_number, message: e.message }
       }
     },
   )
-
-  weather
 }
