@@ -99,14 +99,11 @@ test "a weather file may have just a header" with scenarios {
 
 test "the whole report matches a plain model's" (seed: u32) with scenarios {
   with_any_case(seed, trial => {
-    expected = trial.expected()
-    expect run_command(trial.rate) == expected
-    expect run_command("{trial.rate} --report overloads")
-      == CommandResult { ..expected, stdout: trial.case.overloads }
+    expect run_command(trial.rate) == trial.case.answer(:lines)
+    expect run_command("{trial.rate} --report overloads") == trial.case.answer(:overloads)
 
     // The report of spans shows no flows, but they're still checked.
-    expect run_command("{trial.rate} --report spans")
-      == CommandResult { ..expected, stdout: trial.case.span_report }
+    expect run_command("{trial.rate} --report spans") == trial.case.answer(:spans)
   })
 }
 

@@ -1,79 +1,41 @@
-// Makes up a grid, its weather and its flows, and works out the report from README.md's words.
-import random
+// Works out a run's whole answer from README.md's words, and shares no logic with the program.
+// cases.tests makes up the Cases that it's given.
+import server/scenarios { CommandResult }
 import ./plain_heat as plain
-import ./samples
 import ./weather { Weather }
 import ./wire { Wire }
 
-const hour_count = 3
+pub const hour_count = 3
 
 pub const options = "--from 2027-01-07T00:00:00Z --hours {hour_count} "
   + "--worst-air 38 --worst-wind 0.5 --worst-angle 20 --worst-sun 900"
 
-pub data Case {
-  spans: Text,
-  weather: Text,
-  stations: Text = samples.stations_header,
-  out_of_service: Text = "station\n",
-  flows: Text,
-  report: Text,
-  overloads: Text,
-  span_report: Text,
-  warnings: Text = "",
-  exit_code: Int = 0,
-}
-
-const header = "line,hour,rating_a,weakest_span,spans_missing_weather,planned_a,overloaded"
-
-data Span { name: Text, bearing: F64, wire: Wire }
-
-fn any_span(edit rng: random.Rng, name: Str) -> Span {
-  wire = Wire {
-    diameter_mm: F64(15 + rng.below(20)),
-    resistance_ohm_km: F64(5 + rng.below(20)) / 100.0,
-    resistance_per_c: 0.004,
-    emissivity: rng.float(),
-    absorptivity: rng.float(),
-    limit_c: F64(35 + rng.below(80)),
-    still_cooling: 0.2 + 0.1 * rng.float(),
-    wind_cooling: 1.0 + rng.float(),
-    along_share: rng.float(),
-  }
-
-  Span { name, bearing: F64(rng.below(361)), wire }
-}
-
-fn Span.row(self, line: Str) -> Text {
-  "{line},{@name},{@bearing},{@wire.limit_c},{@wire.diameter_mm},{@wire.resistance_ohm_km},"
-    + "{@wire.resistance_per_c},{@wire.emissivity},{@wire.absorptivity},{@wire.still_cooling},"
-    + "{@wire.wind_cooling},{@wire.along_share}\n"
-}
-
-// A number of tenths in a range, or now and then a gap.
-fn any_value(edit rng: random.Rng, low: Int, high: Int) -> F64? {
-  if rng.below(12) == 0 { none } else { F64(10 * low + rng.below(10 * (high - low) + 1)) / 10.0 }
-}
+pub fn start_of(hour: Int) -> Text { "2027-01-07T0{hour}:00:00Z" }
 
 const columns: List<Text> = ["air_c", "wind_m_s", "wind_from_deg", "sun_w_m2"]
 
-// One for each of those columns.
-type Values = List<F64?>
+// A weather row has one for each of those columns.
+pub type Values = List<F64?>
 
-// Makes up the weather of a span or a station for one hour, and adds it to `rows` unless it's left
-// out.
-fn add_weather(edit rng: random.Rng, edit rows: List<Text>, key: Str) -> Values {
-  var values = List<F64?>.filled(4, none)
-  if rng.below(8) > 0 {
-    for i, (low, high) in [(-20, 45), (0, 8), (0, 360), (0, 1100)] {
-      values[i] = any_value(edit rng, low, high)
-    }
+const all_missing: Values = [none, none, none, none]
 
-    cells = values.map(value => value.map(number => "{number}") else "")
-    rows.push("{key},{cells.join(",")}\n")
-  }
+// What a run's files say. Names are as CSV writes them, with any quotes.
+pub data Case { lines: List<Line>, stations: List<Station> }
 
-  values
-}
+// `flows` has one for each hour.
+pub data Line { name: Text, spans: List<Span>, source: Source, flows: List<Int?> }
+
+pub data Span { name: Text, bearing: F64, wire: Wire }
+
+// Where a line's weather comes from.
+pub type Source =
+  | by_span(List<List<Values?>>)  // for each hour, each span's row, if it has one
+  | by_station(List<Tie>)
+
+// A row of the stations file.
+pub data Tie { span: Text, station: Station, wind_share: F64, air_offset: F64 }
+
+pub data Station { name: Text, by_hour: List<Values?>, is_out_of_service: Bool }
 
 fn Span.milliamps(self, values: Values, wind_share: F64 = 1.0, air_offset: F64 = 0.0) -> Int {
   angle = values[2].map(wind => (wind - @bearing).to_radians().sin().abs().asin().to_degrees())
@@ -87,176 +49,131 @@ fn Span.milliamps(self, values: Values, wind_share: F64 = 1.0, air_offset: F64 =
   (plain.current(@wire, weather) * 1000.0).floor().to_int() else panic("a current is finite")
 }
 
-// A span's rating for one hour. `ending` is what its row has after the cells that all runs have.
-data Rating { milliamps: Int, missing: List<Text>, ending: Text = "\n" }
-
 fn missing_from(sources: [Values]) -> List<Text> {
   [0, 1, 2, 3].filter(i => sources.any(values => values[i] is none)).map(i => columns[i])
 }
 
-fn start_of(hour: Int) -> Text { "2027-01-07T0{hour}:00:00Z" }
-
-data Station { name: Text, by_hour: List<Values>, has_rows: Bool, is_listed: Bool = false }
-
-fn any_station(edit rng: random.Rng, edit rows: List<Text>, name: Str) -> Station {
-  (is_silent, row_count) = (rng.below(6) == 0, rows.size)
-  by_hour = List.filled_by(hour_count, hour => {
-    if is_silent { return List<F64?>.filled(4, none) }
-    add_weather(edit rng, edit rows, "{name},{start_of(hour)}")
-  })
-
-  Station { name, by_hour, has_rows: rows.size > row_count }
+fn first_lowest(numbers: [Int]) -> Size {
+  numbers.find(numbers.sorted()[0]) else panic("it's one of them")
 }
 
-// A row of the stations file.
-data Tie { span: Text, station: Station, wind_share: F64, air_offset: F64 }
+// A span's rating for one hour.
+data Rating { span: Text, milliamps: Int, missing: List<Text>, station: Text = "" }
 
-// Makes up a line's rows, which leave none of its spans without a station.
-fn any_ties(edit rng: random.Rng, spans: [Span], stations: [Station]) -> List<Tie> {
-  var ties = List<Tie>()
-  while spans.any(span => span.ties_in(ties).is_empty()) or rng.below(4) > 0 {
-    span = if rng.below(3) == 0 { "" } else { spans[rng.below(spans.size)].name }
-    station = stations[rng.below(stations.size)]
-    if ties.any(tie => tie.span == span and tie.station.name == station.name) { continue }
-    (wind_share, air_offset) = (F64(rng.below(11)) / 10.0, F64(rng.below(401) - 200) / 10.0)
-    ties.push(Tie { span, station, wind_share, air_offset })
-  }
-
-  ties
+fn Span.rate(self, values: Values) -> Rating {
+  Rating { span: @name, milliamps: @milliamps(values), missing: missing_from([values]) }
 }
 
 // Which of its line's rows count for a span.
-fn Span.ties_in(self, ties: [Tie]) -> List<Tie> {
+pub fn Span.ties_in(self, ties: [Tie]) -> List<Tie> {
   own = ties.filter(tie => tie.span == @name).map(tie => tie.station.name)
   ties.filter(tie => tie.span == @name or (tie.span == "" and not own.has(tie.station.name)))
 }
 
 fn Span.rate_by_stations(self, line_ties: [Tie], hour: Int) -> Rating {
-  ties = @ties_in(line_ties).filter(tie => not tie.station.is_listed)
-  if ties.is_empty() {
-    milliamps = @milliamps(List<F64?>.filled(4, none))
-    return Rating { milliamps, missing: columns, ending: ",\n" }
-  }
+  ties = @ties_in(line_ties).filter(tie => not tie.station.is_out_of_service)
+  if ties.is_empty() { return @rate(all_missing) }
 
-  given = ties.map(tie => @milliamps(tie.station.by_hour[hour], tie.wind_share, tie.air_offset))
-  lowest = given.find(given.sorted()[0]) else panic("it's one of them")
-  Rating {
-    milliamps: given[lowest],
-    missing: missing_from(ties.map(tie => tie.station.by_hour[hour])),
-    ending: ",{ties[lowest].station.name}\n",
-  }
+  sources = ties.map(tie => tie.station.by_hour[hour] else all_missing)
+  given =
+    List.filled_by(ties.size, i => @milliamps(sources[i], ties[i].wind_share, ties[i].air_offset))
+  lowest = first_lowest(given)
+  station = ties[lowest].station.name
+  Rating { span: @name, milliamps: given[lowest], missing: missing_from(sources), station }
 }
 
-pub fn any_case(seed: u32, has_stations: Bool, has_outages: Bool) -> Case {
-  var rng = random.new(seed), weather_rows = List<Text>()
-  ending = if has_stations { ",station\n" } else { "\n" }
-  var case = Case {
-    spans: samples.spans_header,
-    weather: if has_stations { samples.station_weather_header } else { samples.weather_header },
-    flows: samples.flows_header,
-    report: header + ending,
-    overloads: header + ending,
-    span_report: "line,hour,span,rating_a,missing{ending}",
+// A line in one hour.
+pub data Finding { line: Text, start: Text, spans: List<Rating>, flow: Int? }
+
+pub fn Line.finding(self, hour: Int) -> Finding {
+  spans = match @source {
+    :by_span(rows) =>
+      List.filled_by(@spans.size, i => @spans[i].rate(rows[hour][i] else all_missing))
+    :by_station(ties) => @spans.map(span => span.rate_by_stations(ties, hour))
   }
 
-  var stations = List<Station>(), used = Set<Text>()
-  if has_stations {
-    for name in ["Hill", "hill", "\"Port, \"\"old\"\"\"", "Brûlé".repeat(50)] {
-      var station = any_station(edit rng, edit weather_rows, name)
-      station.is_listed = has_outages and rng.below(3) == 0
-      stations.push(station)
-    }
+  Finding { line: @name, start: start_of(hour), spans, flow: @flows[hour] }
+}
+
+fn Finding.weakest(self) -> Rating { @spans[first_lowest(@spans.map(span => span.milliamps))] }
+pub fn Finding.amps(self) -> Int { @weakest().milliamps / 1000 }
+fn Finding.gap_count(self) -> Int { @spans.count(span => not span.missing.is_empty()) }
+fn Finding.is_too_high(self) -> Bool { @flow is some(flow) and flow.abs() > @amps() }
+
+// A row of a report. Its last cell is only printed with --stations.
+data Row { cells: Text, station: Text }
+
+fn Finding.line_row(self) -> Row {
+  verdict = if @is_too_high() { "yes" } else { "no" }
+  planned = @flow.map(flow => "{flow},{verdict}") else ","
+  cells = "{@line},{@start},{@amps()},{@weakest().span},{@gap_count()},{planned}"
+  Row { cells, station: @weakest().station }
+}
+
+fn Finding.span_rows(self) -> List<Row> {
+  @spans.map(rating => {
+    amps = (F64(rating.milliamps) / 1000.0).to_fixed(3)
+    cells = "{@line},{@start},{rating.span},{amps},{rating.missing.join(" ")}"
+    Row { cells, station: rating.station }
+  })
+}
+
+pub type Report = lines | overloads | spans
+
+const line_header = "line,hour,rating_a,weakest_span,spans_missing_weather,planned_a,overloaded"
+const span_header = "line,hour,span,rating_a,missing"
+
+fn Report.text(self, findings: [Finding], has_stations: Bool) -> Text {
+  (header, body) = match self {
+    :lines => (line_header, findings.map(Finding.line_row))
+    :overloads => (line_header, findings.filter(Finding.is_too_high).map(Finding.line_row))
+    :spans => (span_header, findings.flat_map(Finding.span_rows))
   }
 
-  var rated = 0, flagged = 0, planned = 0, too_high = 0
-  has_lost_flows = rng.below(10) == 0
+  rows = [Row { cells: header, station: "station" }] + body
+  rows
+    .map(row => if has_stations { "{row.cells},{row.station}\n" } else { "{row.cells}\n" })
+    .join("")
+}
 
-  for line in ["West", "East", "\"Hill, upper\""].first_items(1 + rng.below(3)) {
-    var spans = List<Span>()
-    for i in 0..1 + rng.below(6) { spans.push(any_span(edit rng, "s{9 - i}")) }
-    for span in spans { case.spans += span.row(line) }
+// The stations that the stations file names.
+pub fn Case.used_stations(self) -> List<Station> {
+  @stations.filter(station => {
+    @lines.any(line => {
+      line.source is :by_station(ties) and ties.any(tie => tie.station.name == station.name)
+    })
+  })
+}
 
-    ties = if has_stations { any_ties(edit rng, spans, stations) } else { [] }
-    for tie in ties {
-      case.stations += "{line},{tie.span},{tie.station.name},{tie.wind_share},{tie.air_offset}\n"
-      used.add(tie.station.name)
-    }
+fn warning(subject: Str, count: Int, total: Int) -> Text {
+  if count == 0 { "" } else { "line-ratings: {subject}: {count} of {total}\n" }
+}
 
-    for hour in 0..hour_count {
-      start = start_of(hour)
-      ratings = spans.map(span => {
-        if has_stations { return span.rate_by_stations(ties, hour) }
-        values = add_weather(edit rng, edit weather_rows, "{line},{span.name},{start}")
-        Rating { milliamps: span.milliamps(values), missing: missing_from([values]) }
-      })
+fn warnings(used: [Station], findings: [Finding]) -> Text {
+  in_service = used.filter(station => not station.is_out_of_service)
+  silent = in_service.count(station => station.by_hour.all(row => row is none))
+  flagged = findings.count(finding => finding.gap_count() > 0)
+  planned = findings.count(finding => finding.flow is not none)
 
-      for i, span in ratings {
-        cells = "{(F64(span.milliamps) / 1000.0).to_fixed(3)},{span.missing.join(" ")}"
-        case.span_report += "{line},{start},{spans[i].name},{cells}{span.ending}"
-      }
+  warning("stations with no weather", silent, in_service.size)
+    + warning("stations out of service", used.size - in_service.size, used.size)
+    + warning("ratings with missing weather", flagged, findings.size)
+    + warning("ratings with no planned flow", findings.size - planned, findings.size)
+    + warning("flows that are too high", findings.count(Finding.is_too_high), planned)
+}
 
-      milliamps = ratings.map(span => span.milliamps)
-      gap_count = ratings.count(span => not span.missing.is_empty())
-      lowest = milliamps.sorted()[0]
-      weakest = milliamps.find(lowest) else panic("it's one of them")
-      rating = lowest / 1000
-      row = "{line},{start},{rating},{spans[weakest].name},{gap_count},"
-      row_end = ratings[weakest].ending
-      (rated, flagged) = (rated + 1, flagged + Int(gap_count > 0))
-      if has_lost_flows or rng.below(4) == 0 {
-        case.report += "{row},{row_end}"
-        continue
-      }
-
-      flow = (rating - 1 + rng.below(3)) * (1 - 2 * rng.below(2))
-      case.flows += "{line},{start},{flow}\n"
-      case.report += "{row}{flow},{if flow.abs() > rating { "yes" } else { "no" }}{row_end}"
-      planned += 1
-      if flow.abs() > rating {
-        case.overloads += "{row}{flow},yes{row_end}"
-        too_high += 1
-      }
-    }
-  }
-
-  listed = stations.filter(station => used.has(station.name) and station.is_listed)
-  in_service = stations.filter(station => used.has(station.name) and not station.is_listed)
-  silent = in_service.count(station => not station.has_rows)
-  if silent > 0 {
-    case.warnings += "line-ratings: stations with no weather: {silent} of {in_service.size}\n"
-  }
-
-  for station in listed { case.out_of_service += "{station.name}\n" }
-  if listed.size > 0 {
-    case.warnings += "line-ratings: stations out of service: {listed.size} of {used.size}\n"
-  }
-
-  if flagged > 0 {
-    case.warnings += "line-ratings: ratings with missing weather: {flagged} of {rated}\n"
-  }
-
-  if planned < rated {
-    case.warnings += "line-ratings: ratings with no planned flow: {rated - planned} of {rated}\n"
-  }
-
-  if too_high > 0 {
-    case.warnings += "line-ratings: flows that are too high: {too_high} of {planned}\n"
-    case.exit_code = 1
-  }
-
-  if planned == 0 {
-    warnings = "line-ratings: flows.csv: there's no flow for any hour that's being rated, "
+// The answer of a run with `options` and `--flows flows.csv`.
+pub fn Case.answer(self, report: Report) -> CommandResult {
+  findings = @lines.flat_map(line => List.filled_by(hour_count, hour => line.finding(hour)))
+  if findings.all(finding => finding.flow is none) {
+    stderr = "line-ratings: flows.csv: there's no flow for any hour that's being rated, "
       + "from 2027-01-07T00:00:00Z to 2027-01-07T02:00:00Z\n"
-    case = Case { ..case, report: "", overloads: "", span_report: "", warnings, exit_code: 2 }
+    return CommandResult { exit_code: 2, stderr }
   }
 
-  // Sorted rows go span by span, and those that are left alone go along each line's spans.
-  match rng.below(3) {
-    0 => rng.shuffle(edit weather_rows)
-    1 => weather_rows.sort()
-    else => {}
+  CommandResult {
+    exit_code: if findings.any(Finding.is_too_high) { 1 } else { 0 },
+    stdout: report.text(findings, not @stations.is_empty()),
+    stderr: warnings(@used_stations(), findings),
   }
-
-  case.weather += weather_rows.join("")
-  case
 }

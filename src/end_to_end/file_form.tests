@@ -229,7 +229,7 @@ test "blank rows and unnamed columns in any file change no answer" (seed: u32) w
       write_sheet(name, sheet)
     }
 
-    expect run_command(trial.rate) == trial.expected()
+    expect run_command(trial.rate) == trial.case.answer(:lines)
   })
 }
 

@@ -1,5 +1,7 @@
 // The files, command lines and answers that the tests of the whole command share.
+import random
 import server/scenarios { CommandResult, write_file }
+import ../cases { Kind }
 import ../main { with_command }
 import ../model
 import ../samples
@@ -83,24 +85,13 @@ pub fn with_stations(spans: Str, ties: Str, forecast: Str, scene: fn()) {
 // One of the model's cases, with each file's name and contents, and how to rate them.
 pub data Trial { case: model.Case, files: List<(Text, Text)>, rate: Text }
 
-pub fn Trial.expected(self) -> CommandResult {
-  CommandResult { exit_code: @case.exit_code, stdout: @case.report, stderr: @case.warnings }
-}
-
 // Tries a case without stations, one with them, and one with some out of service.
 pub fn with_any_case(seed: u32, scene: fn(Trial)) {
-  option = each("", "--stations stations.csv", "--stations stations.csv --out-of-service out.csv")
-  case = model.any_case(seed, option != "", option.contains("--out-of-service"))
-  rate = "spans.csv weather.csv --flows flows.csv {option} {model.options}"
-  all_files: List<(Text, Text)> = [
-    ("spans.csv", case.spans),
-    ("weather.csv", case.weather),
-    ("flows.csv", case.flows),
-    ("stations.csv", case.stations),
-    ("out.csv", case.out_of_service),
-  ]
-
-  files = all_files.filter(((name, _)) => rate.contains(name))
+  kind = each(Kind.all)
+  var rng = random.new(seed)
+  case = cases.any_case(edit rng, kind)
+  files = cases.files_of(edit rng, case, kind)
+  rate = "spans.csv weather.csv --flows flows.csv {kind.options} {model.options}"
   with_command(() => {
     for (name, contents) in files { write_file(name, contents) }
     scene(Trial { case, files, rate })
